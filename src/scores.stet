@@ -1,0 +1,58 @@
+// How alike each two strategies are.
+
+// A strategy is known by its position in the list of strategies.
+pub type Strategy = Size
+
+// Similarities are exact decimals, so that no rounding in a sum decides which total is greatest.
+pub type Total = Decimal(12)
+
+// The range lets the six scores among four strategies add up without overflow.
+pub type Score = Total where -1_000_000 <= it <= 1_000_000
+
+// Two different strategies, in no particular order.
+pub data Pair { low: Strategy, high: Strategy } where low < high
+
+pub fn Pair.new(a: Strategy, b: Strategy) -> Pair {
+  require a != b
+
+  Pair { low: min(a, b), high: max(a, b) }
+}
+
+// Each pair's score is kept once, at rows[high][low], so it's the same in both directions.
+pub type Scores { rows: List<List<Score>> }
+  claim every high, row in @rows { row.size == high }
+
+// Asks `score_of` for the score of each pair among `count` strategies.
+pub fn Scores.of<E>(count: Size, score_of: fn(Pair) -> Score fails E) -> Scores {
+  claim if succeeds { result.count() == count }
+
+  var rows = List<List<Score>>()
+  for high in 0..count {
+    var row = List<Score>()
+    for low in 0..high { row.push(score_of(Pair { low, high })) }
+    rows.push(row)
+  }
+
+  Scores { rows }
+}
+
+pub fn Scores.count(self) -> Size { @rows.size }
+
+pub fn Scores.between(self, a: Strategy, b: Strategy) -> Score {
+  require a != b, a < @count(), b < @count()
+
+  @rows[max(a, b)][min(a, b)]
+}
+
+pub fn Scores.of_pair(self, pair: Pair) -> Score {
+  require pair.high < @count()
+
+  @between(pair.low, pair.high)
+}
+
+test "a score is the same in both directions" {
+  scores = Scores.of(4, pair => Score(10 * pair.high + pair.low))
+  expect scores.count() == 4
+  expect scores.between(1, 3) == 31 and scores.between(3, 1) == 31
+  expect scores.of_pair(Pair(2, 0)) == 20
+}
