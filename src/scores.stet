@@ -38,8 +38,14 @@ pub fn Scores.of<E>(count: Size, score_of: fn(Pair) -> Score fails E) -> Scores 
 
 pub fn Scores.count(self) -> Size { @rows.size }
 
+// A pair's score as an exact whole number, for claims. It's 0 for what isn't a pair.
+pub spec fn Scores.units(self, a: Int, b: Int) -> Int {
+  if 0 <= min(a, b) < max(a, b) < @rows.size { @rows[max(a, b)][min(a, b)].units } else { 0 }
+}
+
 pub fn Scores.between(self, a: Strategy, b: Strategy) -> Score {
   require a != b, a < @count(), b < @count()
+  claim result.units == @units(a, b)
 
   @rows[max(a, b)][min(a, b)]
 }

@@ -8,6 +8,9 @@ data Group { members: List<Strategy>, total: Total }
 // Returns four closely related strategies, or all of them if there are fewer. Trying every four
 // would take n^4 steps, so this grows one group from each strategy and keeps the best.
 pub fn closest_four(scores: Scores) -> List<Strategy> {
+  claim result.size == min(seed_size, scores.count())
+  claim are_different_strategies(result, scores.count())
+
   var best: Group? = none
   for first in 0..scores.count() {
     group = grow_group(scores, first)
@@ -18,10 +21,18 @@ pub fn closest_four(scores: Scores) -> List<Strategy> {
   best?.members else []
 }
 
+pub spec fn are_different_strategies(members: [Strategy], count: Int) -> Bool {
+  members.all_distinct(member => member) and every member in members { member < count }
+}
+
 fn grow_group(scores: Scores, first: Strategy) -> Group {
+  require first < scores.count()
+  claim result.members.size == min(seed_size, scores.count())
+  claim are_different_strategies(result.members, scores.count())
+
   var group = Group { members: [first], total: 0 }
-  while group.members.size < seed_size {
-    (next, gain) = closest_outsider(scores, group.members) else break
+  while group.members.size < min(seed_size, scores.count()) {
+    (next, gain) = closest_outsider(scores, group.members) else panic("some strategy is left")
     group.members.push(next)
     group.total += gain
   }

@@ -1,0 +1,28 @@
+// Scores for the other modules' tests.
+import random
+import ./scores { Score, Scores }
+
+pub type SmallCount = Size where it <= 14
+
+// Each shape of scores leads to a different shape of mesh.
+pub type Shape =
+  | scattered  // any scores from -1 to 1
+  | tied       // only three different scores
+  | extreme    // only the ends of the range
+  | chain      // each strategy is like its neighbors in the list, so triangles nest deeply
+  | hubs       // everything is like the first two strategies, so triangles are thin
+  | families   // groups of eight that are alike
+
+pub fn sample_scores(shape: Shape, count: Size, seed: u64 = 1) -> Scores {
+  var rng = random.new(seed)
+  Scores.of(count, pair => match shape {
+    :scattered => thousandths(rng.below(2001) - 1000)
+    :tied => thousandths(350 * rng.below(3))
+    :extreme => if rng.below(2) == 0 { -1_000_000 } else { 1_000_000 }
+    :chain => thousandths(1000 - 10 * (pair.high - pair.low))
+    :hubs => thousandths(if pair.low < 2 { 900 } else { rng.below(100) })
+    :families => thousandths(rng.below(300) + if pair.low / 8 == pair.high / 8 { 650 } else { 0 })
+  })
+}
+
+fn thousandths(count: Int) -> Score { Score.units(count * 1_000_000_000) }
