@@ -1,0 +1,121 @@
+// Reads the two CSV files: the strategies with their claimed styles, and their scores.
+import csv
+import unicode
+import ./scores { Pair, Score, Scores, Strategy, Total }
+
+// What's wrong with a file, in words for the person who made it.
+pub data BadInput { message: Text }
+
+fn bad_line(line: Int, message: Str) -> BadInput { BadInput { message: "line {line}: {message}" } }
+
+// A style is known by its position in a Roster's styles.
+pub type Style = Size
+
+pub data Entry { name: Text, style: Style }
+
+// The strategies and the styles, each in the order that the file first names them.
+pub data Roster { strategies: List<Entry>, styles: List<Text> }
+
+pub fn read_roster(text: Str) -> Roster {
+  var roster = Roster { strategies: [], styles: [] }
+  var names = Set<Text>(), style_by_key = Map<Text, Style>()
+  rows = read_rows(text)
+  [header, ..] = rows else fail BadInput { message: "it's empty" }
+  name_column = header.column("strategy")
+  style_column = header.column("style")
+  for row in rows[1..] {
+    name = row.cells[name_column]
+    style_name = row.cells[style_column]
+    if name.is_empty() { fail bad_line(row.line, "the strategy has no name") }
+    if style_name.is_empty() { fail bad_line(row.line, "\"{name}\" has no style") }
+    if names.has(name) { fail bad_line(row.line, "\"{name}\" is listed twice") }
+    names.add(name)
+
+    // "Carry" and "carry" must be one style, or their strategies would be exposed as different.
+    style = style_by_key.get_or_insert(unicode.name_key(style_name), roster.styles.size)
+    if style == roster.styles.size { roster.styles.push(style_name) }
+    roster.strategies.push(Entry { name, style })
+  }
+
+  if roster.strategies.is_empty() { fail BadInput { message: "it lists no strategies" } }
+  roster
+}
+
+pub fn read_scores(text: Str, roster: Roster) -> Scores {
+  claim if succeeds { result.count() == roster.strategies.size }
+
+  rows = read_rows(text)
+  [header, ..] = rows else fail BadInput { message: "it's empty" }
+  var sheet = ScoreSheet(roster)
+  (a, b, similarity) = (header.column("a"), header.column("b"), header.column("similarity"))
+  for row in rows[1..] {
+    sheet.add(row.line, row.cells[a], row.cells[b], row.cells[similarity])
+  }
+
+  Scores.of(roster.strategies.size, pair => {
+    sheet.given.get(pair) else {
+      (low, high) = (roster.strategies[pair.low].name, roster.strategies[pair.high].name)
+      fail BadInput { message: "there's no score for \"{low}\" and \"{high}\"" }
+    }
+  })
+}
+
+// Rounds to a Score's places, since programs write floats with up to 17 digits.
+pub fn parse_score(text: Str) -> Score? {
+  Score.of(try (Total.read(text) else Total.from_float(try text.to_float(), :half_even)))
+}
+
+// The scores that have been read so far.
+type ScoreSheet { by_name: Map<Text, Strategy>, given: Map<Pair, Score> }
+
+fn ScoreSheet.new(roster: Roster) -> ScoreSheet {
+  var by_name = Map<Text, Strategy>()
+  for strategy, entry in roster.strategies { by_name[entry.name] = strategy }
+  ScoreSheet { by_name, given: Map() }
+}
+
+fn ScoreSheet.find(self, line: Int, name: Str) -> Strategy {
+  @by_name.get(name) else fail bad_line(line, "\"{name}\" isn't in the list of strategies")
+}
+
+fn ScoreSheet.add(edit self, line: Int, first: Str, second: Str, cell: Str) {
+  (a, b) = (@find(line, first), @find(line, second))
+  if a == b { return }
+  score =
+    parse_score(cell) else fail bad_line(line, "\"{cell}\" isn't a number from -1000000 to 1000000")
+
+  // Two floats that differ only in their last bit can round to neighboring scores.
+  edit kept = @given.get_or_insert(Pair(a, b), score)
+  if (kept.units - score.units).abs() > 1 {
+    fail bad_line(line, "\"{first}\" and \"{second}\" already have a different score")
+  }
+
+  kept = max(kept, score)
+}
+
+data Row { line: Int, cells: List<Text> }
+
+// Returns rows that are all as long as the first, with their cells trimmed.
+fn read_rows(text: Str) -> List<Row> {
+  var reader = csv.reader(text, ','), rows = List<Row>()
+  while reader.next() catch e { fail BadInput { message: "{e}" } } {
+    cells = reader.row.map(cell => Text(unicode.trim(cell)))
+    if cells.all(cell => cell.is_empty()) { continue }
+    if rows.first() is some(header) and header.cells.size != cells.size {
+      fail bad_line(reader.line, "expected {header.cells.size} cells, but found {cells.size}")
+    }
+
+    rows.push(Row { line: reader.line, cells })
+  }
+
+  rows
+}
+
+fn Row.column(self, name: Str) -> Size {
+  if @cells.count(cell => cell.equals_no_case_ascii(name)) > 1 {
+    fail bad_line(@line, "two columns are called \"{name}\"")
+  }
+
+  @cells.find_where(cell => cell.equals_no_case_ascii(name))
+    else fail bad_line(@line, "no column is called \"{name}\"")
+}

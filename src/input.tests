@@ -1,0 +1,79 @@
+const three = "strategy,style\nx,Carry\ny,Trend\nz,carry\n"
+
+fn roster_problem(text: Str) -> Text {
+  _ = read_roster(text) catch e { return e.message }
+  "none"
+}
+
+fn scores_problem(text: Str) -> Text {
+  _ = read_scores(text, read_roster(three)) catch e { return e.message }
+  "none"
+}
+
+test "styles are matched whatever their case" {
+  expect read_roster(three) == Roster {
+    strategies: [
+      Entry { name: "x", style: 0 },
+      Entry { name: "y", style: 1 },
+      Entry { name: "z", style: 0 },
+    ],
+    styles: ["Carry", "Trend"],
+  }
+}
+
+test "a spreadsheet's export is read" {
+  roster = read_roster("\u{feff}Style,Owner,Strategy\r\n Trend ,Ann,\"fast, slow\"\r\n,,\r\n")
+  expect roster
+    == Roster { strategies: [Entry { name: "fast, slow", style: 0 }], styles: ["Trend"] }
+}
+
+table BadRoster | text: Str                      | problem: Str {
+  empty         | ""                             | "it's empty"
+  only_header   | "strategy,style\n"             | "it lists no strategies"
+  no_header     | "x,Carry\n"                    | "line 1: no column is called \"strategy\""
+  two_columns   | "strategy,style,Style\n"       | "line 1: two columns are called \"style\""
+  no_name       | "strategy,style\n,Carry\n"     | "line 2: the strategy has no name"
+  no_style      | "strategy,style\nx, \n"        | "line 2: \"x\" has no style"
+  twice         | "strategy,style\nx,a\n\nx,b\n" | "line 4: \"x\" is listed twice"
+  short_row     | "strategy,style\nx\n"          | "line 2: expected 2 cells, but found 1"
+}
+
+test "a bad list of strategies is refused" {
+  bad = each(BadRoster.all)
+  expect roster_problem(bad.text) == bad.problem
+}
+
+test "pairs come in any order, and may be repeated" {
+  text = "a,b,similarity\nz,x,-0.25\nx,x,1\nx,y,0.5\ny,z,1e-2\ny,x,.50\n"
+  scores = read_scores(text, read_roster(three))
+  expect scores.between(0, 1) == 0.5
+    and scores.between(0, 2) == -0.25
+    and scores.between(1, 2) == 0.01
+}
+
+test "float noise isn't a disagreement" {
+  text = "a,b,similarity\nx,y,0.1000000000004999\ny,x,0.1000000000005001\nx,z,0\ny,z,0\n"
+  expect read_scores(text, read_roster(three)).between(0, 1) == 0.100000000001
+}
+
+table BadPairs | rows: Str                     | problem: Str {
+  missing      | "x,y,1\ny,z,1"                | "there's no score for \"x\" and \"z\""
+  unknown      | "x,w,1"                       | "line 2: \"w\" isn't in the list of strategies"
+  conflict     | "x,y,0.5\ny,x,0.500000000002" | "line 3: \"y\" and \"x\" already have a different score"
+  blank        | "x,y,"                        | "line 2: \"\" isn't a number from -1000000 to 1000000"
+  nan          | "x,y,NaN"                     | "line 2: \"NaN\" isn't a number from -1000000 to 1000000"
+  huge         | "x,y,1000000.1"               | "line 2: \"1000000.1\" isn't a number from -1000000 to 1000000"
+}
+
+test "no score is made up" {
+  bad = each(BadPairs.all)
+  expect scores_problem("a,b,similarity\n{bad.rows}") == bad.problem
+}
+
+test "every score reads back" (score: Score) { expect parse_score("{score}") == score }
+
+test "damaged scores never panic" (position: u8, new_char: Char) {
+  var chars = "a,b,similarity\nx,y,0.5\n\"x\",z,-1e3\ny,z,1\n".char_list()
+  chars[Int(position) % chars.size] = new_char
+  _ = scores_problem(chars.map(c => "{c}").join(""))
+}
