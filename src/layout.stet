@@ -4,27 +4,52 @@ import ./drawing { Drawing }
 import ./geometry { Point }
 import ./mesh { Mesh }
 import ./placement { Spot }
+import ./scores { Scores }
+import ./spread
 
 // A Point counts in hundredths of a pixel.
 pub type Pixels = Decimal(2)
 
 // The frame grows with the mesh, so that each strategy has about the same room for its name.
 const side_per_root_strategy = 190.0
+const frame_aspect = 0.7
 
-pub fn draw(mesh: Mesh) -> Drawing {
+// In pixels, from a strategy's center to a link that passes it, and to another strategy's center.
+const min_clearance = 9.0
+const min_distance = 30.0
+
+pub fn draw(mesh: Mesh, scores: Scores) -> Drawing {
   claim result.links == mesh.links
 
   side = side_per_root_strategy * F64(mesh.members.size).sqrt()
-  height = side * 0.75.sqrt()
-  frame = [vec2(side / 2.0, 0.0), vec2(side, height), vec2(0.0, height)]
+  height = side * frame_aspect
+  frame = [vec2(side / 2.0, 0.0), vec2(0.0, height), vec2(side, height)]
   spots = if mesh.members.size < 3 {
     List.filled_by(mesh.members.size, at => vec2(F64(at) * side, 0.0))
   } else {
-    placement.place(mesh, placement.outer_triangle(mesh), frame)
+    outer = placement.outer_triangle(mesh)
+    enlarged(mesh, spread.spread(mesh, scores, outer, placement.place(mesh, outer, frame)))
   }
 
   Drawing.of(mesh.links, spots.map(spot => point_at(spot)))
-    else panic("triangles of equal area are too thick for rounding to fold one")
+    else panic("no triangle is turned over, or thin enough for rounding to turn it")
+}
+
+// However well they're spread, deeply nested triangles need more room than the frame has.
+fn enlarged(mesh: Mesh, spots: [Spot]) -> List<Spot> {
+  var zoom = 1.0
+  for triangle in mesh.triangles {
+    (a, b, c) = (spots[triangle.a], spots[triangle.b], spots[triangle.c])
+    longest_side = max((a - b).length(), max((b - c).length(), (c - a).length()))
+    least_height = (b - a).cross(c - a).abs() / longest_side
+    zoom = max(zoom, min_clearance / least_height)
+  }
+
+  for at, spot in spots {
+    for other in spots[..at] { zoom = max(zoom, min_distance / (spot - other).length()) }
+  }
+
+  spots.map(spot => spot.scale(zoom))
 }
 
 fn point_at(spot: Spot) -> Point { Point { x: hundredths(spot.x), y: hundredths(spot.y) } }

@@ -39,7 +39,7 @@ fn run(options: Options) {
     fail refuse(options.scores, problem)
   }
 
-  svg = picture.svg(roster, layout.draw(mesh.build(scores)))
+  svg = picture.svg(roster, layout.draw(mesh.build(scores), scores))
   io.save_or_print(out, add => add(svg))
 }
 
