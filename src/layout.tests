@@ -1,9 +1,9 @@
 import ./mesh { build }
 import ./samples { Shape, SmallCount, sample_scores }
 
-fn sample_drawing(shape: Shape, count: Size, seed: u64 = 1) -> Drawing {
+fn sample_layout(shape: Shape, count: Size, seed: u64 = 1, label_width: F64 = 90.0) -> Layout {
   scores = sample_scores(shape, count, seed)
-  draw(build(scores), scores)
+  lay_out(build(scores), scores, List.filled(count, label_width))
 }
 
 fn distance_to_link(spot: Spot, from: Spot, to: Spot) -> F64 {
@@ -12,10 +12,17 @@ fn distance_to_link(spot: Spot, from: Spot, to: Spot) -> F64 {
 }
 
 // Dots have a radius of 7 pixels.
-fn expect_legible(drawing: Drawing) {
+fn expect_legible(layout: Layout) {
+  Layout { drawing, labels: areas } = layout
   spots = drawing.points.map(point => spot_at(point))
   for strategy, spot in spots {
     for other in spots[..strategy] { expect (spot - other).length() > 25.0 }
+    for area in areas {
+      expect (spot - area.center).abs().x > area.half.x + 6.9
+        or (spot - area.center).abs().y > area.half.y + 6.9
+    }
+
+    for area in areas[..strategy] { expect not area.overlaps(areas[strategy]) }
     for link in drawing.links {
       if strategy == link.low or strategy == link.high { continue }
       expect distance_to_link(spot, spots[link.low], spots[link.high]) > 7.0
@@ -24,13 +31,13 @@ fn expect_legible(drawing: Drawing) {
 }
 
 test "every mesh can be drawn" (shape: Shape, count: SmallCount, seed: u64) {
-  drawing = sample_drawing(shape, count, seed)
-  expect drawing.points.size == count
-  expect_legible(drawing)
+  layout = sample_layout(shape, count, seed)
+  expect layout.drawing.points.size == count
+  expect_legible(layout)
 }
 
-test "with a hundred strategies, no dot touches another or a passing link" {
-  drawing = sample_drawing(each(Shape.all), 100)
-  expect drawing.points.size == 100
-  expect_legible(drawing)
+test "with a hundred strategies, no dot or label covers another, and links clear the dots" {
+  layout = sample_layout(each(Shape.all), 100, label_width: each(90.0, 500.0))
+  expect layout.drawing.points.size == 100
+  expect_legible(layout)
 }

@@ -3,6 +3,7 @@ import cli
 import io
 import system
 import ./input { BadInput }
+import ./labels
 import ./layout
 import ./mesh
 import ./picture
@@ -39,7 +40,8 @@ fn run(options: Options) {
     fail refuse(options.scores, problem)
   }
 
-  svg = picture.svg(roster, layout.draw(mesh.build(scores), scores))
+  widths = roster.strategies.map(entry => labels.text_width(labels.shortened(entry.name)))
+  svg = picture.svg(roster, layout.lay_out(mesh.build(scores), scores, widths))
   io.save_or_print(out, add => add(svg))
 }
 

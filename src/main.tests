@@ -27,7 +27,7 @@ test "the picture is printed, or saved" with scenarios {
     svg = run_command("styles pairs").stdout
     expect svg.starts_with("<svg ") and svg.ends_with("</svg>\n")
     expect svg.count("<line ") == 9
-    expect svg.contains("Carry (2)")
+    expect svg.contains("Carry (2)") and svg.contains(">z</text>")
     expect run_command("styles pairs -o out.svg") == CommandResult {}
     expect read_file("out.svg") == svg
   })

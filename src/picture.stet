@@ -1,20 +1,20 @@
 // Writes the SVG: a heading, a legend of styles and the mesh.
 import markup
-import unicode
-import ./drawing { Drawing }
 import ./input { Roster, Style }
-import ./layout { Pixels, spot_at }
+import ./labels { dot_radius, shortened, text_width }
+import ./layout { Layout, Pixels }
 
 const margin = 40.0
 const min_width = 900.0
 const line_height = 22.0
-const dot_radius = 7.0
+const baseline_drop = 5.0  // from the middle of a line of text
 
 const stylesheet: Html = """
   <style>
     text \{ font-family: Helvetica, Arial, sans-serif; font-size: 14px; fill: #1f2430 }
     .title \{ font-size: 28px; font-weight: bold }
     .link \{ stroke: #b9bfca; stroke-width: 1 }
+    .name \{ text-anchor: middle; stroke: #fff; stroke-width: 3; stroke-linejoin: round; paint-order: stroke }
     circle \{ stroke: #fff; stroke-width: 1.5 }
   </style>
   """
@@ -22,12 +22,12 @@ const stylesheet: Html = """
 // The picture so far. It's filled in from the top, and `y` is where the next part goes.
 type Page { width: F64, y: F64, parts: List<Html> }
 
-pub fn svg(roster: Roster, drawing: Drawing) -> Text {
-  mesh_width = drawing.points.map(point => spot_at(point).x).max() else 0.0
-  var page = Page { width: max(min_width, mesh_width + 6.0 * margin), y: margin, parts: [] }
+pub fn svg(roster: Roster, layout: Layout) -> Text {
+  mesh_width = 2.0 * layout.bounds().half.x
+  var page = Page { width: max(min_width, mesh_width + 2.0 * margin), y: margin, parts: [] }
   page.add_line("title", "Strategy similarity mesh")
   page.add_legend(roster)
-  page.add_mesh(roster, drawing, (page.width - mesh_width) / 2.0)
+  page.add_mesh(roster, layout)
 
   (width, height) = (page.width.ceil(), (page.y + margin).ceil())
   document: Html = """
@@ -62,9 +62,12 @@ fn Page.add_legend(edit self, roster: Roster) {
   }
 }
 
-fn Page.add_mesh(edit self, roster: Roster, drawing: Drawing, left: F64) {
-  @y += margin
-  @parts.push("<g transform='translate({px(left)} {px(@y)})'>\n")
+fn Page.add_mesh(edit self, roster: Roster, layout: Layout) {
+  drawing = layout.drawing
+  bounds = layout.bounds()
+  @y += line_height
+  (left, top) = (@width / 2.0 - bounds.center.x, @y + bounds.half.y - bounds.center.y)
+  @parts.push("<g transform='translate({px(left)} {px(top)})'>\n")
   for link in drawing.links {
     (from, to) = (drawing.points[link.low], drawing.points[link.high])
     @parts.push(
@@ -80,13 +83,20 @@ fn Page.add_mesh(edit self, roster: Roster, drawing: Drawing, left: F64) {
     )
   }
 
+  for strategy, entry in roster.strategies {
+    center = layout.labels[strategy].center
+    @parts.push(
+      "<text class='name' x='{px(center.x)}' y='{px(center.y + baseline_drop)}'>{shortened(entry.name)}</text>\n"
+    )
+  }
+
   @parts.push("</g>\n")
-  @y += drawing.points.map(point => spot_at(point).y).max() else 0.0
+  @y += 2.0 * bounds.half.y
 }
 
 // A dot of the style's color, to stand before text whose baseline is at y.
 fn swatch(style: Style, x: F64, y: F64) -> Html {
-  "<circle cx='{px(x + dot_radius)}' cy='{px(y - 5.0)}' r='{dot_radius}' fill='{color(style)}'/>"
+  "<circle cx='{px(x + dot_radius)}' cy='{px(y - baseline_drop)}' r='{dot_radius}' fill='{color(style)}'/>"
 }
 
 const palette: List<Text> = [
@@ -99,9 +109,6 @@ fn color(style: Style) -> Text {
   palette.get(style)
     else "hsl({(F64(style) * 137.508 % 360.0).to_fixed(3)}, 70%, {32 + style % 3 * 18}%)"
 }
-
-// An SVG can't measure its text, so this allows for a little more than an average letter.
-fn text_width(text: Str) -> F64 { 7.6 * F64(unicode.display_width(text)) }
 
 fn px(pixels: F64) -> Text { pixels.to_fixed(1) }
 

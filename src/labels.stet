@@ -1,0 +1,102 @@
+// Finds a place for each strategy's name beside its dot.
+import unicode
+import vectors { vec2 }
+import ./placement { Spot }
+import ./scores { Pair }
+
+pub const dot_radius = 7.0
+const label_height = 16.0
+const max_letters = 40
+
+// An SVG can't measure its text, so this errs on the wide side for a sans-serif font of 14 pixels.
+pub fn text_width(text: Str) -> F64 {
+  text.char_list().sum(c => match c {
+    'i' | 'j' | 'l' | 'f' | 't' | 'r' | 'I' | ' ' | '.' | ',' | '-' | '(' | ')' => 4.8
+    'm' | 'w' | 'M' | 'W' | '%' | '@' | '…' => 13.5
+    'A'..='Z' | '&' => 10.5
+    else => 8.2 * F64(unicode.char_width(c))
+  })
+}
+
+// A long name loses its middle, since variants of one strategy tend to differ at the end.
+pub fn shortened(name: Str) -> Text {
+  letters = unicode.graphemes(name).list()
+  if letters.size <= max_letters { return name }
+  "{letters.first_items(max_letters / 2).join("")}…{letters.last_items(max_letters / 2 - 1).join("")}"
+}
+
+pub data Rectangle { center: Spot, half: Spot }
+
+pub fn Rectangle.overlaps(self, other: Rectangle) -> Bool {
+  gap = (@center - other.center).abs() - @half - other.half
+  gap.x < 0.0 and gap.y < 0.0
+}
+
+fn Rectangle.is_crossed_by(self, from: Spot, to: Spot) -> Bool {
+  along = to - from
+  @overlaps(Rectangle { center: from.mix(to, 0.5), half: along.abs().scale(0.5) })
+    and along.cross(@center - from).abs() < along.perpendicular().abs().dot(@half)
+}
+
+// A place for a label, and how much it would get in the way of the links and other dots.
+data Choice { area: Rectangle, clutter: Int }
+
+// Right, left, above, below, and then the diagonals.
+const directions = [
+  (1.0, 0.0),
+  (-1.0, 0.0),
+  (0.0, -1.0),
+  (0.0, 1.0),
+  (1.0, -1.0),
+  (-1.0, -1.0),
+  (1.0, 1.0),
+  (-1.0, 1.0),
+]
+
+// A label this near to another dot could be taken for that dot's.
+const confusing_distance = 20.0
+const links_per_confusing_dot = 6
+const passes = 4
+
+// Returns none if it finds no way to keep every label off the other labels and the dots.
+pub fn arrange(spots: [Spot], links: [Pair], widths: [F64]) -> List<Rectangle>? {
+  choices = List.filled_by(spots.size, at => choices_for(at, widths[at], spots, links))
+  var labels = List<Rectangle>()
+  for options in choices { labels.push((try options.first()).area) }
+
+  for _ in 0..passes {
+    for at, options in choices {
+      labels[at] = (try options.min_by(option => collisions(option.area, at, labels))).area
+    }
+
+    if every at in 0..labels.size { collisions(labels[at], at, labels) == 0 } { return labels }
+  }
+
+  none
+}
+
+fn collisions(area: Rectangle, owner: Size, labels: [Rectangle]) -> Int {
+  labels[..owner].count(label => label.overlaps(area))
+    + labels[owner + 1..].count(label => label.overlaps(area))
+}
+
+// The places around a dot that cover no dot, least cluttered first.
+fn choices_for(owner: Size, width: F64, spots: [Spot], links: [Pair]) -> List<Choice> {
+  half = vec2(width, label_height).scale(0.5)
+  var choices = List<Choice>()
+  for (x, y) in directions {
+    gap = if x == 0.0 or y == 0.0 { dot_radius + 3.0 } else { dot_radius + 0.5 }
+    area = Rectangle { center: spots[owner] + vec2(x * (half.x + gap), y * (half.y + gap)), half }
+    if spots.any(spot => area.overlaps(square(spot, dot_radius))) { continue }
+
+    near_dots = spots.count(spot => area.overlaps(square(spot, confusing_distance)))
+    covered = links.count(link => area.is_crossed_by(spots[link.low], spots[link.high]))
+    choices.push(Choice { area, clutter: covered + links_per_confusing_dot * near_dots })
+  }
+
+  choices.sorted_by(choice => choice.clutter)
+}
+
+pub fn square(center: Spot, radius: F64) -> Rectangle {
+  Rectangle { center, half: vec2(radius, radius) }
+}
