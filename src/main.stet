@@ -1,18 +1,21 @@
-// mesh STRATEGIES SCORES [--out FILE]
+// mesh STRATEGIES SCORES [--out FILE] [--strong SCORE]
 import cli
 import io
 import system
-import ./input { BadInput }
+import ./findings
+import ./input { BadInput, Roster }
 import ./labels
 import ./layout
 import ./mesh
-import ./picture
+import ./picture { Report }
+import ./scores { Score, Scores }
 
 // Draws the strongest similarities among trading strategies as a mesh of triangles, in SVG.
 data Options {
   strategies: cli.File,  // a CSV file with the columns strategy and style
   scores: cli.File,      // a CSV file with the columns a, b and similarity
   out: cli.File?,        // save the picture here, in place of printing it
+  strong: Score = 0.7,   // the least score that counts as strong
 }
 
 Options is cli.Cli {
@@ -23,6 +26,14 @@ data Failure { exit_code: u8, message: Text }
 
 fn refuse(file: cli.File, problem: BadInput) -> Failure {
   Failure { exit_code: 1, message: "{file.text()}: {problem.message}" }
+}
+
+fn analyze(take roster: Roster, take scores: Scores, strong: Score) -> Report {
+  built = mesh.build(scores)
+  widths = roster.strategies.map(entry => labels.text_width(labels.shortened(entry.name)))
+  laid_out = layout.lay_out(built, scores, widths)
+  found = findings.find(scores, built.links, strong)
+  Report { roster, scores, findings: found, layout: laid_out }
 }
 
 fn run(options: Options) {
@@ -40,8 +51,7 @@ fn run(options: Options) {
     fail refuse(options.scores, problem)
   }
 
-  widths = roster.strategies.map(entry => labels.text_width(labels.shortened(entry.name)))
-  svg = picture.svg(roster, layout.lay_out(mesh.build(scores), scores, widths))
+  svg = picture.svg(analyze(roster, scores, options.strong))
   io.save_or_print(out, add => add(svg))
 }
 

@@ -60,3 +60,29 @@ test "an input is never overwritten" with scenarios {
     expect read_file("styles") == strategies and read_file("pairs") == pairs
   })
 }
+
+// Returns the texts in each row of one of the picture's lists.
+fn listed(svg: Str, list: Str) -> List<Text> {
+  (_, some(rest)) = svg.cut_text("{list}-list'>") else panic("the list is there")
+  (body, _) = rest.cut_text("\n</g>")
+  body.trim().lines().map(row => {
+    row.split('<')
+      .filter_map(part => if part.starts_with("text ") { part.cut('>').1 } else { none })
+      .join(" ")
+  })
+}
+
+test "strong similarities are listed if they're omitted, or link different styles" with scenarios {
+  with_tool(() => {
+    svg = run_command("styles pairs").stdout
+    expect svg.contains(
+      "5 strategies and 9 links. Strong similarities, of 0.7 or more: 9 linked, 1 omitted."
+    )
+    expect listed(svg, "omitted") == ["0.700 y z"]
+
+    stricter = run_command("styles pairs --strong 0.85").stdout
+    expect listed(stricter, "omitted") == []
+    expect listed(stricter, "mixed") == ["0.900 v x", "0.900 w x", "0.850 v y", "0.850 w y"]
+    expect run_command("styles pairs --strong high").exit_code == 2
+  })
+}

@@ -1,18 +1,24 @@
-// Writes the SVG: a heading, a legend of styles and the mesh.
+// Writes the SVG: a heading, a legend of styles, the mesh, and lists of strong similarities.
 import markup
+import ./findings { Findings }
 import ./input { Roster, Style }
 import ./labels { dot_radius, shortened, text_width }
 import ./layout { Layout, Pixels }
+import ./scores { Pair, Score, Scores }
 
 const margin = 40.0
 const min_width = 900.0
 const line_height = 22.0
 const baseline_drop = 5.0  // from the middle of a line of text
+const tag_indent = 2.0 * dot_radius + 4.0
 
 const stylesheet: Html = """
   <style>
     text \{ font-family: Helvetica, Arial, sans-serif; font-size: 14px; fill: #1f2430 }
     .title \{ font-size: 28px; font-weight: bold }
+    .heading \{ font-size: 19px; font-weight: bold }
+    .note, .score \{ fill: #596173 }
+    .score.mixed \{ fill: #b3125f; font-weight: bold }
     .link \{ stroke: #b9bfca; stroke-width: 1 }
     .name \{ text-anchor: middle; stroke: #fff; stroke-width: 3; stroke-linejoin: round; paint-order: stroke }
     circle \{ stroke: #fff; stroke-width: 1.5 }
@@ -22,12 +28,41 @@ const stylesheet: Html = """
 // The picture so far. It's filled in from the top, and `y` is where the next part goes.
 type Page { width: F64, y: F64, parts: List<Html> }
 
-pub fn svg(roster: Roster, layout: Layout) -> Text {
-  mesh_width = 2.0 * layout.bounds().half.x
-  var page = Page { width: max(min_width, mesh_width + 2.0 * margin), y: margin, parts: [] }
+// All that the picture shows.
+pub data Report { roster: Roster, scores: Scores, findings: Findings, layout: Layout }
+
+fn Report.mixes_styles(self, pair: Pair) -> Bool {
+  @roster.strategies[pair.low].style != @roster.strategies[pair.high].style
+}
+
+// Three decimal places, or as many as the threshold has.
+fn Report.score_text(self, pair: Pair) -> Text {
+  (_, decimals) = plain(@findings.threshold).cut('.')
+  F64(@scores.of_pair(pair)).to_fixed(max(3, decimals?.size else 0))
+}
+
+fn plain(score: Score) -> Text { score.text().without_trailing_zeros() }
+
+pub fn svg(report: Report) -> Text {
+  Report { roster, findings, layout, .. } = report
+  mixed = findings.linked.filter(pair => report.mixes_styles(pair))
+  columns = Columns(report, mixed + findings.omitted)
+  content_width = max(2.0 * layout.bounds().half.x, columns.width())
+  var page = Page { width: max(min_width, content_width + 2.0 * margin), y: margin, parts: [] }
+
   page.add_line("title", "Strategy similarity mesh")
+  page.y += 6.0
+  page.add_line("note", summary(report))
   page.add_legend(roster)
   page.add_mesh(roster, layout)
+  page.add_list("mixed", "Strong links between different styles", report, mixed, columns)
+  page.add_list(
+    "omitted",
+    "Strong similarities that the mesh omits",
+    report,
+    findings.omitted,
+    columns,
+  )
 
   (width, height) = (page.width.ceil(), (page.y + margin).ceil())
   document: Html = """
@@ -40,6 +75,14 @@ pub fn svg(roster: Roster, layout: Layout) -> Text {
   document.xml()
 }
 
+fn summary(report: Report) -> Text {
+  strategies = report.roster.strategies.size.with_noun("strategy", "strategies")
+  links = report.layout.drawing.links.size.with_noun("link", "links")
+  Findings { threshold, linked, omitted } = report.findings
+  "{strategies} and {links}. Strong similarities, of {plain(threshold)} or more: "
+    + "{linked.size} linked, {omitted.size} omitted."
+}
+
 fn Page.add_line(edit self, class: Str, text: Str) {
   @y += line_height
   @parts.push("<text class='{class}' x='{margin}' y='{px(@y)}'>{text}</text>\n")
@@ -50,14 +93,13 @@ fn Page.add_legend(edit self, roster: Roster) {
   @y += 1.5 * line_height
   for style, name in roster.styles {
     label = "{name} ({roster.strategies.count(entry => entry.style == style)})"
-    width = 3.0 * dot_radius + text_width(label)
+    width = tag_width(label)
     if x > margin and x + width > @width - margin {
       x = margin
       @y += line_height
     }
 
-    @parts.push(swatch(style, x, @y))
-    @parts.push("<text x='{px(x + 3.0 * dot_radius)}' y='{px(@y)}'>{label}</text>\n")
+    @parts.push(tag(style, label, x, @y))
     x += width + line_height
   }
 }
@@ -94,10 +136,66 @@ fn Page.add_mesh(edit self, roster: Roster, layout: Layout) {
   @y += 2.0 * bounds.half.y
 }
 
-// A dot of the style's color, to stand before text whose baseline is at y.
-fn swatch(style: Style, x: F64, y: F64) -> Html {
-  "<circle cx='{px(x + dot_radius)}' cy='{px(y - baseline_drop)}' r='{dot_radius}' fill='{color(style)}'/>"
+// The widths of a list's cells. Both lists share them, so that they line up.
+data Columns { score: F64, name: F64 }
+
+fn Columns.new(report: Report, pairs: [Pair]) -> Columns {
+  var columns = Columns { score: 0.0, name: 0.0 }
+  for pair in pairs {
+    columns.score = max(columns.score, text_width(report.score_text(pair)) + 10.0)
+    for strategy in [pair.low, pair.high] {
+      columns.name = max(columns.name, tag_width(report.roster.strategies[strategy].name) + 6.0)
+    }
+  }
+
+  columns
 }
+
+fn Columns.width(self) -> F64 { @score + 2.0 * @name + line_height }
+
+// Lists every pair, down each of as many columns as fit across the page.
+fn Page.add_list(
+  edit self,
+  id: Str,
+  heading: Str,
+  report: Report,
+  pairs: [Pair],
+  columns: Columns,
+) {
+  @y += margin
+  @add_line("heading", "{heading} ({pairs.size})")
+  @y += 6.0
+  if pairs.is_empty() { @add_line("note", "None.") }
+
+  across =
+    ((@width - 2.0 * margin) / columns.width()).floor().to_int() else panic("widths are finite")
+  down = pairs.size.ceil_div(max(across, 1))
+  var rows = List<Html>()
+  for at, pair in pairs {
+    x = margin + F64(at / down) * columns.width()
+    rows.push(row(report, pair, columns, x, @y + F64(at % down + 1) * line_height))
+  }
+
+  @parts.push("<g class='{id}-list'>\n{rows}</g>\n")
+  @y += F64(down) * line_height
+}
+
+fn row(report: Report, pair: Pair, columns: Columns, x: F64, y: F64) -> Html {
+  (low, high) = (report.roster.strategies[pair.low], report.roster.strategies[pair.high])
+  class = if report.mixes_styles(pair) { "score mixed" } else { "score" }
+  score: Html = "<text class='{class}' x='{px(x)}' y='{px(y)}'>{report.score_text(pair)}</text>"
+  first = tag(low.style, low.name, x + columns.score, y)
+  second = tag(high.style, high.name, x + columns.score + columns.name, y)
+  "<g>{score}{first}{second}</g>\n"
+}
+
+// A dot of the style's color, and then text whose baseline is at y.
+fn tag(style: Style, text: Str, x: F64, y: F64) -> Html {
+  dot: Html = "<circle cx='{px(x + dot_radius)}' cy='{px(y - baseline_drop)}' r='{dot_radius}' fill='{color(style)}'/>"
+  "{dot}<text x='{px(x + tag_indent)}' y='{px(y)}'>{text}</text>"
+}
+
+fn tag_width(text: Str) -> F64 { tag_indent + text_width(text) }
 
 const palette: List<Text> = [
   "#1f6fc4", "#e8820c", "#1e9e55", "#d62f3a", "#8a52c7",
