@@ -33,7 +33,7 @@ fn analyze(take roster: Roster, take scores: Scores, strong: Score) -> Report {
   widths = roster.strategies.map(entry => labels.text_width(labels.shortened(entry.name)))
   laid_out = layout.lay_out(built, scores, widths)
   found = findings.find(scores, built.links, strong)
-  Report { roster, scores, findings: found, layout: laid_out }
+  Report { roster, scores, triangles: built.triangles, findings: found, layout: laid_out }
 }
 
 fn run(options: Options) {

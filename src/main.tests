@@ -22,11 +22,16 @@ fn with_tool(scene: fn()) {
   scenarios.run(main, autostart: false, files: [("styles", strategies), ("pairs", pairs)], scene)
 }
 
+fn mesh_part(svg: Str) -> Str {
+  (_, some(rest)) = svg.cut_text("<g class='mesh'") else panic("the mesh is there")
+  rest.cut_text("</g>").0
+}
+
 test "the picture is printed, or saved" with scenarios {
   with_tool(() => {
     svg = run_command("styles pairs").stdout
     expect svg.starts_with("<svg ") and svg.ends_with("</svg>\n")
-    expect svg.count("<line ") == 9
+    expect mesh_part(svg).count("<line ") == 9
     expect svg.contains("Carry (2)") and svg.contains(">z</text>")
     expect run_command("styles pairs -o out.svg") == CommandResult {}
     expect read_file("out.svg") == svg
@@ -84,5 +89,17 @@ test "strong similarities are listed if they're omitted, or link different style
     expect listed(stricter, "omitted") == []
     expect listed(stricter, "mixed") == ["0.900 v x", "0.900 w x", "0.850 v y", "0.850 w y"]
     expect run_command("styles pairs --strong high").exit_code == 2
+  })
+}
+
+test "strong links and triangles stand out, most of all between styles" with scenarios {
+  with_tool(() => {
+    strict = Text(mesh_part(run_command("styles pairs --strong 0.85").stdout))
+    expect ["weak", "strong", "mixed"].map(class => strict.count("<line class='{class}'"))
+      == [4, 1, 4]
+
+    // Every link is strong, so all six triangles are shaded but the outer one.
+    expect run_command("styles pairs").stdout.count("<polygon class='mixed'") == 5
+    expect run_command("styles pairs --strong 0.9").stdout.count("<polygon") == 0
   })
 }

@@ -1,9 +1,11 @@
 // Writes the SVG: a heading, a legend of styles, the mesh, and lists of strong similarities.
 import markup
 import ./findings { Findings }
+import ./geometry { turn }
 import ./input { Roster, Style }
 import ./labels { dot_radius, shortened, text_width }
 import ./layout { Layout, Pixels }
+import ./mesh { Triangle }
 import ./scores { Pair, Score, Scores }
 
 const margin = 40.0
@@ -19,7 +21,11 @@ const stylesheet: Html = """
     .heading \{ font-size: 19px; font-weight: bold }
     .note, .score \{ fill: #596173 }
     .score.mixed \{ fill: #b3125f; font-weight: bold }
-    .link \{ stroke: #b9bfca; stroke-width: 1 }
+    line.weak \{ stroke: #c9ced7; stroke-width: 0.8 }
+    line.strong \{ stroke: #667085; stroke-width: 1.3 }
+    line.mixed \{ stroke: #c4186b; stroke-width: 1.7 }
+    polygon.strong \{ fill: #e9edf3 }
+    polygon.mixed \{ fill: #fce6f0 }
     .name \{ text-anchor: middle; stroke: #fff; stroke-width: 3; stroke-linejoin: round; paint-order: stroke }
     circle \{ stroke: #fff; stroke-width: 1.5 }
   </style>
@@ -29,10 +35,28 @@ const stylesheet: Html = """
 type Page { width: F64, y: F64, parts: List<Html> }
 
 // All that the picture shows.
-pub data Report { roster: Roster, scores: Scores, findings: Findings, layout: Layout }
+pub data Report {
+  roster: Roster,
+  scores: Scores,
+  triangles: List<Triangle>,
+  findings: Findings,
+  layout: Layout,
+}
 
 fn Report.mixes_styles(self, pair: Pair) -> Bool {
   @roster.strategies[pair.low].style != @roster.strategies[pair.high].style
+}
+
+// How loudly a link or a triangle is drawn. Louder links are drawn over quieter ones.
+table Emphasis | caption: Str {
+  weak         | "Weaker link"
+  strong       | "Strong link within a style"
+  mixed        | "Strong link between styles"
+}
+
+fn Report.emphasis(self, link: Pair) -> Emphasis {
+  if @scores.of_pair(link) < @findings.threshold { return :weak }
+  if @mixes_styles(link) { :mixed } else { :strong }
 }
 
 // Three decimal places, or as many as the threshold has.
@@ -54,7 +78,8 @@ pub fn svg(report: Report) -> Text {
   page.y += 6.0
   page.add_line("note", summary(report))
   page.add_legend(roster)
-  page.add_mesh(roster, layout)
+  page.add_key()
+  page.add_mesh(report)
   page.add_list("mixed", "Strong links between different styles", report, mixed, columns)
   page.add_list(
     "omitted",
@@ -104,36 +129,82 @@ fn Page.add_legend(edit self, roster: Roster) {
   }
 }
 
-fn Page.add_mesh(edit self, roster: Roster, layout: Layout) {
-  drawing = layout.drawing
-  bounds = layout.bounds()
+fn Page.add_key(edit self) {
+  var x = margin
+  @y += line_height + 4.0
+  for emphasis in Emphasis.all {
+    y = px(@y - baseline_drop)
+    @parts.push(
+      "<line class='{emphasis.name}' x1='{px(x)}' y1='{y}' x2='{px(x + 28.0)}' y2='{y}'/>"
+    )
+    @parts.push("<text x='{px(x + 36.0)}' y='{px(@y)}'>{emphasis.caption}</text>\n")
+    x += 36.0 + text_width(emphasis.caption) + line_height
+  }
+
+  @add_line("note", "A triangle is shaded if all three of its links are strong.")
+}
+
+fn Page.add_mesh(edit self, report: Report) {
+  bounds = report.layout.bounds()
   @y += line_height
   (left, top) = (@width / 2.0 - bounds.center.x, @y + bounds.half.y - bounds.center.y)
-  @parts.push("<g transform='translate({px(left)} {px(top)})'>\n")
-  for link in drawing.links {
-    (from, to) = (drawing.points[link.low], drawing.points[link.high])
-    @parts.push(
-      "<line class='link' x1='{exact(from.x)}' y1='{exact(from.y)}' x2='{exact(to.x)}' y2='{exact(to.y)}'/>\n"
-    )
-  }
-
-  for strategy, entry in roster.strategies {
-    point = drawing.points[strategy]
-    title: Html = "<title>{entry.name} ({roster.styles[entry.style]})</title>"
-    @parts.push(
-      "<circle cx='{exact(point.x)}' cy='{exact(point.y)}' r='{dot_radius}' fill='{color(entry.style)}'>{title}</circle>\n"
-    )
-  }
-
-  for strategy, entry in roster.strategies {
-    center = layout.labels[strategy].center
-    @parts.push(
-      "<text class='name' x='{px(center.x)}' y='{px(center.y + baseline_drop)}'>{shortened(entry.name)}</text>\n"
-    )
-  }
-
-  @parts.push("</g>\n")
+  layers = shading(report) + lines(report) + dots(report) + names(report)
+  @parts.push("<g class='mesh' transform='translate({px(left)} {px(top)})'>\n{layers}</g>\n")
   @y += 2.0 * bounds.half.y
+}
+
+fn shading(report: Report) -> List<Html> {
+  points = report.layout.drawing.points
+  var shapes = List<Html>()
+  for triangle in report.triangles {
+    sides = triangle.sides().map(side => report.emphasis(side))
+
+    // The outer triangle is the one that appears turned over. Shading it would shade everything.
+    is_outer = turn(points[triangle.a], points[triangle.b], points[triangle.c]) < 0
+    if is_outer or sides.has(:weak) { continue }
+    emphasis: Emphasis = if sides.has(:mixed) { :mixed } else { :strong }
+    corners = triangle.corners().map(at => "{exact(points[at].x)},{exact(points[at].y)}").join(" ")
+    shapes.push("<polygon class='{emphasis.name}' points='{corners}'/>\n")
+  }
+
+  shapes
+}
+
+fn lines(report: Report) -> List<Html> {
+  drawing = report.layout.drawing
+  drawing.links.sorted_by(link => Int(report.emphasis(link))).map(link => line(report, link))
+}
+
+fn line(report: Report, link: Pair) -> Html {
+  (from, to) = (report.layout.drawing.points[link.low], report.layout.drawing.points[link.high])
+  (x1, y1, x2, y2) = (exact(from.x), exact(from.y), exact(to.x), exact(to.y))
+  (low, high) = (report.roster.strategies[link.low], report.roster.strategies[link.high])
+  title: Html = "<title>{low.name} and {high.name}: {report.score_text(link)}</title>"
+  class = report.emphasis(link).name
+  "<line class='{class}' x1='{x1}' y1='{y1}' x2='{x2}' y2='{y2}'>{title}</line>\n"
+}
+
+fn dots(report: Report) -> List<Html> {
+  var shapes = List<Html>()
+  for strategy, entry in report.roster.strategies {
+    point = report.layout.drawing.points[strategy]
+    (x, y, fill) = (exact(point.x), exact(point.y), color(entry.style))
+    title: Html = "<title>{entry.name} ({report.roster.styles[entry.style]})</title>"
+    shapes.push("<circle cx='{x}' cy='{y}' r='{dot_radius}' fill='{fill}'>{title}</circle>\n")
+  }
+
+  shapes
+}
+
+fn names(report: Report) -> List<Html> {
+  var texts = List<Html>()
+  for strategy, entry in report.roster.strategies {
+    center = report.layout.labels[strategy].center
+    (x, y) = (px(center.x), px(center.y + baseline_drop))
+    texts.push("<text class='name' x='{x}' y='{y}'>{shortened(entry.name)}</text>\n")
+  }
+
+  texts
 }
 
 // The widths of a list's cells. Both lists share them, so that they line up.
