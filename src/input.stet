@@ -41,15 +41,20 @@ pub fn read_roster(text: Str) -> Roster {
   roster
 }
 
+// Reads a row for each pair, or a matrix with names along its top and down its side.
 pub fn read_scores(text: Str, roster: Roster) -> Scores {
   claim if succeeds { result.count() == roster.strategies.size }
 
   rows = read_rows(text)
   [header, ..] = rows else fail BadInput { message: "it's empty" }
   var sheet = ScoreSheet(roster)
-  (a, b, similarity) = (header.column("a"), header.column("b"), header.column("similarity"))
-  for row in rows[1..] {
-    sheet.add(row.line, row.cells[a], row.cells[b], row.cells[similarity])
+  if sheet.is_matrix_header(header) {
+    for row in rows[1..] { sheet.add_matrix_row(header, row) }
+  } else {
+    (a, b, similarity) = (header.column("a"), header.column("b"), header.column("similarity"))
+    for row in rows[1..] {
+      sheet.add(row.line, row.cells[a], row.cells[b], row.cells[similarity])
+    }
   }
 
   Scores.of(roster.strategies.size, pair => {
@@ -76,6 +81,22 @@ fn ScoreSheet.new(roster: Roster) -> ScoreSheet {
 
 fn ScoreSheet.find(self, line: Int, name: Str) -> Strategy {
   @by_name.get(name) else fail bad_line(line, "\"{name}\" isn't in the list of strategies")
+}
+
+// A matrix with a misspelled name still counts as one, so that the message is about that name.
+fn ScoreSheet.is_matrix_header(self, header: Row) -> Bool {
+  names = header.cells[1..]
+  names.all(name => @by_name.has(name))
+    or (names.any(name => @by_name.has(name)) and not header.has_column("similarity"))
+}
+
+// A cell may be blank, since one half of a matrix gives every score.
+fn ScoreSheet.add_matrix_row(edit self, header: Row, row: Row) {
+  for column in 1..row.cells.size {
+    _ = @find(header.line, header.cells[column])
+    if row.cells[column].is_empty() { continue }
+    @add(row.line, row.cells[0], header.cells[column], row.cells[column])
+  }
 }
 
 fn ScoreSheet.add(edit self, line: Int, first: Str, second: Str, cell: Str) {
@@ -110,6 +131,8 @@ fn read_rows(text: Str) -> List<Row> {
 
   rows
 }
+
+fn Row.has_column(self, name: Str) -> Bool { @cells.any(cell => cell.equals_no_case_ascii(name)) }
 
 fn Row.column(self, name: Str) -> Size {
   if @cells.count(cell => cell.equals_no_case_ascii(name)) > 1 {

@@ -77,3 +77,25 @@ test "damaged scores never panic" (position: u8, new_char: Char) {
   chars[Int(position) % chars.size] = new_char
   _ = scores_problem(chars.map(c => "{c}").join(""))
 }
+
+test "a matrix, or either half of one, is read by its names" {
+  matrix = each(
+    ",x,y,z\nx,1,0.5,-0.25\ny,0.5,1,0.01\nz,-0.25,0.01,1\n",
+    "name,z,x,y\ny,0.01,0.5,\nx,-0.25,,\nz,,,\n",
+    ",x,y,z\nx,-,,\ny,0.5,-,\nz,-0.25,0.01,-\n",
+  )
+  scores = read_scores(matrix, read_roster(three))
+  expect [scores.between(0, 1), scores.between(0, 2), scores.between(1, 2)] == [0.5, -0.25, 0.01]
+}
+
+test "a matrix with a gap, a wrong name or halves that differ is refused" {
+  expect scores_problem(",x,y,z\nx,,1,1\n") == "there's no score for \"y\" and \"z\""
+  expect scores_problem(",x,y,w\nx,,1,1\n") == "line 1: \"w\" isn't in the list of strategies"
+  expect scores_problem(",x,y,z\nx,1,0.5,0\ny,0.6,1,0\n")
+    == "line 3: \"y\" and \"x\" already have a different score"
+}
+
+test "strategies can be named like the columns" {
+  roster = read_roster("strategy,style\na,Carry\nb,Carry\n")
+  expect read_scores(each("a,b,similarity\na,b,0.5", ",a,b\na,1,0.5"), roster).between(0, 1) == 0.5
+}

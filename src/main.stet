@@ -13,7 +13,7 @@ import ./scores { Score, Scores }
 // Draws the strongest similarities among trading strategies as a mesh of triangles, in SVG.
 data Options {
   strategies: cli.File,  // a CSV file with the columns strategy and style
-  scores: cli.File,      // a CSV file with the columns a, b and similarity
+  scores: cli.File,      // a CSV matrix of similarities, or the columns a, b and similarity
   out: cli.File?,        // save the picture here, in place of printing it
   strong: Score = 0.7,   // the least score that counts as strong
 }
