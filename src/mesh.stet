@@ -89,12 +89,21 @@ spec fn is_greatest(mesh: Mesh, scores: Scores, total: Total) -> Bool {
   }
 }
 
+// Whether one triangle has given way to the three around the hub, and the others have stayed.
+spec fn is_split(before: [Triangle], at: Size, hub: Strategy, after: [Triangle]) -> Bool {
+  Triangle { a, b, c } = before[at]
+  after.map(triangle => (triangle.a, triangle.b, triangle.c))
+    == before.map(triangle => (triangle.a, triangle.b, triangle.c)).with_item_at(at, (a, b, hub))
+      + [(b, c, hub), (c, a, hub)]
+}
+
 // This is the only function that changes a mesh.
 fn Mesh.insert_best(edit self, scores: Scores) -> Insertion {
   proved require every member in @members { member < scores.count() }
   claim is_available(old self, scores, result) and is_greatest(old self, scores, result.total)
   claim @members == old @members + [result.strategy]
   claim @links == old @links + spokes(result.strategy, (old @triangles)[result.at])
+  claim is_split(old @triangles, result.at, result.strategy, @triangles)
 
   best = @best_insertion(scores) else panic("a strategy remains, and there's a triangle for it")
   strategy = best.strategy
@@ -108,6 +117,12 @@ fn Mesh.insert_best(edit self, scores: Scores) -> Insertion {
 }
 
 fn spokes(hub: Strategy, rim: Triangle) -> [Pair; 3] {
+  claim every corner in [rim.a, rim.b, rim.c] {
+    any link in result {
+      link.low == min(hub, corner) and link.high == max(hub, corner)
+    }
+  }
+
   [Pair(hub, rim.a), Pair(hub, rim.b), Pair(hub, rim.c)]
 }
 
