@@ -103,3 +103,13 @@ test "strong links and triangles stand out, most of all between styles" with sce
     expect run_command("styles pairs --strong 0.9").stdout.count("<polygon") == 0
   })
 }
+
+test "the page widens for a long style" with scenarios {
+  with_tool(() => {
+    write_file("styles", "strategy,style\nx,{"n".repeat(200)}\n")
+    write_file("pairs", "a,b,similarity\n")
+    (_, some(rest)) =
+      run_command("styles pairs").stdout.cut_text("width=\"") else panic("it has a width")
+    expect rest.cut('"').0.to_int() is some(width) and width > 200 * 8
+  })
+}

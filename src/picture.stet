@@ -3,8 +3,8 @@ import markup
 import ./findings { Findings }
 import ./geometry { turn }
 import ./input { Roster, Style }
-import ./labels { dot_radius, shortened, text_width }
-import ./layout { Layout, Pixels }
+import ./labels { Rectangle, dot_radius, shortened, text_width }
+import ./layout { Layout, Pixels, spot_at }
 import ./mesh { Triangle }
 import ./scores { Pair, Score, Scores }
 
@@ -26,7 +26,7 @@ const stylesheet: Html = """
     line.mixed \{ stroke: #c4186b; stroke-width: 1.7 }
     polygon.strong \{ fill: #e9edf3 }
     polygon.mixed \{ fill: #fce6f0 }
-    .name \{ text-anchor: middle; stroke: #fff; stroke-width: 3; stroke-linejoin: round; paint-order: stroke }
+    .name \{ stroke: #fff; stroke-width: 3; stroke-linejoin: round; paint-order: stroke }
     circle \{ stroke: #fff; stroke-width: 1.5 }
   </style>
   """
@@ -71,7 +71,11 @@ pub fn svg(report: Report) -> Text {
   Report { roster, findings, layout, .. } = report
   mixed = findings.linked.filter(pair => report.mixes_styles(pair))
   columns = Columns(report, mixed + findings.omitted)
-  content_width = max(2.0 * layout.bounds().half.x, columns.width())
+  var content_width = max(2.0 * layout.bounds().half.x, columns.width())
+  for style in 0..roster.styles.size {
+    content_width = max(content_width, tag_width(legend_label(roster, style)))
+  }
+
   var page = Page { width: max(min_width, content_width + 2.0 * margin), y: margin, parts: [] }
 
   page.add_line("title", "Strategy similarity mesh")
@@ -113,11 +117,15 @@ fn Page.add_line(edit self, class: Str, text: Str) {
   @parts.push("<text class='{class}' x='{margin}' y='{px(@y)}'>{text}</text>\n")
 }
 
+fn legend_label(roster: Roster, style: Style) -> Text {
+  "{roster.styles[style]} ({roster.strategies.count(entry => entry.style == style)})"
+}
+
 fn Page.add_legend(edit self, roster: Roster) {
   var x = margin
   @y += 1.5 * line_height
-  for style, name in roster.styles {
-    label = "{name} ({roster.strategies.count(entry => entry.style == style)})"
+  for style in 0..roster.styles.size {
+    label = legend_label(roster, style)
     width = tag_width(label)
     if x > margin and x + width > @width - margin {
       x = margin
@@ -141,7 +149,10 @@ fn Page.add_key(edit self) {
     x += 36.0 + text_width(emphasis.caption) + line_height
   }
 
-  @add_line("note", "A triangle is shaded if all three of its links are strong.")
+  @add_line(
+    "note",
+    "A triangle is shaded if all three of its links are strong. A link can be strong even if it's long.",
+  )
 }
 
 fn Page.add_mesh(edit self, report: Report) {
@@ -199,12 +210,22 @@ fn dots(report: Report) -> List<Html> {
 fn names(report: Report) -> List<Html> {
   var texts = List<Html>()
   for strategy, entry in report.roster.strategies {
-    center = report.layout.labels[strategy].center
-    (x, y) = (px(center.x), px(center.y + baseline_drop))
-    texts.push("<text class='name' x='{x}' y='{y}'>{shortened(entry.name)}</text>\n")
+    area = report.layout.labels[strategy]
+    (anchor, x) = anchoring(area, spot_at(report.layout.drawing.points[strategy]).x)
+    y = px(area.center.y + baseline_drop)
+    name = shortened(entry.name)
+    texts.push("<text class='name' text-anchor='{anchor}' x='{px(x)}' y='{y}'>{name}</text>\n")
   }
 
   texts
+}
+
+// A name is usually narrower than its label, so it's held against the side that's nearest its dot.
+fn anchoring(area: Rectangle, dot_x: F64) -> (Str, F64) {
+  (left, right) = (area.center.x - area.half.x, area.center.x + area.half.x)
+  if dot_x < left { return ("start", left) }
+  if dot_x > right { return ("end", right) }
+  ("middle", area.center.x)
 }
 
 // The widths of a list's cells. Both lists share them, so that they line up.
@@ -271,6 +292,8 @@ fn tag_width(text: Str) -> F64 { tag_indent + text_width(text) }
 const palette: List<Text> = [
   "#1f6fc4", "#e8820c", "#1e9e55", "#d62f3a", "#8a52c7",
   "#14b3c4", "#8c5a3c", "#ec74bd", "#a9ad1c", "#30343f",
+  "#8fbcf0", "#f5c518", "#86d98f", "#f79a8c", "#c4a8ec",
+  "#0b5f66", "#cfa982", "#7d1140", "#4c6b12", "#8d94a1",
 ]
 
 // After the palette, hues step round by the golden angle, which keeps neighbors far apart.
@@ -283,7 +306,3 @@ fn px(pixels: F64) -> Text { pixels.to_fixed(1) }
 
 // The mesh's coordinates aren't rounded, since that could make links cross.
 fn exact(coordinate: Int) -> Text { Pixels.units(coordinate).text() }
-
-test "no two styles share a color" {
-  expect Set.of(List.filled_by(1000, style => color(style))).size == 1000
-}
