@@ -20,3 +20,18 @@
 6. No score is made up. One that's missing, unreadable or given two ways is refused.
 
 ## Other rules
+- One to three strategies are all linked to each other. A list with none is refused.
+- A tie goes to the strategy that's listed first, and the same files always give the same picture.
+- Any triangle may take an insertion, including the one that ends up as the picture's border.
+- A score is from -1,000,000 to 1,000,000 and is rounded to 12 decimal places, so that sums are exact.
+- A pair may be given twice if its scores differ by at most one in the last place, and the greater is
+  kept. Half of a matrix may be blank. A strategy's score with itself is ignored.
+- Cells are trimmed, and blank rows are skipped. Extra columns are ignored, except in a matrix.
+- A strategy's name has to match exactly in both files. Styles match whatever their case.
+- Twenty styles have hand-picked colors. Later ones get their own too, but may look like earlier ones.
+- In the mesh, a name of over 40 characters loses its middle. The lists and tooltips have all of it.
+- The lists are never cut short, and run strongest first. They show three decimal places, or as many
+  as `--strong` has.
+- The picture grows until no dot touches another dot or a passing link, and no names overlap, going
+  by an estimate of their widths. A name may lie over a link.
+- `--out` replaces its file all at once, and may not name an input.
