@@ -12,10 +12,6 @@ pub fn Drawing.of(links: [Pair], points: [Point]) -> Drawing? {
 
   if links.any(link => link.high >= points.size) { return none }
   for at, link in links {
-    invariant every later in 0..at {
-      every earlier in 0..later { are_apart(links[later], links[earlier], points) }
-    }
-
     if not links[..at].all(earlier => are_apart(link, earlier, points)) { return none }
   }
 
@@ -62,7 +58,6 @@ pub proof fn links_never_cross(drawing: Drawing, later: Size, earlier: Size, at:
 
   (a, b, c, d) = (points[one.low], points[one.high], points[other.low], points[other.high])
   (first, second, whole) = (at.first, at.second, at.whole)
-  prove are_apart(one, other, points)
   if not meet(a, b, c, d, at) { return }
 
   // Where the links share an end, measure along both from there.

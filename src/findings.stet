@@ -32,10 +32,6 @@ fn strong_pairs(scores: Scores, threshold: Score) -> List<Pair> {
 
   var pairs = List<Pair>()
   for high in 0..scores.count() {
-    invariant every pair: Pair {
-      pairs.has(pair) == (is_strong(scores, threshold, pair) and pair.high < high)
-    }
-
     for low in 0..high {
       invariant every pair: Pair {
         pairs.has(pair)

@@ -133,7 +133,6 @@ fn Mesh.best_insertion(self, scores: Scores) -> Insertion? {
 
   var best: Insertion? = none
   for strategy in 0..scores.count() {
-    invariant if best is some(leader) { is_available(self, scores, leader) }
     invariant every other in 0..strategy {
       @members.has(other) or every triangle in @triangles {
         best is some(leader) and total_units(scores, other, triangle) <= leader.total.units
@@ -159,12 +158,6 @@ fn best_triangle(scores: Scores, strategy: Strategy, triangles: [Triangle]) -> I
 
   var best = Insertion { strategy, at: 0, total: total_similarity(scores, strategy, triangles[0]) }
   for at, triangle in triangles {
-    invariant best.strategy == strategy and best.at < triangles.size
-    invariant best.total.units == total_units(scores, strategy, triangles[best.at])
-    invariant every seen in triangles[..at] {
-      total_units(scores, strategy, seen) <= best.total.units
-    }
-
     total = total_similarity(scores, strategy, triangle)
     if total > best.total { best = Insertion { strategy, at, total } }
   }

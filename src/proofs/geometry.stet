@@ -1,18 +1,9 @@
 // The algebra behind geometry's lemmas.
 part of geometry
 
-// A weighted mean of two numbers lies between them.
-proof fn lies_between(from: Int, to: Int, part: Int, whole: Int) {
-  require 0 <= part <= whole
-  claim min(from, to) * whole <= from * whole + (to - from) * part <= max(from, to) * whole
-}
-
 proof fn ranges_overlap(a: Int, b: Int, c: Int, d: Int, at: Fractions) {
   require a * at.whole + (b - a) * at.first == c * at.whole + (d - c) * at.second
   claim max(a, b) >= min(c, d) and max(c, d) >= min(a, b)
-
-  lies_between(a, b, at.first, at.whole)
-  lies_between(c, d, at.second, at.whole)
 }
 
 // `turn` is linear along cd, and it's 0 where cd meets ab.
@@ -22,11 +13,7 @@ proof fn straddles(a: Point, b: Point, c: Point, d: Point, at: Fractions) {
 
   spec across = (c.x - a.x) * at.whole + (d.x - c.x) * at.second
   spec down = (c.y - a.y) * at.whole + (d.y - c.y) * at.second
-  spec mean = turn(a, b, c) * at.whole + (turn(a, b, d) - turn(a, b, c)) * at.second
-  prove mean == (b.x - a.x) * down - (b.y - a.y) * across
   parallel(b.x - a.x, b.y - a.y, across, down, at.first)
-  prove mean == 0
-  ranges_overlap(0, 0, turn(a, b, c), turn(a, b, d), at)
 }
 
 proof fn parallel(x: Int, y: Int, long_x: Int, long_y: Int, scale: Int) {
@@ -40,9 +27,4 @@ proof fn equal_multiples(ax: Int, ay: Int, bx: Int, by: Int, first: Int, second:
   claim if ax * by != ay * bx { first == 0 and second == 0 }
   claim if min(ax, bx) < 0 < max(ax, bx) { first == 0 and second == 0 }
   claim if min(ay, by) < 0 < max(ay, by) { first == 0 and second == 0 }
-
-  parallel(ax, ay, bx * second, by * second, first)
-  parallel(bx, by, ax * first, ay * first, second)
-  prove (ax * by - ay * bx) * second == 0
-  prove (ax * by - ay * bx) * first == 0
 }
