@@ -24,8 +24,9 @@
 - A tie goes to the strategy that's listed first, and the same files always give the same picture.
 - Any triangle may take an insertion, including the one that ends up as the picture's border.
 - A score is from -1,000,000 to 1,000,000 and is rounded to 12 decimal places, so that sums are exact.
-- A pair may be given twice if its scores differ by at most one in the last place, and the greater is
-  kept. Half of a matrix may be blank. A strategy's score with itself is ignored.
+- A pair may be given more than once if no two of its scores differ by more than one in the last
+  place, and the greatest is kept. Half of a matrix may be blank. A strategy's score with itself is
+  ignored.
 - Cells are trimmed, and blank rows are skipped. Extra columns are ignored, except in a matrix.
 - A strategy's name has to match exactly in both files. Styles match whatever their case.
 - Twenty styles have hand-picked colors. Later ones get their own too, but may look like earlier ones.

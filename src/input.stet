@@ -58,7 +58,7 @@ pub fn read_scores(text: Str, roster: Roster) -> Scores {
   }
 
   Scores.of(roster.strategies.size, pair => {
-    sheet.given.get(pair) else {
+    sheet.given.get(pair)?.greatest else {
       (low, high) = (roster.strategies[pair.low].name, roster.strategies[pair.high].name)
       fail BadInput { message: "there's no score for \"{low}\" and \"{high}\"" }
     }
@@ -70,8 +70,11 @@ pub fn parse_score(text: Str) -> Score? {
   Score.of(try (Total.read(text) else Total.from_float(try text.to_float(), :half_even)))
 }
 
+// The least and the greatest of the scores that one pair has been given.
+data Span { least: Score, greatest: Score }
+
 // The scores that have been read so far.
-type ScoreSheet { by_name: Map<Text, Strategy>, given: Map<Pair, Score> }
+type ScoreSheet { by_name: Map<Text, Strategy>, given: Map<Pair, Span> }
 
 fn ScoreSheet.new(roster: Roster) -> ScoreSheet {
   var by_name = Map<Text, Strategy>()
@@ -106,12 +109,13 @@ fn ScoreSheet.add(edit self, line: Int, first: Str, second: Str, cell: Str) {
     parse_score(cell) else fail bad_line(line, "\"{cell}\" isn't a number from -1000000 to 1000000")
 
   // Two floats that differ only in their last bit can round to neighboring scores.
-  edit kept = @given.get_or_insert(Pair(a, b), score)
-  if (kept.units - score.units).abs() > 1 {
+  edit span = @given.get_or_insert(Pair(a, b), Span { least: score, greatest: score })
+  (least, greatest) = (min(span.least, score), max(span.greatest, score))
+  if greatest.units - least.units > 1 {
     fail bad_line(line, "\"{first}\" and \"{second}\" already have a different score")
   }
 
-  kept = max(kept, score)
+  span = Span { least, greatest }
 }
 
 data Row { line: Int, cells: List<Text> }

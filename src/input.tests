@@ -56,6 +56,24 @@ test "float noise isn't a disagreement" {
   expect read_scores(text, read_roster(three)).between(0, 1) == 0.100000000001
 }
 
+test "a score can't creep, a last place at a time" {
+  rows = "x,y,0.5\nx,y,0.500000000001\nx,y,0.500000000002\nx,y,0.500000000003\nx,z,0\ny,z,0"
+  expect scores_problem("a,b,similarity\n{rows}")
+    == "line 4: \"x\" and \"y\" already have a different score"
+}
+
+test "repeats are judged together, whatever their order" {
+  last_digits = [each(0..4), each(0..4), each(0..4), each(0..4)]
+  rows = last_digits.map(digit => "x,y,0.50000000000{digit}\n").join("")
+  text = "a,b,similarity\n{rows}x,z,0\ny,z,0\n"
+  [least, _, _, greatest] = last_digits.sorted() else panic("there are four")
+  if greatest - least > 1 {
+    expect scores_problem(text).ends_with("already have a different score")
+  } else {
+    expect read_scores(text, read_roster(three)).between(0, 1).units == 500_000_000_000 + greatest
+  }
+}
+
 table BadPairs | rows: Str                     | problem: Str {
   missing      | "x,y,1\ny,z,1"                | "there's no score for \"x\" and \"z\""
   unknown      | "x,w,1"                       | "line 2: \"w\" isn't in the list of strategies"
