@@ -24,6 +24,7 @@
 - A tie goes to the strategy that's listed first, and the same files always give the same picture.
 - Any triangle may take an insertion, including the one that ends up as the picture's border.
 - A score is from -1,000,000 to 1,000,000 and is rounded to 12 decimal places, so that sums are exact.
+  Halves round to the even digit, there and in the picture.
 - A pair may be given more than once if no two of its scores differ by more than one in the last
   place, and the greatest is kept. Half of a matrix may be blank. A strategy's score with itself is
   ignored.

@@ -1,5 +1,6 @@
 // Reads the two CSV files: the strategies with their claimed styles, and their scores.
 import csv
+import decimal
 import unicode
 import ./scores { Pair, Score, Scores, Strategy, Total }
 
@@ -67,7 +68,25 @@ pub fn read_scores(text: Str, roster: Roster) -> Scores {
 
 // Rounds to a Score's places, since programs write floats with up to 17 digits.
 pub fn parse_score(text: Str) -> Score? {
-  Score.of(try (Total.read(text) else Total.from_float(try text.to_float(), :half_even)))
+  Score.of(try (Total.read(text) else rounded(try decimal.split(text))))
+}
+
+// A tie goes to the even neighbor. This works on the digits, since a float holds too few of them.
+fn rounded(number: decimal.Written) -> Total? {
+  (digits, power) = number.significant()
+  kept_size = digits.size + power + Total.places
+  if digits.is_empty() or kept_size < 0 { return 0 }
+
+  var units = 0
+  for at in 0..kept_size {
+    digit = if digits.get(at) is some(byte) { try byte.to_digit(10) } else { 0 }
+    units = try (try units.checked_mul(10)).checked_add(digit)
+  }
+
+  // These end in a digit other than 0, so they compare as text as they would as a fraction.
+  dropped = digits.bytes.last_items(max(digits.size - kept_size, 0))
+  if dropped > "5" or (dropped == "5" and units % 2 == 1) { units = try units.checked_add(1) }
+  Total.units(if number.is_negative { -units } else { units })
 }
 
 // The least and the greatest of the scores that one pair has been given.

@@ -1,4 +1,5 @@
 // Writes the SVG: a heading, a legend of styles, the mesh, and lists of strong similarities.
+import decimal
 import markup
 import ./findings { Findings }
 import ./geometry { turn }
@@ -6,7 +7,7 @@ import ./input { Roster, Style }
 import ./labels { Rectangle, dot_radius, shortened, text_width }
 import ./layout { Layout, Pixels, spot_at }
 import ./mesh { Triangle }
-import ./scores { Pair, Score, Scores }
+import ./scores { Pair, Score, Scores, Total }
 
 const margin = 40.0
 const min_width = 900.0
@@ -60,9 +61,18 @@ fn Report.emphasis(self, link: Pair) -> Emphasis {
 }
 
 // Three decimal places, or as many as the threshold has.
+fn shown_score(score: Score, threshold: Score) -> Text {
+  var places: decimal.Places = Total.places, unit = 1
+  while places > 3 and threshold.units % (10 * unit) == 0 {
+    places -= 1
+    unit *= 10
+  }
+
+  decimal.text(Total(score).div(unit, :half_even).units, places)
+}
+
 fn Report.score_text(self, pair: Pair) -> Text {
-  (_, decimals) = plain(@findings.threshold).cut('.')
-  F64(@scores.of_pair(pair)).to_fixed(max(3, decimals?.size else 0))
+  shown_score(@scores.of_pair(pair), @findings.threshold)
 }
 
 fn plain(score: Score) -> Text { score.text().without_trailing_zeros() }
