@@ -12,11 +12,26 @@ pub fn Triangle.corners(self) -> [Strategy; 3] { [@a, @b, @c] }
 
 pub fn Triangle.sides(self) -> [Pair; 3] { [Pair(@a, @b), Pair(@b, @c), Pair(@c, @a)] }
 
+// A strategy, and the position of the triangle that it goes into.
+pub data Insertion { strategy: Strategy, at: Size }
+
+// A mesh starts as at most three strategies. Three make two triangles, back to back, and inserting
+// a fourth in either one links it to all the others.
 pub type Mesh {
+  pub readonly base: List<Strategy>,
+  pub readonly insertions: List<Insertion>,
   pub readonly members: List<Strategy>,  // in the order that they joined
   pub readonly links: List<Pair>,
   pub readonly triangles: List<Triangle>,
 }
+  // It's just what its insertions make of its base.
+  claim Stage { members: @members, links: @links, triangles: @triangles }
+    == grown(@base, @insertions)
+  claim @base.size == min(3, @members.size) and @members.size == @base.size + @insertions.size
+  claim every step, insertion in @insertions {
+    can_take(grown(@base, @insertions[..step]), insertion)
+  }
+
   // No strategy joins twice, and no link is counted twice.
   claim @members.all_distinct(member => member)
   claim @links.all_distinct(link => link)
@@ -35,36 +50,45 @@ pub fn build(scores: Scores) -> Mesh {
   claim result.members.size == scores.count()
   claim every strategy in 0..scores.count() { result.members.has(strategy) }
   claim if scores.count() >= 4 { result.links.size == 3 * scores.count() - 6 }
+  claim result.members[..min(4, scores.count())] == seed.closest_four(scores)
+  claim is_greedy(result, scores)
 
-  var mesh = fully_linked(seed.closest_four(scores))
-  while mesh.members.size < scores.count() { _ = mesh.insert_best(scores) }
+  first = seed.closest_four(scores)
+  var mesh = Mesh.of_base(first.first_items(3))
+  if first.get(3) is some(fourth) { mesh.insert(Insertion { strategy: fourth, at: 1 }) }
+  while mesh.members.size < scores.count() {
+    invariant is_greedy(mesh, scores)
+    invariant mesh.members.size >= first.size and mesh.members[..first.size] == first
+    invariant every member in mesh.members { member < scores.count() }
+
+    best = mesh.best_offer(scores) else panic("a strategy remains, and there's a triangle for it")
+    mesh.insert(best.insertion)
+  }
+
   proof pigeonhole_in_range(mesh.members, member => member, 0, scores.count())
   mesh
 }
 
-fn fully_linked(members: [Strategy]) -> Mesh {
-  proved require members.size <= 4, members.all_distinct(member => member)
-  claim result.members == members
-
-  (links, triangles): (List<Pair>, List<Triangle>) = match members {
-    [a, b, c, d] => (
-      [Pair(a, b), Pair(a, c), Pair(b, c), Pair(a, d), Pair(b, d), Pair(c, d)],
-      [triangle_of(a, c, b), triangle_of(a, b, d), triangle_of(b, c, d), triangle_of(c, a, d)],
-    )
-    [a, b, c] =>
-      ([Pair(a, b), Pair(a, c), Pair(b, c)], [triangle_of(a, c, b), triangle_of(a, b, c)])
-    [a, b] => ([Pair(a, b)], [])
-    else => ([], [])
+// Whether every strategy after the first four was the best one to insert, and went to the best
+// place.
+pub spec fn is_greedy(mesh: Mesh, scores: Scores) -> Bool {
+  every step in 1..mesh.insertions.size {
+    is_best(grown(mesh.base, mesh.insertions[..step]), scores, mesh.insertions[step])
   }
-
-  Mesh { members, links, triangles }
 }
 
-fn triangle_of(a: Strategy, b: Strategy, c: Strategy) -> Triangle { Triangle { a, b, c } }
-
-// A strategy, the position of the triangle that it goes into, and its total similarity to that
-// triangle's corners.
-data Insertion { strategy: Strategy, at: Size, total: Total }
+// Whether no remaining strategy has a greater total in any triangle, and none that's listed earlier
+// has an equal one.
+spec fn is_best(stage: Stage, scores: Scores, chosen: Insertion) -> Bool {
+  if not can_take(stage, chosen) or chosen.strategy >= scores.count() { return false }
+  taken = total_units(scores, chosen.strategy, stage.triangles[chosen.at])
+  every other in 0..scores.count() {
+    stage.members.has(other) or every triangle in stage.triangles {
+      total_units(scores, other, triangle) < taken
+        or (total_units(scores, other, triangle) == taken and other >= chosen.strategy)
+    }
+  }
+}
 
 // The total similarity of a strategy to a triangle's corners, in a Total's units.
 spec fn total_units(scores: Scores, strategy: Strategy, triangle: Triangle) -> Int {
@@ -73,69 +97,102 @@ spec fn total_units(scores: Scores, strategy: Strategy, triangle: Triangle) -> I
     + scores.units(strategy, triangle.c)
 }
 
-// Whether the insertion can be made, and its total is the true one.
-spec fn is_available(mesh: Mesh, scores: Scores, chosen: Insertion) -> Bool {
-  chosen.strategy < scores.count()
-    and not mesh.members.has(chosen.strategy)
-    and chosen.at < mesh.triangles.size
-    and chosen.total.units == total_units(scores, chosen.strategy, mesh.triangles[chosen.at])
+// A mesh at some point in its growth.
+pub spec data Stage { members: List<Strategy>, links: List<Pair>, triangles: List<Triangle> }
+
+pub spec fn can_take(stage: Stage, insertion: Insertion) -> Bool {
+  insertion.at < stage.triangles.size and not stage.members.has(insertion.strategy)
 }
 
-// Whether no remaining strategy has a greater total than this, in any triangle.
-spec fn is_greatest(mesh: Mesh, scores: Scores, total: Total) -> Bool {
-  every other in 0..scores.count() {
-    mesh.members.has(other)
-      or every triangle in mesh.triangles { total_units(scores, other, triangle) <= total.units }
+// The base is fully linked. Each insertion then links its strategy to the three corners of a
+// triangle, which gives way to the three around that strategy.
+pub spec fn grown(base: [Strategy], insertions: [Insertion]) -> Stage {
+  Insertion { strategy: hub, at } = insertions.last() else return fully_linked(base)
+  before = grown(base, insertions[..insertions.size - 1])
+  Triangle { a, b, c } = before.triangles.get(at) else return before
+  if hub == a or hub == b or hub == c { return before }
+  Stage {
+    members: before.members + [hub],
+    links: before.links + [pair_of(hub, a), pair_of(hub, b), pair_of(hub, c)],
+    triangles: before.triangles.with_item_at(at, Triangle { a, b, c: hub })
+      + [Triangle { a: b, b: c, c: hub }, Triangle { a: c, b: a, c: hub }],
   }
 }
 
-// Whether one triangle has given way to the three around the hub, and the others have stayed.
-spec fn is_split(before: [Triangle], at: Size, hub: Strategy, after: [Triangle]) -> Bool {
-  Triangle { a, b, c } = before[at]
-  after.map(triangle => (triangle.a, triangle.b, triangle.c))
-    == before.map(triangle => (triangle.a, triangle.b, triangle.c)).with_item_at(at, (a, b, hub))
-      + [(b, c, hub), (c, a, hub)]
+spec fn fully_linked(base: [Strategy]) -> Stage {
+  match base {
+    [a, b, c] if a != b and b != c and c != a => Stage {
+      members: base,
+      links: [pair_of(a, b), pair_of(a, c), pair_of(b, c)],
+      triangles: [Triangle { a, b: c, c: b }, Triangle { a, b, c }],
+    }
+    [a, b] if a != b => Stage { members: base, links: [pair_of(a, b)], triangles: [] }
+    else => Stage { members: base, links: [], triangles: [] }
+  }
 }
+
+spec fn pair_of(a: Strategy, b: Strategy) -> Pair {
+  require a != b
+
+  if a < b { Pair { low: a, high: b } } else { Pair { low: b, high: a } }
+}
+
+pub fn Mesh.of_base(base: [Strategy]) -> Mesh {
+  proved require base.size <= 3, base.all_distinct(member => member)
+  claim result.base == base and result.members == base and result.insertions.is_empty()
+
+  (links, triangles): (List<Pair>, List<Triangle>) = match base {
+    [a, b, c] =>
+      ([Pair(a, b), Pair(a, c), Pair(b, c)], [triangle_of(a, c, b), triangle_of(a, b, c)])
+    [a, b] => ([Pair(a, b)], [])
+    else => ([], [])
+  }
+
+  Mesh { base, insertions: [], members: base, links, triangles }
+}
+
+fn triangle_of(a: Strategy, b: Strategy, c: Strategy) -> Triangle { Triangle { a, b, c } }
 
 // This is the only function that changes a mesh.
-fn Mesh.insert_best(edit self, scores: Scores) -> Insertion {
-  proved require every member in @members { member < scores.count() }
-  claim is_available(old self, scores, result) and is_greatest(old self, scores, result.total)
-  claim @members == old @members + [result.strategy]
-  claim @links == old @links + spokes(result.strategy, (old @triangles)[result.at])
-  claim is_split(old @triangles, result.at, result.strategy, @triangles)
+pub fn Mesh.insert(edit self, insertion: Insertion) {
+  proved require @members.size >= 3,
+    insertion.at < @triangles.size,
+    not @members.has(insertion.strategy)
+  claim @base == old @base and @insertions == old @insertions + [insertion]
+  claim @members == old @members + [insertion.strategy]
 
-  best = @best_insertion(scores) else panic("a strategy remains, and there's a triangle for it")
-  strategy = best.strategy
-  host = @triangles[best.at]
-  @members.push(strategy)
-  @links.extend(spokes(strategy, host))
-  @triangles[best.at] = triangle_of(host.a, host.b, strategy)
-  @triangles.push(triangle_of(host.b, host.c, strategy))
-  @triangles.push(triangle_of(host.c, host.a, strategy))
-  best
+  Insertion { strategy: hub, at } = insertion
+  Triangle { a, b, c } = @triangles[at]
+  @insertions.push(insertion)
+  @members.push(hub)
+  @links.extend([Pair(hub, a), Pair(hub, b), Pair(hub, c)])
+  @triangles[at] = triangle_of(a, b, hub)
+  @triangles.push(triangle_of(b, c, hub))
+  @triangles.push(triangle_of(c, a, hub))
 }
 
-fn spokes(hub: Strategy, rim: Triangle) -> [Pair; 3] {
-  claim every corner in [rim.a, rim.b, rim.c] {
-    any link in result {
-      link.low == min(hub, corner) and link.high == max(hub, corner)
-    }
-  }
+// An insertion, and its strategy's total similarity to its triangle's corners.
+data Offer { insertion: Insertion, total: Total }
 
-  [Pair(hub, rim.a), Pair(hub, rim.b), Pair(hub, rim.c)]
-}
+fn Mesh.best_offer(self, scores: Scores) -> Offer? {
+  claim if result is some(offer) { is_best(grown(@base, @insertions), scores, offer.insertion) }
 
-fn Mesh.best_insertion(self, scores: Scores) -> Insertion? {
-  claim if result is some(chosen) {
-    is_available(self, scores, chosen) and is_greatest(self, scores, chosen.total)
-  }
-
-  var best: Insertion? = none
+  var best: Offer? = none
   for strategy in 0..scores.count() {
+    invariant if best is some(leader) {
+      leader.insertion.strategy < strategy
+        and not @members.has(leader.insertion.strategy)
+        and leader.insertion.at < @triangles.size
+        and leader.total.units
+          == total_units(scores, leader.insertion.strategy, @triangles[leader.insertion.at])
+    }
+
     invariant every other in 0..strategy {
       @members.has(other) or every triangle in @triangles {
-        best is some(leader) and total_units(scores, other, triangle) <= leader.total.units
+        best is some(leader)
+          and total_units(scores, other, triangle) <= leader.total.units
+          and (total_units(scores, other, triangle) < leader.total.units
+            or other >= leader.insertion.strategy)
       }
     }
 
@@ -148,21 +205,21 @@ fn Mesh.best_insertion(self, scores: Scores) -> Insertion? {
   best
 }
 
-fn best_triangle(scores: Scores, strategy: Strategy, triangles: [Triangle]) -> Insertion {
+fn best_triangle(scores: Scores, strategy: Strategy, triangles: [Triangle]) -> Offer {
   require triangles.size > 0
-  claim result.strategy == strategy and result.at < triangles.size
-  claim result.total.units == total_units(scores, strategy, triangles[result.at])
+  claim result.insertion.strategy == strategy and result.insertion.at < triangles.size
+  claim result.total.units == total_units(scores, strategy, triangles[result.insertion.at])
   claim every triangle in triangles {
     total_units(scores, strategy, triangle) <= result.total.units
   }
 
-  var best = Insertion { strategy, at: 0, total: total_similarity(scores, strategy, triangles[0]) }
+  var best_at = 0, best_total = total_similarity(scores, strategy, triangles[0])
   for at, triangle in triangles {
     total = total_similarity(scores, strategy, triangle)
-    if total > best.total { best = Insertion { strategy, at, total } }
+    if total > best_total { (best_at, best_total) = (at, total) }
   }
 
-  best
+  Offer { insertion: Insertion { strategy, at: best_at }, total: best_total }
 }
 
 fn total_similarity(scores: Scores, strategy: Strategy, triangle: Triangle) -> Total {

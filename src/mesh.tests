@@ -21,6 +21,9 @@ fn expect_greedy_growth(mesh: Mesh, scores: Scores) {
     taken = model_total(scores, joiner, host)
     for rival in mesh.members[step..] {
       expect faces.all(face => model_total(scores, rival, face) <= taken)
+      if rival < joiner {
+        expect faces.all(face => model_total(scores, rival, face) < taken)
+      }
     }
 
     _ = faces.remove(faces.find(host) else panic("it went into a triangle"))
@@ -43,6 +46,10 @@ test "a mesh grows as the spec says" (shape: Shape, extra: SmallCount, seed_numb
   expect mesh.members.sorted() == List.filled_by(scores.count(), at => at)
   expect mesh.members[..4] == seed.closest_four(scores)
   expect_greedy_growth(mesh, scores)
+}
+
+test "a tie goes to the strategy that's listed first" {
+  expect build(Scores.of(8, _ => 0.5)).members == [0, 1, 2, 3, 4, 5, 6, 7]
 }
 
 test "a hundred strategies have 294 links" {
