@@ -2,59 +2,169 @@
 
 python3 check_picture.py PICTURE STRATEGIES SCORES
 """
+import collections
 import csv
+import functools
 import itertools
+import math
 import sys
 from decimal import Decimal
 from xml.etree import ElementTree
 
 STRONG = Decimal("0.7")
 
-root = ElementTree.parse(sys.argv[1]).getroot()
-styles = {row["strategy"]: row["style"] for row in csv.DictReader(open(sys.argv[2]))}
-scores = {frozenset((row["a"], row["b"])): Decimal(row["similarity"])
-          for row in csv.DictReader(open(sys.argv[3]))}
+
+def read_scores(path):
+    header, *rows = csv.reader(open(path))
+    if header == ["a", "b", "similarity"]:
+        cells = rows
+    else:
+        cells = [(row[0], name, cell) for row in rows for name, cell in zip(header[1:], row[1:])]
+    return {frozenset((a, b)): Decimal(cell) for a, b, cell in cells if a != b and cell}
 
 
 def group(name):
     return root.find(f"{{*}}g[@class='{name}']")
 
 
+def title(element):
+    return element.find("{*}title").text
+
+
 def point(element, x, y):
     return int(Decimal(element.get(x)) * 100), int(Decimal(element.get(y)) * 100)
+
+
+root = ElementTree.parse(sys.argv[1]).getroot()
+styles = {row["strategy"]: row["style"] for row in csv.DictReader(open(sys.argv[2]))}
+names = list(styles)
+scores = read_scores(sys.argv[3])
+
+dots = group("mesh").findall("{*}circle")
+dot_of = {title(dot).rsplit(" (", 1)[0]: dot for dot in dots}
+name_at = {point(dot, "cx", "cy"): name for name, dot in dot_of.items()}
+
+lines = group("mesh").findall("{*}line")
+segments = [(point(line, "x1", "y1"), point(line, "x2", "y2")) for line in lines]
+line_of = {frozenset((name_at[a], name_at[b])): line for (a, b), line in zip(segments, lines)}
+links = set(line_of)
+
+
+def mixes_styles(pair):
+    return len({styles[name] for name in pair}) == 2
+
+
+def check_dots():
+    assert len(dots) == len(names) and sorted(name_at.values()) == sorted(names)
+
+    # Each entry of the legend is a dot, and then its text.
+    legend = {text.text: dot.get("fill") for dot, text in zip(root, root[1:])
+              if dot.tag.endswith("circle")}
+    counts = collections.Counter(styles.values())
+    assert len(legend) == len(set(legend.values())) == len(counts)
+    for name, style in styles.items():
+        assert title(dot_of[name]) == f"{name} ({style})"
+        assert dot_of[name].get("fill") == legend[f"{style} ({counts[style]})"]
+
+
+def check_labels():
+    labels = group("mesh").findall("{*}text")
+    assert sorted(label.text for label in labels) == sorted(names)
+    for label in labels:
+        dot = dot_of[label.text]
+        right = float(label.get("x")) - float(dot.get("cx"))
+        down = float(label.get("y")) - 5 - float(dot.get("cy"))
+        assert math.hypot(right, down) < 19, f"{label.text} isn't beside its own dot"
+        away = "start" if right > 1 else "end" if right < -1 else "middle"
+        assert label.get("text-anchor") == away, f"{label.text} runs over its dot"
+
+
+def check_links():
+    assert len(lines) == len(links) == 3 * len(names) - 6
+    for pair, line in line_of.items():
+        first, second = sorted(pair, key=names.index)
+        assert title(line) == f"{first} and {second}: {scores[pair] + 0:.3f}"
+        loudness = "weak" if scores[pair] < STRONG else "mixed" if mixes_styles(pair) else "strong"
+        assert line.get("class") == loudness
 
 
 def turn(a, b, c):
     return (b[0] - a[0]) * (c[1] - a[1]) - (b[1] - a[1]) * (c[0] - a[0])
 
 
-def listed(name):
-    rows = [[text.text for text in row.findall("{*}text")] for row in group(name)]
-    pairs = [frozenset(row[1:]) for row in rows]
-    assert [Decimal(row[0]) for row in rows] == [scores[pair] for pair in pairs]
+def check_crossings():
+    for (a, b), (c, d) in itertools.combinations(segments, 2):
+        assert turn(a, b, c) * turn(a, b, d) >= 0 or turn(c, d, a) * turn(c, d, b) >= 0, "links cross"
+    for (a, b), dot in itertools.product(segments, name_at):
+        assert turn(a, b, dot) != 0 or not min(a, b) < dot < max(a, b), "a link runs through a dot"
+
+
+def total(name, others):
+    return sum(scores[frozenset((name, other))] for other in others)
+
+
+def first_four():
+    """Follows NOTES.md. Of equals, max returns the first."""
+    def grown(members):
+        while len(members) < 4:
+            members.append(max((name for name in names if name not in members),
+                               key=lambda name: total(name, members)))
+        return members
+
+    return max((grown([name]) for name in names),
+               key=lambda four: sum(total(name, four[:at]) for at, name in enumerate(four)))
+
+
+def check_growth():
+    """Grows the mesh again, and expects the drawn links of each strategy as it joins."""
+    joined = set(first_four())
+    assert all(frozenset(pair) in links for pair in itertools.combinations(joined, 2))
+    faces = {frozenset(corners) for corners in itertools.combinations(joined, 3)}
+
+    @functools.cache
+    def candidates(face):
+        return sorted((total(name, face), -at) for at, name in enumerate(names) if name not in joined)
+
+    def best_for(face):
+        while names[-candidates(face)[-1][1]] in joined:
+            candidates(face).pop()
+        return candidates(face)[-1]
+
+    while len(joined) < len(names):
+        greatest, negated_position = max(best_for(face) for face in faces)
+        name = names[-negated_position]
+        host = frozenset(other for other in joined if frozenset((name, other)) in links)
+        assert host in faces and total(name, host) == greatest, f"{name} isn't in its best triangle"
+        faces.remove(host)
+        faces.update(host - {corner} | {name} for corner in host)
+        joined.add(name)
+
+
+def listed(list_class):
+    pairs = []
+    for row in group(list_class):
+        score, *tags = row.findall("{*}text")
+        pair = frozenset(tag.text for tag in tags)
+        assert Decimal(score.text) == scores[pair]
+        assert score.get("class") == ("score mixed" if mixes_styles(pair) else "score")
+        assert [dot.get("fill") for dot in row.findall("{*}circle")] \
+            == [dot_of[tag.text].get("fill") for tag in tags], "a row has the wrong color"
+        pairs.append(pair)
+
     assert [scores[pair] for pair in pairs] == sorted((scores[pair] for pair in pairs), reverse=True)
     assert len(set(pairs)) == len(pairs), "a pair is listed twice"
     return set(pairs)
 
 
-dots = group("mesh").findall("{*}circle")
-name_at = {point(dot, "cx", "cy"): dot.find("{*}title").text.rsplit(" (", 1)[0] for dot in dots}
-assert len(dots) == len(styles) and sorted(name_at.values()) == sorted(styles)
+def check_lists():
+    strong = {pair for pair, score in scores.items() if score >= STRONG}
+    assert listed("omitted-list") == strong - links
+    assert listed("mixed-list") == {pair for pair in strong & links if mixes_styles(pair)}
 
-fills = {(styles[name_at[point(dot, "cx", "cy")]], dot.get("fill")) for dot in dots}
-assert len(fills) == len(set(styles.values())) == len({fill for _, fill in fills})
 
-lines = [(point(line, "x1", "y1"), point(line, "x2", "y2"))
-         for line in group("mesh").findall("{*}line")]
-links = {frozenset((name_at[a], name_at[b])) for a, b in lines}
-assert len(lines) == len(links) == 3 * len(styles) - 6
-
-for (a, b), (c, d) in itertools.combinations(lines, 2):
-    assert turn(a, b, c) * turn(a, b, d) >= 0 or turn(c, d, a) * turn(c, d, b) >= 0, "links cross"
-for (a, b), dot in itertools.product(lines, name_at):
-    assert turn(a, b, dot) != 0 or not min(a, b) < dot < max(a, b), "a link runs through a dot"
-
-strong = {pair for pair, score in scores.items() if score >= STRONG}
-assert listed("omitted-list") == strong - links
-assert listed("mixed-list") == {pair for pair in strong & links
-                                if len({styles[name] for name in pair}) == 2}
+check_dots()
+check_labels()
+check_links()
+check_crossings()
+check_growth()
+check_lists()

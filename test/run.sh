@@ -3,15 +3,23 @@
 set -eu
 here=$(dirname "$0")
 
+check() {
+  "$PROGRAM" "$1" "$2" --out mesh.svg
+  python3 "$here/check_picture.py" mesh.svg "$1" "$2"
+}
+
+# Scores with one decimal place make many ties.
+python3 "$here/sample.py" 100 2 1
+check strategies.csv scores.csv
+
 for count in 4 5 100 400; do
   python3 "$here/sample.py" "$count"
-  "$PROGRAM" strategies.csv scores.csv --out mesh.svg
-  python3 "$here/check_picture.py" mesh.svg strategies.csv scores.csv
+  check strategies.csv scores.csv
 done
 
 # The same input gives the same picture, whether it's printed or saved.
 "$PROGRAM" strategies.csv scores.csv > printed.svg
 cmp mesh.svg printed.svg
 
-"$PROGRAM" "$here/../example/strategies.csv" "$here/../example/scores.csv" --out example.svg
-grep -q '24 strategies and 66 links' example.svg
+check "$here/../example/strategies.csv" "$here/../example/scores.csv"
+grep -q '24 strategies and 66 links' mesh.svg

@@ -1,4 +1,4 @@
-"""Writes strategies.csv and scores.csv for made-up backtests: python3 sample.py COUNT [SEED]
+"""Writes strategies.csv and scores.csv for made-up backtests: python3 sample.py COUNT [SEED [PLACES]]
 
 Each strategy's returns follow one hidden idea, and some claim a style that isn't that idea's.
 """
@@ -13,6 +13,7 @@ DAYS = 120
 
 count = int(sys.argv[1])
 rng = random.Random(int(sys.argv[2]) if len(sys.argv) > 2 else 1)
+places = int(sys.argv[3]) if len(sys.argv) > 3 else 3
 
 
 def noise():
@@ -46,4 +47,4 @@ with open("strategies.csv", "w") as out:
 with open("scores.csv", "w") as out:
     print("a,b,similarity", file=out)
     for (a, _, xs), (b, _, ys) in itertools.combinations(backtests, 2):
-        print(f"{a},{b},{sum(x * y for x, y in zip(xs, ys)):.3f}", file=out)
+        print(f"{a},{b},{sum(x * y for x, y in zip(xs, ys)):.{places}f}", file=out)
