@@ -15,16 +15,29 @@ pub type Style = Size
 pub data Entry { name: Text, style: Style }
 
 // The strategies and the styles, each in the order that the file first names them.
-pub data Roster { strategies: List<Entry>, styles: List<Text> }
+pub type Roster { pub readonly strategies: List<Entry>, pub readonly styles: List<Text> }
+  claim @strategies.all_distinct(entry => entry.name)
+  claim every entry in @strategies { entry.style < @styles.size }
 
 pub fn read_roster(text: Str) -> Roster {
-  var roster = Roster { strategies: [], styles: [] }
+  claim if succeeds { read_rows(text) returns rows and lists(rows, result) }
+
+  var strategies = List<Entry>(), styles = List<Text>()
   var names = Set<Text>(), style_by_key = Map<Text, Style>()
   rows = read_rows(text)
   [header, ..] = rows else fail BadInput { message: "it's empty" }
   name_column = header.column("strategy")
   style_column = header.column("style")
-  for row in rows[1..] {
+  for done, row in rows[1..] {
+    invariant strategies.size == done
+    invariant strategies.all_distinct(entry => entry.name)
+    invariant every entry in strategies { names.has(entry.name) }
+    invariant every key, style in style_by_key {
+      style < styles.size and unicode.name_key(styles[style]) == key
+    }
+
+    invariant every at, entry in strategies { describes(header, rows[at + 1], entry, styles) }
+
     name = row.cells[name_column]
     style_name = row.cells[style_column]
     if name.is_empty() { fail bad_line(row.line, "the strategy has no name") }
@@ -33,13 +46,31 @@ pub fn read_roster(text: Str) -> Roster {
     names.add(name)
 
     // "Carry" and "carry" must be one style, or their strategies would be exposed as different.
-    style = style_by_key.get_or_insert(unicode.name_key(style_name), roster.styles.size)
-    if style == roster.styles.size { roster.styles.push(style_name) }
-    roster.strategies.push(Entry { name, style })
+    style = style_by_key.get_or_insert(unicode.name_key(style_name), styles.size)
+    if style == styles.size { styles.push(style_name) }
+    strategies.push(Entry { name, style })
   }
 
-  if roster.strategies.is_empty() { fail BadInput { message: "it lists no strategies" } }
-  roster
+  if strategies.is_empty() { fail BadInput { message: "it lists no strategies" } }
+  Roster { strategies, styles }
+}
+
+// Whether the roster has a strategy for each row below the header, in order.
+spec fn lists(rows: [Row], roster: Roster) -> Bool {
+  rows.size == roster.strategies.size + 1 and every at, entry in roster.strategies {
+    describes(rows[0], rows[at + 1], entry, roster.styles)
+  }
+}
+
+spec fn describes(header: Row, row: Row, entry: Entry, styles: [Text]) -> Bool {
+  entry.name == cell_under(header, row, "strategy")
+    and entry.style < styles.size
+    and unicode.name_key(styles[entry.style]) == unicode.name_key(cell_under(header, row, "style"))
+}
+
+spec fn cell_under(header: Row, row: Row, heading: Str) -> Text {
+  column = header.cells.find_where(cell => cell.equals_no_case_ascii(heading)) else return ""
+  row.cells.get(column) else ""
 }
 
 // Reads a row for each pair, or a matrix with names along its top and down its side.
@@ -158,6 +189,11 @@ fn read_rows(text: Str) -> List<Row> {
 fn Row.has_column(self, name: Str) -> Bool { @cells.any(cell => cell.equals_no_case_ascii(name)) }
 
 fn Row.column(self, name: Str) -> Size {
+  claim succeeds == (@cells.count(cell => cell.equals_no_case_ascii(name)) == 1)
+  claim if succeeds {
+    result == @cells.find_where(cell => cell.equals_no_case_ascii(name))
+  }
+
   if @cells.count(cell => cell.equals_no_case_ascii(name)) > 1 {
     fail bad_line(@line, "two columns are called \"{name}\"")
   }
