@@ -2,12 +2,15 @@
 import csv
 import decimal
 import unicode
-import ./scores { Pair, Score, Scores, Strategy, Total }
+import ./score_sheet { Mention, ScoreSheet, all_agree, are_given, is_listed }
+import ./scores { Score, Scores, Total }
 
 // What's wrong with a file, in words for the person who made it.
 pub data BadInput { message: Text }
 
-fn bad_line(line: Int, message: Str) -> BadInput { BadInput { message: "line {line}: {message}" } }
+pub fn bad_line(line: Int, message: Str) -> BadInput {
+  BadInput { message: "line {line}: {message}" }
+}
 
 // A style is known by its position in a Roster's styles.
 pub type Style = Size
@@ -68,37 +71,168 @@ spec fn describes(header: Row, row: Row, entry: Entry, styles: [Text]) -> Bool {
     and unicode.name_key(styles[entry.style]) == unicode.name_key(cell_under(header, row, "style"))
 }
 
-spec fn cell_under(header: Row, row: Row, heading: Str) -> Text {
-  column = header.cells.find_where(cell => cell.equals_no_case_ascii(heading)) else return ""
-  row.cells.get(column) else ""
+spec fn cell_under(header: Row, row: Row, heading: Str) -> Str {
+  column = column_of(header, heading) else return ""
+  if column < row.cells.size { row.cells[column] } else { "" }
+}
+
+spec fn column_of(header: Row, heading: Str) -> Int? {
+  header.cells.find_where(cell => cell.equals_no_case_ascii(heading))
 }
 
 // Reads a row for each pair, or a matrix with names along its top and down its side.
 pub fn read_scores(text: Str, roster: Roster) -> Scores {
   claim if succeeds { result.count() == roster.strategies.size }
 
+  // The scores are the file's, and a file that has scores is never refused.
+  claim if succeeds {
+    read_rows(text) returns rows and has_scores(rows, roster, result)
+  }
+
+  claim every scores: Scores {
+    if read_rows(text) returns rows and has_scores(rows, roster, scores) { succeeds }
+  }
+
   rows = read_rows(text)
   [header, ..] = rows else fail BadInput { message: "it's empty" }
   var sheet = ScoreSheet(roster)
-  if sheet.is_matrix_header(header) {
-    for row in rows[1..] { sheet.add_matrix_row(header, row) }
+  format = read_format(header, sheet)
+  for done, row in rows[1..] {
+    invariant sheet.strategies == roster.strategies
+    invariant sheet.mentions == all_mentions(header, rows[1..][..done], roster.strategies)
+
+    proof part_agrees(header, rows[1..], done, roster.strategies)
+    sheet.add_all(row.line, format.mentions(header, row))
+  }
+
+  sheet.scores()
+}
+
+spec fn has_scores(rows: [Row], roster: Roster, scores: Scores) -> Bool {
+  rows.first() is some(header)
+    and is_usable(header, roster.strategies)
+    and are_given(all_mentions(header, rows[1..], roster.strategies), roster.strategies, scores)
+}
+
+spec fn is_usable(header: Row, strategies: [Entry]) -> Bool {
+  if is_matrix(header, strategies) {
+    every column in 1..header.cells.size { is_listed(header.cells[column], strategies) }
   } else {
-    (a, b, similarity) = (header.column("a"), header.column("b"), header.column("similarity"))
-    for row in rows[1..] {
-      sheet.add(row.line, row.cells[a], row.cells[b], row.cells[similarity])
+    has_once(header, "a") and has_once(header, "b") and has_once(header, "similarity")
+  }
+}
+
+spec fn has_once(header: Row, heading: Str) -> Bool {
+  header.cells.count(cell => cell.equals_no_case_ascii(heading)) == 1
+}
+
+spec fn is_matrix(header: Row, strategies: [Entry]) -> Bool {
+  (every column in 1..header.cells.size { is_listed(header.cells[column], strategies) })
+    or ((any column in 1..header.cells.size { is_listed(header.cells[column], strategies) })
+      and not header.cells.any(cell => cell.equals_no_case_ascii("similarity")))
+}
+
+spec fn all_mentions(header: Row, rows: [Row], strategies: [Entry]) -> [Mention] {
+  rows.flat_map(row => row_mentions(header, row, is_matrix(header, strategies)))
+}
+
+spec fn row_mentions(header: Row, row: Row, in_matrix: Bool) -> [Mention] {
+  if in_matrix {
+    return range_list(1, row.cells.size).flat_map(column => cell_mentions(header, row, column))
+  }
+
+  [
+    Mention {
+      first: cell_under(header, row, "a"),
+      second: cell_under(header, row, "b"),
+      cell: cell_under(header, row, "similarity"),
+    },
+  ]
+}
+
+spec fn cell_mentions(header: Row, row: Row, column: Int) -> [Mention] {
+  if not (0 < column < min(header.cells.size, row.cells.size)) or row.cells[column].is_empty() {
+    return []
+  }
+
+  [Mention { first: row.cells[0], second: header.cells[column], cell: row.cells[column] }]
+}
+
+proof fn part_agrees(header: Row, rows: [Row], at: Size, strategies: [Entry]) {
+  require at < rows.size
+  claim every scores: Scores {
+    if all_agree(all_mentions(header, rows, strategies), strategies, scores) {
+      all_agree(all_mentions(header, rows[..at], strategies), strategies, scores)
+        and all_agree(
+          row_mentions(header, rows[at], is_matrix(header, strategies)),
+          strategies,
+          scores,
+        )
     }
   }
 
-  Scores.of(roster.strategies.size, pair => {
-    sheet.given.get(pair)?.greatest else {
-      (low, high) = (roster.strategies[pair.low].name, roster.strategies[pair.high].name)
-      fail BadInput { message: "there's no score for \"{low}\" and \"{high}\"" }
-    }
-  })
+  prove all_mentions(header, rows, strategies)
+    == all_mentions(header, rows[..at], strategies)
+      + row_mentions(header, rows[at], is_matrix(header, strategies))
+      + all_mentions(header, rows[at + 1..], strategies)
+}
+
+// Where a file of scores keeps them.
+type Format = matrix | pairs(a: Size, b: Size, similarity: Size)
+
+// A matrix with a misspelled name still counts as one, so that the message is about that name.
+fn read_format(header: Row, sheet: ScoreSheet) -> Format {
+  claim succeeds == is_usable(header, sheet.strategies)
+  claim if succeeds {
+    (result is :matrix) == is_matrix(header, sheet.strategies) and suits(result, header)
+  }
+
+  names = header.cells[1..]
+  if names.all(name => sheet.has(name))
+      or (names.any(name => sheet.has(name)) and not header.has_column("similarity")) {
+    for name in names { _ = sheet.find(header.line, name) }
+    return :matrix
+  }
+
+  :pairs(header.column("a"), header.column("b"), header.column("similarity"))
+}
+
+spec fn suits(format: Format, header: Row) -> Bool {
+  :pairs(a, b, similarity) = format else return true
+  column_of(header, "a") == a
+    and column_of(header, "b") == b
+    and column_of(header, "similarity") == similarity
+}
+
+// A matrix's cell may be blank, since one half of it gives every score.
+fn Format.mentions(self, header: Row, row: Row) -> List<Mention> {
+  proved require suits(self, header)
+  claim result == row_mentions(header, row, self is :matrix)
+
+  if self is :pairs(a, b, similarity) {
+    return [Mention { first: row.cells[a], second: row.cells[b], cell: row.cells[similarity] }]
+  }
+
+  var mentions = List<Mention>()
+  for column in 1..row.cells.size {
+    invariant mentions == range_list(1, column).flat_map(each => cell_mentions(header, row, each))
+
+    if row.cells[column].is_empty() { continue }
+    mentions.push(Mention {
+      first: row.cells[0],
+      second: header.cells[column],
+      cell: row.cells[column],
+    })
+  }
+
+  mentions
 }
 
 // Rounds to a Score's places, since programs write floats with up to 17 digits.
 pub fn parse_score(text: Str) -> Score? {
+  claim never panics
+  claim terminates
+
   Score.of(try (Total.read(text) else rounded(try decimal.split(text))))
 }
 
@@ -118,54 +252,6 @@ fn rounded(number: decimal.Written) -> Total? {
   dropped = digits.bytes.last_items(max(digits.size - kept_size, 0))
   if dropped > "5" or (dropped == "5" and units % 2 == 1) { units = try units.checked_add(1) }
   Total.units(if number.is_negative { -units } else { units })
-}
-
-// The least and the greatest of the scores that one pair has been given.
-data Span { least: Score, greatest: Score }
-
-// The scores that have been read so far.
-type ScoreSheet { by_name: Map<Text, Strategy>, given: Map<Pair, Span> }
-
-fn ScoreSheet.new(roster: Roster) -> ScoreSheet {
-  var by_name = Map<Text, Strategy>()
-  for strategy, entry in roster.strategies { by_name[entry.name] = strategy }
-  ScoreSheet { by_name, given: Map() }
-}
-
-fn ScoreSheet.find(self, line: Int, name: Str) -> Strategy {
-  @by_name.get(name) else fail bad_line(line, "\"{name}\" isn't in the list of strategies")
-}
-
-// A matrix with a misspelled name still counts as one, so that the message is about that name.
-fn ScoreSheet.is_matrix_header(self, header: Row) -> Bool {
-  names = header.cells[1..]
-  names.all(name => @by_name.has(name))
-    or (names.any(name => @by_name.has(name)) and not header.has_column("similarity"))
-}
-
-// A cell may be blank, since one half of a matrix gives every score.
-fn ScoreSheet.add_matrix_row(edit self, header: Row, row: Row) {
-  for column in 1..row.cells.size {
-    _ = @find(header.line, header.cells[column])
-    if row.cells[column].is_empty() { continue }
-    @add(row.line, row.cells[0], header.cells[column], row.cells[column])
-  }
-}
-
-fn ScoreSheet.add(edit self, line: Int, first: Str, second: Str, cell: Str) {
-  (a, b) = (@find(line, first), @find(line, second))
-  if a == b { return }
-  score =
-    parse_score(cell) else fail bad_line(line, "\"{cell}\" isn't a number from -1000000 to 1000000")
-
-  // Two floats that differ only in their last bit can round to neighboring scores.
-  edit span = @given.get_or_insert(Pair(a, b), Span { least: score, greatest: score })
-  (least, greatest) = (min(span.least, score), max(span.greatest, score))
-  if greatest.units - least.units > 1 {
-    fail bad_line(line, "\"{first}\" and \"{second}\" already have a different score")
-  }
-
-  span = Span { least, greatest }
 }
 
 data Row { line: Int, cells: List<Text> }
@@ -189,10 +275,8 @@ fn read_rows(text: Str) -> List<Row> {
 fn Row.has_column(self, name: Str) -> Bool { @cells.any(cell => cell.equals_no_case_ascii(name)) }
 
 fn Row.column(self, name: Str) -> Size {
-  claim succeeds == (@cells.count(cell => cell.equals_no_case_ascii(name)) == 1)
-  claim if succeeds {
-    result == @cells.find_where(cell => cell.equals_no_case_ascii(name))
-  }
+  claim succeeds == has_once(self, name)
+  claim if succeeds { result == column_of(self, name) }
 
   if @cells.count(cell => cell.equals_no_case_ascii(name)) > 1 {
     fail bad_line(@line, "two columns are called \"{name}\"")

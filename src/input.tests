@@ -88,6 +88,11 @@ test "no score is made up" {
   expect scores_problem("a,b,similarity\n{bad.rows}") == bad.problem
 }
 
+test "a file of scores needs its header" {
+  expect scores_problem("") == "it's empty"
+  expect scores_problem("a,b,score\nx,y,1\n") == "line 1: no column is called \"similarity\""
+}
+
 test "every score reads back" (score: Score) { expect parse_score("{score}") == score }
 
 test parse_score {

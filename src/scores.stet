@@ -25,11 +25,31 @@ pub type Scores { rows: List<List<Score>> }
 // Asks `score_of` for the score of each pair among `count` strategies.
 pub fn Scores.of<E>(count: Size, score_of: fn(Pair) -> Score fails E) -> Scores {
   claim if succeeds { result.count() == count }
+  claim if succeeds {
+    every pair: Pair {
+      pair.high >= count or result.units(pair.low, pair.high) == score_of(pair).units
+    }
+  }
 
   var rows = List<List<Score>>()
   for high in 0..count {
+    invariant rows.size == high and every at, row in rows { row.size == at }
+    invariant every pair: Pair {
+      pair.high >= high or (score_of(pair) returns score and rows[pair.high][pair.low] == score)
+    }
+
     var row = List<Score>()
-    for low in 0..high { row.push(score_of(Pair { low, high })) }
+    for low in 0..high {
+      invariant row.size == low
+      invariant every pair: Pair {
+        pair.high != high
+          or pair.low >= low
+          or (score_of(pair) returns score and row[pair.low] == score)
+      }
+
+      row.push(score_of(Pair { low, high }))
+    }
+
     rows.push(row)
   }
 

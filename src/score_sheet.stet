@@ -1,0 +1,161 @@
+// Gathers the scores that a file gives, whichever format it's in.
+import ./input { BadInput, Entry, Roster, bad_line, parse_score }
+import ./scores { Pair, Score, Scores, Strategy }
+
+// A place where a file gives a score: two names, and the cell that holds it.
+pub data Mention { first: Str, second: Str, cell: Str }
+
+// Whether these are the file's scores: it agrees with them throughout, and gives each one exactly.
+pub spec fn are_given(mentions: [Mention], strategies: [Entry], scores: Scores) -> Bool {
+  all_agree(mentions, strategies, scores) and every pair: Pair {
+    pair.high >= strategies.size
+      or gives(mentions, strategies, pair, scores.units(pair.low, pair.high))
+  }
+}
+
+pub spec fn all_agree(mentions: [Mention], strategies: [Entry], scores: Scores) -> Bool {
+  every mention in mentions { agrees(mention, strategies, scores) }
+}
+
+// Whether both names are listed, and the cell holds their score, or one that's less by one in the
+// last place.
+spec fn agrees(mention: Mention, strategies: [Entry], scores: Scores) -> Bool {
+  are_listed(mention, strategies) and every pair: Pair {
+    not is_about(mention, strategies, pair)
+      or holds(mention, scores.units(pair.low, pair.high) - 1, scores.units(pair.low, pair.high))
+  }
+}
+
+spec fn gives(mentions: [Mention], strategies: [Entry], pair: Pair, units: Int) -> Bool {
+  any mention in mentions {
+    is_about(mention, strategies, pair) and holds(mention, units, units)
+  }
+}
+
+spec fn holds(mention: Mention, least: Int, greatest: Int) -> Bool {
+  parse_score(mention.cell) is some(score) and least <= score.units <= greatest
+}
+
+spec fn is_about(mention: Mention, strategies: [Entry], pair: Pair) -> Bool {
+  if pair.high >= strategies.size { return false }
+  (low, high) = (strategies[pair.low].name, strategies[pair.high].name)
+  (mention.first == low and mention.second == high)
+    or (mention.first == high and mention.second == low)
+}
+
+spec fn are_listed(mention: Mention, strategies: [Entry]) -> Bool {
+  is_listed(mention.first, strategies) and is_listed(mention.second, strategies)
+}
+
+pub spec fn is_listed(name: Str, strategies: [Entry]) -> Bool {
+  any entry in strategies { entry.name == name }
+}
+
+// The least and the greatest of the scores that one pair has been given.
+data Span { least: Score, greatest: Score }
+
+// The scores that have been read so far.
+pub type ScoreSheet {
+  by_name: Map<Text, Strategy>,
+  given: Map<Pair, Span>,
+  pub readonly strategies: List<Entry>,
+  pub readonly mentions: ProofOnly<List<Mention>>,
+}
+  claim every name, strategy in @by_name {
+    strategy < @strategies.size and @strategies[strategy].name == name
+  }
+  claim every strategy, entry in @strategies { @by_name.get(entry.name) == strategy }
+  claim every mention in @mentions { are_listed(mention, @strategies) }
+  claim every pair: Pair { sums_up(@given.get(pair), @mentions, @strategies, pair) }
+
+spec fn sums_up(given: Span?, mentions: [Mention], strategies: [Entry], pair: Pair) -> Bool {
+  Span { least, greatest } = given
+    else return every mention in mentions { not is_about(mention, strategies, pair) }
+  greatest.units - least.units <= 1
+    and gives(mentions, strategies, pair, least.units)
+    and gives(mentions, strategies, pair, greatest.units)
+    and every mention in mentions {
+      not is_about(mention, strategies, pair) or holds(mention, least.units, greatest.units)
+    }
+}
+
+pub fn ScoreSheet.new(roster: Roster) -> ScoreSheet {
+  claim result.strategies == roster.strategies and result.mentions.is_empty()
+
+  var by_name = Map<Text, Strategy>()
+  for strategy, entry in roster.strategies { by_name[entry.name] = strategy }
+  ScoreSheet { by_name, given: Map(), strategies: roster.strategies, mentions: proof_only([]) }
+}
+
+pub fn ScoreSheet.has(self, name: Str) -> Bool {
+  claim result == is_listed(name, @strategies)
+
+  @by_name.has(name)
+}
+
+pub fn ScoreSheet.find(self, line: Int, name: Str) -> Strategy {
+  claim succeeds == is_listed(name, @strategies)
+
+  @by_name.get(name) else fail bad_line(line, "\"{name}\" isn't in the list of strategies")
+}
+
+pub fn ScoreSheet.add_all(edit self, line: Int, mentions: [Mention]) {
+  claim @strategies == old @strategies
+  claim if succeeds { @mentions == old @mentions + mentions }
+  claim every scores: Scores {
+    if all_agree(old @mentions, @strategies, scores) and all_agree(mentions, @strategies, scores) {
+      succeeds
+    }
+  }
+
+  for done, mention in mentions {
+    invariant @strategies == old @strategies and @mentions == old @mentions + mentions[..done]
+
+    @add(line, mention)
+  }
+}
+
+fn ScoreSheet.add(edit self, line: Int, mention: Mention) {
+  claim @strategies == old @strategies
+  claim if succeeds { @mentions == old @mentions + [mention] }
+  claim every scores: Scores {
+    if all_agree(old @mentions, @strategies, scores) and agrees(mention, @strategies, scores) {
+      succeeds
+    }
+  }
+
+  Mention { first, second, cell } = mention
+  (a, b) = (@find(line, first), @find(line, second))
+  if a != b {
+    score = parse_score(cell)
+      else fail bad_line(line, "\"{cell}\" isn't a number from -1000000 to 1000000")
+
+    // Two floats that differ only in their last bit can round to neighboring scores.
+    edit span = @given.get_or_insert(Pair(a, b), Span { least: score, greatest: score })
+    (least, greatest) = (min(span.least, score), max(span.greatest, score))
+    if greatest.units - least.units > 1 {
+      fail bad_line(line, "\"{first}\" and \"{second}\" already have a different score")
+    }
+
+    span = Span { least, greatest }
+  }
+
+  @mentions = proof_only(@mentions + [mention])
+}
+
+pub fn ScoreSheet.scores(self) -> Scores {
+  claim if succeeds {
+    result.count() == @strategies.size and are_given(@mentions, @strategies, result)
+  }
+
+  claim every scores: Scores {
+    if are_given(@mentions, @strategies, scores) { succeeds }
+  }
+
+  Scores.of(@strategies.size, pair => {
+    @given.get(pair)?.greatest else {
+      (low, high) = (@strategies[pair.low].name, @strategies[pair.high].name)
+      fail BadInput { message: "there's no score for \"{low}\" and \"{high}\"" }
+    }
+  })
+}
