@@ -7,6 +7,7 @@ pub type Drawing { pub readonly links: List<Pair>, pub readonly points: List<Poi
 
 // Returns none if two links would cross, touch or overlap.
 pub fn Drawing.of(links: [Pair], points: [Point]) -> Drawing? {
+  claim never panics
   claim (result is not none) == is_uncrossed(links, points)
   claim if result is some(drawing) { drawing.links == links and drawing.points == points }
 
@@ -24,7 +25,7 @@ pub spec fn is_uncrossed(links: [Pair], points: [Point]) -> Bool {
   }
 }
 
-fn are_apart(one: Pair, other: Pair, points: [Point]) -> Bool {
+pub fn are_apart(one: Pair, other: Pair, points: [Point]) -> Bool {
   require one.high < points.size, other.high < points.size
 
   (a, b, c, d) = (points[one.low], points[one.high], points[other.low], points[other.high])

@@ -1,8 +1,10 @@
 // Exact tests on points and straight segments.
 part proofs/geometry
 
-// The range lets a cross product fit in an Int.
-pub type Coordinate = Int where 0 <= it <= 1_000_000_000
+// This lets a cross product fit in an Int.
+pub const max_coordinate = 1_000_000_000
+
+pub type Coordinate = Int where 0 <= it <= max_coordinate
 
 pub data Point { x: Coordinate, y: Coordinate }
 

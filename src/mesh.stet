@@ -27,10 +27,9 @@ pub type Mesh {
   // It's just what its insertions make of its base.
   claim Stage { members: @members, links: @links, triangles: @triangles }
     == grown(@base, @insertions)
-  claim @base.size == min(3, @members.size) and @members.size == @base.size + @insertions.size
-  claim every step, insertion in @insertions {
-    can_take(grown(@base, @insertions[..step]), insertion)
-  }
+  claim @base.size == min(3, @members.size)
+  claim @members == @base + @insertions.map(insertion => insertion.strategy)
+  claim every step, insertion in @insertions { insertion.at < 2 * step + 2 }
 
   // No strategy joins twice, and no link is counted twice.
   claim @members.all_distinct(member => member)
@@ -46,8 +45,13 @@ pub type Mesh {
     @links.size == 3 * @members.size - 6 and @triangles.size == 2 * @members.size - 4
   }
 
+// Whether a list with an item for each member can be indexed by strategy.
+pub spec fn Mesh.is_numbered(self) -> Bool {
+  every member in @members { member < @members.size }
+}
+
 pub fn build(scores: Scores) -> Mesh {
-  claim result.members.size == scores.count()
+  claim result.members.size == scores.count() and result.is_numbered()
   claim every strategy in 0..scores.count() { result.members.has(strategy) }
   claim if scores.count() >= 4 { result.links.size == 3 * scores.count() - 6 }
   claim result.members[..min(4, scores.count())] == seed.closest_four(scores)
@@ -104,11 +108,19 @@ pub spec fn can_take(stage: Stage, insertion: Insertion) -> Bool {
   insertion.at < stage.triangles.size and not stage.members.has(insertion.strategy)
 }
 
-// The base is fully linked. Each insertion then links its strategy to the three corners of a
-// triangle, which gives way to the three around that strategy.
+pub spec fn Mesh.stage(self) -> Stage {
+  Stage { members: @members, links: @links, triangles: @triangles }
+}
+
 pub spec fn grown(base: [Strategy], insertions: [Insertion]) -> Stage {
-  Insertion { strategy: hub, at } = insertions.last() else return fully_linked(base)
-  before = grown(base, insertions[..insertions.size - 1])
+  latest = insertions.last() else return fully_linked(base)
+  inserted(grown(base, insertions[..insertions.size - 1]), latest)
+}
+
+// An insertion links its strategy to the three corners of a triangle, which gives way to the three
+// around that strategy.
+pub spec fn inserted(before: Stage, insertion: Insertion) -> Stage {
+  Insertion { strategy: hub, at } = insertion
   Triangle { a, b, c } = before.triangles.get(at) else return before
   if hub == a or hub == b or hub == c { return before }
   Stage {
@@ -119,7 +131,7 @@ pub spec fn grown(base: [Strategy], insertions: [Insertion]) -> Stage {
   }
 }
 
-spec fn fully_linked(base: [Strategy]) -> Stage {
+pub spec fn fully_linked(base: [Strategy]) -> Stage {
   match base {
     [a, b, c] if a != b and b != c and c != a => Stage {
       members: base,
@@ -131,7 +143,7 @@ spec fn fully_linked(base: [Strategy]) -> Stage {
   }
 }
 
-spec fn pair_of(a: Strategy, b: Strategy) -> Pair {
+pub spec fn pair_of(a: Strategy, b: Strategy) -> Pair {
   require a != b
 
   if a < b { Pair { low: a, high: b } } else { Pair { low: b, high: a } }
@@ -140,6 +152,7 @@ spec fn pair_of(a: Strategy, b: Strategy) -> Pair {
 pub fn Mesh.of_base(base: [Strategy]) -> Mesh {
   proved require base.size <= 3, base.all_distinct(member => member)
   claim result.base == base and result.members == base and result.insertions.is_empty()
+  claim result.stage() == fully_linked(base)
 
   (links, triangles): (List<Pair>, List<Triangle>) = match base {
     [a, b, c] =>
@@ -160,6 +173,7 @@ pub fn Mesh.insert(edit self, insertion: Insertion) {
     not @members.has(insertion.strategy)
   claim @base == old @base and @insertions == old @insertions + [insertion]
   claim @members == old @members + [insertion.strategy]
+  claim @stage() == inserted((old self).stage(), insertion)
 
   Insertion { strategy: hub, at } = insertion
   Triangle { a, b, c } = @triangles[at]

@@ -1,0 +1,29 @@
+import ./mesh { build }
+import ./samples { Shape, SmallCount, sample_scores }
+
+// The picture tells the outer triangle from the others by the way that it turns.
+fn expect_laid_flat(mesh: Mesh) {
+  points = draw(mesh, 7, 3).points
+  expect Set.of(points).size == mesh.members.size
+  expect points.all(point => point.x % 7 == 0 and point.y % 3 == 0)
+  for at, Triangle { a, b, c } in mesh.triangles {
+    expect turn(points[a], points[b], points[c]).sign() == if at == 0 { -1 } else { 1 }
+  }
+}
+
+test "a mesh of any shape lies flat on the grid" (shape: Shape, count: SmallCount, seed: u64) {
+  expect_laid_flat(build(sample_scores(shape, count, seed)))
+}
+
+test "a hundred strategies lie flat on the grid" {
+  expect_laid_flat(build(sample_scores(each(Shape.all), 100)))
+}
+
+test "every way to insert four strategies lies flat on the grid" {
+  var mesh = Mesh.of_base([2, 0, 1])
+  for step, at in [each(0..2), each(0..4), each(0..6), each(0..8)] {
+    mesh.insert(Insertion { strategy: 3 + step, at })
+  }
+
+  expect_laid_flat(mesh)
+}
