@@ -36,4 +36,6 @@
   as `--strong` has.
 - The picture grows until no dot touches another dot or a passing link, and no names overlap, going
   by an estimate of their widths. A name may lie over a link.
+- If spreading fails, or would take the mesh past ten million pixels, the mesh is drawn on a plain
+  grid, and the picture says so. If even that is too large, it's squeezed, and names may overlap.
 - `--out` replaces its file all at once, and may not name an input.

@@ -8,15 +8,22 @@ pub data Slope { energy: F64, gradient: List<Spot> }
 // How the spots and the gradient changed in an earlier step, which shows how the energy curves.
 data Step { moved: List<Spot>, turned: List<Spot>, curvature: F64 }
 
+spec fn have_size(history: [Step], size: Int) -> Bool {
+  every step in history { step.moved.size == size and step.turned.size == size }
+}
+
 const remembered_steps = 12
 const max_halvings = 50
 
 // Takes at most `max_steps` steps, each to a lower energy. `slope_at` returns none for spots that
-// aren't allowed, and no step ends at those.
-pub fn descend(start: [Spot], max_steps: Size, slope_at: fn([Spot]) -> Slope?) -> List<Spot> {
+// aren't allowed, and no step ends at those. Returns none if the start is one of them.
+pub fn descend(start: [Spot], max_steps: Size, slope_at: fn([Spot]) -> Slope?) -> List<Spot>? {
   var spots = copy start, history = List<Step>()
-  var slope = slope_at(spots) else panic("the start is allowed")
+  var slope = try slope_at(spots)
   for _ in 0..max_steps {
+    invariant spots.size == start.size and slope.gradient.size == start.size
+    invariant have_size(history, start.size)
+
     direction = downhill(slope.gradient, history)
     (next, next_slope) = search(spots, slope, direction, slope_at) else break
 
@@ -33,6 +40,10 @@ pub fn descend(start: [Spot], max_steps: Size, slope_at: fn([Spot]) -> Slope?) -
 }
 
 fn downhill(gradient: [Spot], history: [Step]) -> List<Spot> {
+  proved require have_size(history, gradient.size)
+  claim never panics
+  claim result.size == gradient.size
+
   var direction = gradient.map(part => part.scale(-1.0))
   var shares = List.filled(history.size, 0.0)
   for at, step in reverse history {
@@ -71,6 +82,8 @@ fn search(
 }
 
 fn plus(base: [Spot], extra: [Spot], times: F64) -> List<Spot> {
+  claim result.size == base.size
+
   List.filled_by(base.size, at => base[at] + extra[at].scale(times))
 }
 

@@ -8,6 +8,7 @@ fn valley(spot: Spot) -> Slope {
 
 test "the bottom of a narrow valley is found in a few steps" {
   end = descend([vec2(-50.0, 0.0)], 30, spots => valley(spots[0]))
+    else panic("the start is allowed")
   expect (end[0] - vec2(3.0, 4.0)).length() < 1e-6
 }
 
@@ -16,7 +17,11 @@ test "no step ends where it isn't allowed to" {
     valley(spots[0])
   } else {
     none
-  })
+  }) else panic("the start is allowed")
 
   expect -50.0 < end[0].x < 1.0
+}
+
+test "a start that isn't allowed leads nowhere" {
+  expect descend([vec2(0.0, 0.0)], 30, _ => none) is none
 }

@@ -6,35 +6,43 @@
 part proofs/grid, proofs/levels
 
 import ./drawing { Drawing, is_uncrossed }
-import ./geometry { Coordinate, Point, are_disjoint, diverge, max_coordinate, turn }
+import ./geometry { Point, are_disjoint, diverge, max_coordinate, turn }
 import ./mesh { Insertion, Mesh, Stage, Triangle, can_take, fully_linked, inserted, pair_of }
 import ./scores { Pair, Strategy }
 
-pub const max_strategies = 1_000_000
-
 // The most cells that the grid needs on each axis, for each strategy.
-pub const cells_per_strategy = 4
+const cells_per_strategy = 4
 
-// No two strategies share a cell, and each is at the top left of its own.
-pub fn draw(mesh: Mesh, cell_width: Coordinate, cell_height: Coordinate) -> Drawing {
+// No machine could hold the scores of this many.
+pub const max_strategies = max_coordinate / cells_per_strategy
+
+// Gives each strategy a cell of its own. The cells are made smaller if the grid wouldn't fit.
+pub fn draw(mesh: Mesh, cell_width: Size, cell_height: Size) -> Drawing {
   proved require mesh.is_numbered(), mesh.members.size <= max_strategies
-  proved require cell_width > 0,
-    cell_width * cells_per_strategy * mesh.members.size <= max_coordinate
-  proved require cell_height > 0,
-    cell_height * cells_per_strategy * mesh.members.size <= max_coordinate
+  proved require cell_width > 0, cell_height > 0
   claim never panics
   claim terminates
   claim result.links == mesh.links and result.points.size == mesh.members.size
 
   count = mesh.members.size
   cells = if count < 3 { List.filled_by(count, at => Point { x: at, y: 0 }) } else { place(mesh) }
-  points = cells.map(cell => Point { x: cell.x * cell_width, y: cell.y * cell_height })
+  largest = max_strategies / max(count, 1)
+  (width, height) = (min(cell_width, largest), min(cell_height, largest))
+  prove largest > 0 and largest * count <= max_strategies
+  prove every cell in cells {
+    cell.x * width <= max_coordinate and cell.y * height <= max_coordinate
+  } by {
+    prove cell.x * width <= cells_per_strategy * count * largest
+    prove cell.y * height <= cells_per_strategy * count * largest
+  }
+
+  points = cells.map(cell => Point { x: cell.x * width, y: cell.y * height })
   prove every link in mesh.links { link.high < count }
   prove is_uncrossed(mesh.links, cells) by {
     if count >= 3 { clear_links_are_uncrossed(mesh.members, mesh.links, cells) }
   }
 
-  proof stretching_crosses_nothing(mesh.links, cells, points, cell_width, cell_height)
+  proof stretching_crosses_nothing(mesh.links, cells, points, width, height)
   Drawing.of(mesh.links, points) else panic("the grid has no crossings")
 }
 

@@ -27,3 +27,8 @@ test "every way to insert four strategies lies flat on the grid" {
 
   expect_laid_flat(mesh)
 }
+
+test "cells shrink until the grid fits" {
+  points = draw(build(sample_scores(:chain, 10)), 1 << 40, 1 << 40).points
+  expect Set.of(points).size == 10
+}

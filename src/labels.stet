@@ -2,7 +2,7 @@
 import unicode
 import vectors { vec2 }
 import ./placement { Spot }
-import ./scores { Pair }
+import ./scores { Pair, are_within }
 
 pub const dot_radius = 7.0
 const label_height = 16.0
@@ -60,6 +60,10 @@ const passes = 4
 
 // Returns none if it finds no way to keep every label off the other labels and the dots.
 pub fn arrange(spots: [Spot], links: [Pair], widths: [F64]) -> List<Rectangle>? {
+  proved require widths.size == spots.size, are_within(links, spots.size)
+  claim never panics
+  claim if result is some(areas) { areas.size == spots.size }
+
   choices = List.filled_by(spots.size, at => choices_for(at, widths[at], spots, links))
   var labels = List<Rectangle>()
   for options in choices { labels.push((try options.first()).area) }
@@ -82,11 +86,12 @@ fn collisions(area: Rectangle, owner: Size, labels: [Rectangle]) -> Int {
 
 // The places around a dot that cover no dot, least cluttered first.
 fn choices_for(owner: Size, width: F64, spots: [Spot], links: [Pair]) -> List<Choice> {
-  half = vec2(width, label_height).scale(0.5)
+  proved require owner < spots.size, are_within(links, spots.size)
+  claim never panics
+
   var choices = List<Choice>()
   for (x, y) in directions {
-    gap = if x == 0.0 or y == 0.0 { dot_radius + 3.0 } else { dot_radius + 0.5 }
-    area = Rectangle { center: spots[owner] + vec2(x * (half.x + gap), y * (half.y + gap)), half }
+    area = beside(spots[owner], width, x, y)
     if spots.any(spot => area.overlaps(square(spot, dot_radius))) { continue }
 
     near_dots = spots.count(spot => area.overlaps(square(spot, confusing_distance)))
@@ -95,6 +100,14 @@ fn choices_for(owner: Size, width: F64, spots: [Spot], links: [Pair]) -> List<Ch
   }
 
   choices.sorted_by(choice => choice.clutter)
+}
+
+pub fn to_the_right(dot: Spot, width: F64) -> Rectangle { beside(dot, width, 1.0, 0.0) }
+
+fn beside(dot: Spot, width: F64, x: F64, y: F64) -> Rectangle {
+  half = vec2(width, label_height).scale(0.5)
+  gap = if x == 0.0 or y == 0.0 { dot_radius + 3.0 } else { dot_radius + 0.5 }
+  Rectangle { center: dot + vec2(x * (half.x + gap), y * (half.y + gap)), half }
 }
 
 pub fn square(center: Spot, radius: F64) -> Rectangle {

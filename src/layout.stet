@@ -1,7 +1,8 @@
 // Turns a mesh into a Drawing, whose points are exactly the ones that the picture shows.
 import vectors { vec2 }
 import ./drawing { Drawing }
-import ./geometry { Point }
+import ./geometry { Coordinate, Point, max_coordinate }
+import ./grid
 import ./labels { Rectangle }
 import ./mesh { Mesh }
 import ./placement { Spot }
@@ -19,28 +20,82 @@ const frame_aspect = 0.7
 const min_clearance = 9.0
 const min_distance = 30.0
 
+// This many steps take the smallest frame past the range of a Coordinate.
 const zoom_step = 1.1
+const max_zooms = 120
 
-pub data Layout { drawing: Drawing, labels: List<Rectangle> }
+pub data Layout { drawing: Drawing, labels: List<Rectangle>, is_spread: Bool }
 
-pub fn lay_out(mesh: Mesh, scores: Scores, label_widths: [F64]) -> Layout {
-  claim result.drawing.links == mesh.links
+// Whether the layout has just the mesh's links, and a point and a label for each strategy.
+pub spec fn shows(layout: Layout, mesh: Mesh) -> Bool {
+  layout.drawing.links == mesh.links
+    and layout.drawing.points.size == mesh.members.size
+    and layout.labels.size == mesh.members.size
+}
 
-  var spots = enlarged(mesh, spread_in_frame(mesh, scores))
+// Spreading uses floats, and is only kept if it passes the exact check for crossings and has no
+// coordinate above `reach`. Otherwise the mesh goes on the grid, which is ungainly but can't fail.
+pub fn lay_out(
+  mesh: Mesh,
+  scores: Scores,
+  label_widths: [F64],
+  reach: Coordinate = max_coordinate,
+) -> Layout {
+  proved require mesh.is_numbered(), mesh.members.size <= grid.max_strategies
+  proved require scores.count() == mesh.members.size, label_widths.size == mesh.members.size
+  claim never panics
+  claim terminates
+  claim shows(result, mesh)
+
+  spread_out(mesh, scores, label_widths, reach) else on_grid(mesh, label_widths)
+}
+
+fn spread_out(mesh: Mesh, scores: Scores, label_widths: [F64], reach: Coordinate) -> Layout? {
+  proved require mesh.is_numbered(), mesh.members.size <= grid.max_strategies
+  proved require scores.count() == mesh.members.size, label_widths.size == mesh.members.size
+  claim never panics
+  claim if result is some(layout) { shows(layout, mesh) }
+
+  var spots = enlarged(mesh, try spread_in_frame(mesh, scores))
 
   // Labels stay the same size as the mesh grows, so in the end they all fit.
-  loop {
+  for _ in 0..max_zooms {
     if labels.arrange(spots, mesh.links, label_widths) is some(areas) {
-      drawing = Drawing.of(mesh.links, spots.map(spot => point_at(spot)))
-        else panic("no triangle is turned over, or thin enough for rounding to turn it")
-      return Layout { drawing, labels: areas }
+      drawing = try Drawing.of(mesh.links, try points_at(spots, reach))
+      return Layout { drawing, labels: areas, is_spread: true }
     }
 
     for edit spot in spots { spot = spot.scale(zoom_step) }
   }
+
+  none
 }
 
-fn spread_in_frame(mesh: Mesh, scores: Scores) -> List<Spot> {
+// Each cell has room for a dot, and the widest label to its right.
+fn on_grid(mesh: Mesh, label_widths: [F64]) -> Layout {
+  proved require mesh.is_numbered(), mesh.members.size <= grid.max_strategies
+  proved require label_widths.size == mesh.members.size
+  claim never panics
+  claim shows(result, mesh)
+
+  cell_width = min_distance + (label_widths.max() else 0.0)
+  drawing = grid.draw(mesh, cell_size(cell_width), cell_size(min_distance))
+  areas = List.filled_by(
+    drawing.points.size,
+    at => labels.to_the_right(spot_at(drawing.points[at]), label_widths[at]),
+  )
+  Layout { drawing, labels: areas, is_spread: false }
+}
+
+fn cell_size(pixels: F64) -> Size { (pixels * 100.0).to_int_clamped(1, max_coordinate) }
+
+fn spread_in_frame(mesh: Mesh, scores: Scores) -> List<Spot>? {
+  proved require mesh.is_numbered(),
+    mesh.members.size <= grid.max_strategies,
+    scores.count() == mesh.members.size
+  claim never panics
+  claim if result is some(spots) { spots.size == mesh.members.size }
+
   count = mesh.members.size
   side = side_per_root_strategy * F64(count).sqrt()
   if count < 3 {
@@ -55,6 +110,10 @@ fn spread_in_frame(mesh: Mesh, scores: Scores) -> List<Spot> {
 
 // However well they're spread, deeply nested triangles need more room than the frame has.
 fn enlarged(mesh: Mesh, spots: [Spot]) -> List<Spot> {
+  proved require mesh.is_numbered(), spots.size == mesh.members.size
+  claim never panics
+  claim result.size == spots.size
+
   var zoom = 1.0
   for triangle in mesh.triangles {
     (a, b, c) = (spots[triangle.a], spots[triangle.b], spots[triangle.c])
@@ -70,11 +129,19 @@ fn enlarged(mesh: Mesh, spots: [Spot]) -> List<Spot> {
   spots.map(spot => spot.scale(zoom))
 }
 
-fn point_at(spot: Spot) -> Point { Point { x: hundredths(spot.x), y: hundredths(spot.y) } }
+fn points_at(spots: [Spot], reach: Coordinate) -> List<Point>? {
+  claim never panics
+  claim if result is some(points) { points.size == spots.size }
 
-fn hundredths(pixels: F64) -> Int {
-  (pixels * 100.0).round().to_int() else panic("every spot is inside the frame")
+  var points = List<Point>()
+  for spot in spots {
+    points.push(Point { x: try hundredths(spot.x, reach), y: try hundredths(spot.y, reach) })
+  }
+
+  points
 }
+
+fn hundredths(pixels: F64, reach: Coordinate) -> Int? { (pixels * 100.0).round().to_int(0, reach) }
 
 pub fn spot_at(point: Point) -> Spot { vec2(F64(point.x) / 100.0, F64(point.y) / 100.0) }
 

@@ -3,7 +3,11 @@ import ./samples { Shape, SmallCount, sample_scores }
 
 fn sample_layout(shape: Shape, count: Size, seed: u64 = 1, label_width: F64 = 90.0) -> Layout {
   scores = sample_scores(shape, count, seed)
-  lay_out(build(scores), scores, List.filled(count, label_width))
+  layout = lay_out(build(scores), scores, List.filled(count, label_width))
+
+  // The grid would hide a fault in the spreading.
+  expect layout.is_spread
+  layout
 }
 
 fn distance_to_link(spot: Spot, from: Spot, to: Spot) -> F64 {
@@ -13,7 +17,7 @@ fn distance_to_link(spot: Spot, from: Spot, to: Spot) -> F64 {
 
 // Dots have a radius of 7 pixels.
 fn expect_legible(layout: Layout) {
-  Layout { drawing, labels: areas } = layout
+  Layout { drawing, labels: areas, .. } = layout
   spots = drawing.points.map(point => spot_at(point))
   for strategy, spot in spots {
     for other in spots[..strategy] { expect (spot - other).length() > 25.0 }
@@ -39,5 +43,14 @@ test "every mesh can be drawn" (shape: Shape, count: SmallCount, seed: u64) {
 test "with a hundred strategies, no dot or label covers another, and links clear the dots" {
   layout = sample_layout(each(Shape.all), 100, label_width: each(90.0, 500.0))
   expect layout.drawing.points.size == 100
+  expect_legible(layout)
+}
+
+test "a mesh that can't be spread is still legible" (shape: Shape, extra: SmallCount, seed: u64) {
+  scores = sample_scores(shape, 2 + extra, seed)
+  widths = List.filled_by(scores.count(), at => F64(at * 137 % 500))
+  layout = lay_out(build(scores), scores, widths, reach: 100)
+  expect not layout.is_spread and layout.drawing.points.size == scores.count()
+  expect layout.labels.map(area => 2.0 * area.half.x) == widths
   expect_legible(layout)
 }

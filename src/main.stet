@@ -3,6 +3,7 @@ import cli
 import io
 import system
 import ./findings
+import ./grid
 import ./input { BadInput, Roster }
 import ./labels
 import ./layout
@@ -29,6 +30,9 @@ fn refuse(file: cli.File, problem: BadInput) -> Failure {
 }
 
 fn analyze(take roster: Roster, take scores: Scores, strong: Score) -> Report {
+  require scores.count() <= grid.max_strategies
+  proved require scores.count() == roster.strategies.size
+
   built = mesh.build(scores)
   widths = roster.strategies.map(entry => labels.text_width(labels.shortened(entry.name)))
   laid_out = layout.lay_out(built, scores, widths)

@@ -93,6 +93,10 @@ pub fn svg(report: Report) -> Text {
   page.add_line("note", summary(report))
   page.add_legend(roster)
   page.add_key()
+  if not layout.is_spread {
+    page.add_line("note", "The mesh couldn't be spread, so it's drawn on a grid.")
+  }
+
   page.add_mesh(report)
   page.add_list("mixed", "Strong links between different styles", report, mixed, columns)
   page.add_list(

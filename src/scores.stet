@@ -18,6 +18,11 @@ pub fn Pair.new(a: Strategy, b: Strategy) -> Pair {
   Pair { low: min(a, b), high: max(a, b) }
 }
 
+// Whether these are all pairs among the first `count` strategies.
+pub spec fn are_within(pairs: [Pair], count: Int) -> Bool {
+  every pair in pairs { pair.high < count }
+}
+
 // Each pair's score is kept once, at rows[high][low], so it's the same in both directions.
 pub type Scores { rows: List<List<Score>> }
   claim every high, row in @rows { row.size == high }

@@ -3,7 +3,7 @@ import vectors { vec2 }
 import ./descent { Slope }
 import ./mesh { Mesh, Triangle }
 import ./placement { Spot }
-import ./scores { Pair, Scores }
+import ./scores { Pair, Scores, are_within }
 
 const max_steps = 1500
 
@@ -17,10 +17,17 @@ const sideways = 0.7
 
 data Spring { link: Pair, stiffness: F64 }
 
-// The outer triangle's corners stay where they are, and no triangle is turned over.
-pub fn spread(mesh: Mesh, scores: Scores, outer: Triangle, start: [Spot]) -> List<Spot> {
+// The outer triangle's corners stay where they are, and no triangle is turned over. Returns none
+// if one is to begin with.
+pub fn spread(mesh: Mesh, scores: Scores, outer: Triangle, start: [Spot]) -> List<Spot>? {
+  proved require mesh.is_numbered(), mesh.triangles.has(outer)
+  proved require scores.count() == mesh.members.size, start.size == mesh.members.size
+  claim never panics
+  claim if result is some(spots) { spots.size == start.size }
+
   inner = mesh.triangles.filter(triangle => triangle != outer)
   springs = springs_for(mesh.links, scores)
+  prove are_drawn(inner, springs, start.size)
   descent.descend(start, max_steps, spots => {
     var slope = try slope_at(spots, inner, springs)
     for corner in outer.corners() { slope.gradient[corner] = vec2(0.0, 0.0) }
@@ -30,6 +37,10 @@ pub fn spread(mesh: Mesh, scores: Scores, outer: Triangle, start: [Spot]) -> Lis
 
 // Stronger links pull harder, whatever scale the scores are on, so alike strategies gather.
 fn springs_for(links: [Pair], scores: Scores) -> List<Spring> {
+  proved require are_within(links, scores.count())
+  claim never panics
+  claim every spring in result { spring.link.high < scores.count() }
+
   ranked = links.map(link => scores.of_pair(link)).sorted()
   links.map(link => {
     weaker = ranked.partition_point(score => score < scores.of_pair(link))
@@ -37,8 +48,17 @@ fn springs_for(links: [Pair], scores: Scores) -> List<Spring> {
   })
 }
 
+spec fn are_drawn(triangles: [Triangle], springs: [Spring], count: Int) -> Bool {
+  (every triangle in triangles { max(triangle.a, max(triangle.b, triangle.c)) < count })
+    and every spring in springs { spring.link.high < count }
+}
+
 // Returns none if a triangle is flat or turned over.
 fn slope_at(spots: [Spot], inner: [Triangle], springs: [Spring]) -> Slope? {
+  proved require are_drawn(inner, springs, spots.size)
+  claim never panics
+  claim if result is some(slope) { slope.gradient.size == spots.size }
+
   var slope = Slope { energy: 0.0, gradient: List.filled(spots.size, vec2(0.0, 0.0)) }
   for triangle in inner {
     if not (twice_area(spots, triangle) > 0.0) { return none }

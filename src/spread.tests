@@ -28,7 +28,7 @@ test "a strategy is drawn toward the corner that it's most like" {
   mesh = build(scores)
   outer = mesh.triangles.first_where(t => not t.corners().has(3)) else panic("one face lacks it")
   start = place(mesh, outer, frame)
-  spots = spread(mesh, scores, outer, start)
+  spots = spread(mesh, scores, outer, start) else panic("no triangle is turned over")
   expect spots[..3] == start[..3]
   expect (spots[3] - spots[1]).length() < 0.7 * (start[3] - start[1]).length()
 }

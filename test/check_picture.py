@@ -93,6 +93,7 @@ def turn(a, b, c):
 
 
 def check_crossings():
+    assert not any("couldn't be spread" in text for text in root.itertext())
     for (a, b), (c, d) in itertools.combinations(segments, 2):
         assert turn(a, b, c) * turn(a, b, d) >= 0 or turn(c, d, a) * turn(c, d, b) >= 0, "links cross"
     for (a, b), dot in itertools.product(segments, name_at):
