@@ -8,15 +8,18 @@ spec fn is_strong(scores: Scores, threshold: Score, pair: Pair) -> Bool {
   pair.high < scores.count() and scores.units(pair.low, pair.high) >= threshold.units
 }
 
-pub fn find(scores: Scores, links: [Pair], threshold: Score) -> Findings {
-  claim result.threshold == threshold
-  claim every pair: Pair {
-    result.linked.has(pair) == (is_strong(scores, threshold, pair) and links.has(pair))
+// Whether each strong pair is in just one list, by whether it's a link, and no other pair is.
+pub spec fn are_found(findings: Findings, scores: Scores, links: [Pair]) -> Bool {
+  Findings { threshold, linked, omitted } = findings
+  every pair: Pair {
+    linked.has(pair) == (is_strong(scores, threshold, pair) and links.has(pair))
+      and omitted.has(pair) == (is_strong(scores, threshold, pair) and not links.has(pair))
   }
+}
 
-  claim every pair: Pair {
-    result.omitted.has(pair) == (is_strong(scores, threshold, pair) and not links.has(pair))
-  }
+pub fn find(scores: Scores, links: [Pair], threshold: Score) -> Findings {
+  claim never panics
+  claim result.threshold == threshold and are_found(result, scores, links)
 
   strong = strong_pairs(scores, threshold).sorted_by(pair => -scores.of_pair(pair).units)
   link_set = Set.of(links)

@@ -2,14 +2,10 @@
 import cli
 import io
 import system
-import ./findings
-import ./grid
-import ./input { BadInput, Roster }
-import ./labels
-import ./layout
-import ./mesh
-import ./picture { Report }
-import ./scores { Score, Scores }
+import ./input { BadInput }
+import ./picture
+import ./report { Report }
+import ./scores { Score }
 
 // Draws the strongest similarities among trading strategies as a mesh of triangles, in SVG.
 data Options {
@@ -29,17 +25,6 @@ fn refuse(file: cli.File, problem: BadInput) -> Failure {
   Failure { exit_code: 1, message: "{file.text()}: {problem.message}" }
 }
 
-fn analyze(take roster: Roster, take scores: Scores, strong: Score) -> Report {
-  require scores.count() <= grid.max_strategies
-  proved require scores.count() == roster.strategies.size
-
-  built = mesh.build(scores)
-  widths = roster.strategies.map(entry => labels.text_width(labels.shortened(entry.name)))
-  laid_out = layout.lay_out(built, scores, widths)
-  found = findings.find(scores, built.links, strong)
-  Report { roster, scores, triangles: built.triangles, findings: found, layout: laid_out }
-}
-
 fn run(options: Options) {
   out = options.out?.path()
   if out is some(path)
@@ -55,7 +40,7 @@ fn run(options: Options) {
     fail refuse(options.scores, problem)
   }
 
-  svg = picture.svg(analyze(roster, scores, options.strong))
+  svg = picture.svg(Report.of(roster, scores, options.strong))
   io.save_or_print(out, add => add(svg))
 }
 

@@ -3,7 +3,7 @@
 // It covers a closed surface, as the faces of a tetrahedron do, so no triangle is the outer one
 // until it's drawn, and a strategy can be inserted into any of them.
 import ./scores { Pair, Scores, Strategy, Total }
-import ./seed
+import ./seed { some_strategy_is_left }
 
 // All of a mesh's triangles list their corners in the same direction around its surface.
 pub data Triangle { a: Strategy, b: Strategy, c: Strategy } where a != b and b != c and c != a
@@ -50,12 +50,21 @@ pub spec fn Mesh.is_numbered(self) -> Bool {
   every member in @members { member < @members.size }
 }
 
+// Whether the mesh has every strategy, and all the links that it should, and was grown greedily.
+pub spec fn is_built_from(mesh: Mesh, scores: Scores) -> Bool {
+  count = scores.count()
+  mesh.members.size == count
+    and mesh.is_numbered()
+    and (every strategy in 0..count { mesh.members.has(strategy) })
+    and (count < 4 or mesh.links.size == 3 * count - 6)
+    and is_greedy(mesh, scores)
+}
+
 pub fn build(scores: Scores) -> Mesh {
-  claim result.members.size == scores.count() and result.is_numbered()
-  claim every strategy in 0..scores.count() { result.members.has(strategy) }
-  claim if scores.count() >= 4 { result.links.size == 3 * scores.count() - 6 }
+  claim never panics
+  claim terminates
+  claim is_built_from(result, scores)
   claim result.members[..min(4, scores.count())] == seed.closest_four(scores)
-  claim is_greedy(result, scores)
 
   first = seed.closest_four(scores)
   var mesh = Mesh.of_base(first.first_items(3))
@@ -65,6 +74,7 @@ pub fn build(scores: Scores) -> Mesh {
     invariant mesh.members.size >= first.size and mesh.members[..first.size] == first
     invariant every member in mesh.members { member < scores.count() }
 
+    proof some_strategy_is_left(mesh.members, scores.count())
     best = mesh.best_offer(scores) else panic("a strategy remains, and there's a triangle for it")
     mesh.insert(best.insertion)
   }
@@ -75,7 +85,7 @@ pub fn build(scores: Scores) -> Mesh {
 
 // Whether every strategy after the first four was the best one to insert, and went to the best
 // place.
-pub spec fn is_greedy(mesh: Mesh, scores: Scores) -> Bool {
+spec fn is_greedy(mesh: Mesh, scores: Scores) -> Bool {
   every step in 1..mesh.insertions.size {
     is_best(grown(mesh.base, mesh.insertions[..step]), scores, mesh.insertions[step])
   }
@@ -189,6 +199,12 @@ pub fn Mesh.insert(edit self, insertion: Insertion) {
 data Offer { insertion: Insertion, total: Total }
 
 fn Mesh.best_offer(self, scores: Scores) -> Offer? {
+  proved require @triangles.size > 0, every member in @members { member < scores.count() }
+  claim never panics
+  claim if result is none {
+    every strategy in 0..scores.count() { @members.has(strategy) }
+  }
+
   claim if result is some(offer) { is_best(grown(@base, @insertions), scores, offer.insertion) }
 
   var best: Offer? = none

@@ -5,9 +5,9 @@ import ./findings { Findings }
 import ./geometry { turn }
 import ./input { Roster, Style }
 import ./labels { Rectangle, dot_radius, shortened, text_width }
-import ./layout { Layout, Pixels, spot_at }
-import ./mesh { Triangle }
-import ./scores { Pair, Score, Scores, Total }
+import ./layout { Pixels, spot_at }
+import ./report { Report }
+import ./scores { Pair, Score, Total }
 
 const margin = 40.0
 const min_width = 900.0
@@ -35,17 +35,8 @@ const stylesheet: Html = """
 // The picture so far. It's filled in from the top, and `y` is where the next part goes.
 type Page { width: F64, y: F64, parts: List<Html> }
 
-// All that the picture shows.
-pub data Report {
-  roster: Roster,
-  scores: Scores,
-  triangles: List<Triangle>,
-  findings: Findings,
-  layout: Layout,
-}
-
-fn Report.mixes_styles(self, pair: Pair) -> Bool {
-  @roster.strategies[pair.low].style != @roster.strategies[pair.high].style
+fn mixes_styles(report: Report, pair: Pair) -> Bool {
+  report.roster.strategies[pair.low].style != report.roster.strategies[pair.high].style
 }
 
 // How loudly a link or a triangle is drawn. Louder links are drawn over quieter ones.
@@ -55,9 +46,9 @@ table Emphasis | caption: Str {
   mixed        | "Strong link between styles"
 }
 
-fn Report.emphasis(self, link: Pair) -> Emphasis {
-  if @scores.of_pair(link) < @findings.threshold { return :weak }
-  if @mixes_styles(link) { :mixed } else { :strong }
+fn emphasis_of(report: Report, link: Pair) -> Emphasis {
+  if report.scores.of_pair(link) < report.findings.threshold { return :weak }
+  if mixes_styles(report, link) { :mixed } else { :strong }
 }
 
 // Three decimal places, or as many as the threshold has.
@@ -71,15 +62,15 @@ fn shown_score(score: Score, threshold: Score) -> Text {
   decimal.text(Total(score).div(unit, :half_even).units, places)
 }
 
-fn Report.score_text(self, pair: Pair) -> Text {
-  shown_score(@scores.of_pair(pair), @findings.threshold)
+fn score_text(report: Report, pair: Pair) -> Text {
+  shown_score(report.scores.of_pair(pair), report.findings.threshold)
 }
 
 fn plain(score: Score) -> Text { score.text().without_trailing_zeros() }
 
 pub fn svg(report: Report) -> Text {
   Report { roster, findings, layout, .. } = report
-  mixed = findings.linked.filter(pair => report.mixes_styles(pair))
+  mixed = findings.linked.filter(pair => mixes_styles(report, pair))
   columns = Columns(report, mixed + findings.omitted)
   var content_width = max(2.0 * layout.bounds().half.x, columns.width())
   for style in 0..roster.styles.size {
@@ -181,8 +172,8 @@ fn Page.add_mesh(edit self, report: Report) {
 fn shading(report: Report) -> List<Html> {
   points = report.layout.drawing.points
   var shapes = List<Html>()
-  for triangle in report.triangles {
-    sides = triangle.sides().map(side => report.emphasis(side))
+  for triangle in report.mesh.triangles {
+    sides = triangle.sides().map(side => emphasis_of(report, side))
 
     // The outer triangle is the one that appears turned over. Shading it would shade everything.
     is_outer = turn(points[triangle.a], points[triangle.b], points[triangle.c]) < 0
@@ -197,15 +188,15 @@ fn shading(report: Report) -> List<Html> {
 
 fn lines(report: Report) -> List<Html> {
   drawing = report.layout.drawing
-  drawing.links.sorted_by(link => Int(report.emphasis(link))).map(link => line(report, link))
+  drawing.links.sorted_by(link => Int(emphasis_of(report, link))).map(link => line(report, link))
 }
 
 fn line(report: Report, link: Pair) -> Html {
   (from, to) = (report.layout.drawing.points[link.low], report.layout.drawing.points[link.high])
   (x1, y1, x2, y2) = (exact(from.x), exact(from.y), exact(to.x), exact(to.y))
   (low, high) = (report.roster.strategies[link.low], report.roster.strategies[link.high])
-  title: Html = "<title>{low.name} and {high.name}: {report.score_text(link)}</title>"
-  class = report.emphasis(link).name
+  title: Html = "<title>{low.name} and {high.name}: {score_text(report, link)}</title>"
+  class = emphasis_of(report, link).name
   "<line class='{class}' x1='{x1}' y1='{y1}' x2='{x2}' y2='{y2}'>{title}</line>\n"
 }
 
@@ -248,7 +239,7 @@ data Columns { score: F64, name: F64 }
 fn Columns.new(report: Report, pairs: [Pair]) -> Columns {
   var columns = Columns { score: 0.0, name: 0.0 }
   for pair in pairs {
-    columns.score = max(columns.score, text_width(report.score_text(pair)) + 10.0)
+    columns.score = max(columns.score, text_width(score_text(report, pair)) + 10.0)
     for strategy in [pair.low, pair.high] {
       columns.name = max(columns.name, tag_width(report.roster.strategies[strategy].name) + 6.0)
     }
@@ -288,8 +279,8 @@ fn Page.add_list(
 
 fn row(report: Report, pair: Pair, columns: Columns, x: F64, y: F64) -> Html {
   (low, high) = (report.roster.strategies[pair.low], report.roster.strategies[pair.high])
-  class = if report.mixes_styles(pair) { "score mixed" } else { "score" }
-  score: Html = "<text class='{class}' x='{px(x)}' y='{px(y)}'>{report.score_text(pair)}</text>"
+  class = if mixes_styles(report, pair) { "score mixed" } else { "score" }
+  score: Html = "<text class='{class}' x='{px(x)}' y='{px(y)}'>{score_text(report, pair)}</text>"
   first = tag(low.style, low.name, x + columns.score, y)
   second = tag(high.style, high.name, x + columns.score + columns.name, y)
   "<g>{score}{first}{second}</g>\n"

@@ -8,6 +8,8 @@ data Group { members: List<Strategy>, total: Total }
 // Returns four closely related strategies, or all of them if there are fewer. Trying every four
 // would take n^4 steps, so this grows one group from each strategy and keeps the best.
 pub fn closest_four(scores: Scores) -> List<Strategy> {
+  claim never panics
+  claim terminates
   claim result.size == min(seed_size, scores.count())
   claim are_different_strategies(result, scores.count())
 
@@ -25,13 +27,31 @@ pub spec fn are_different_strategies(members: [Strategy], count: Int) -> Bool {
   members.all_distinct(member => member) and every member in members { member < count }
 }
 
+pub proof fn some_strategy_is_left(members: [Strategy], count: Size) {
+  require members.size < count
+  claim any strategy in 0..count { not members.has(strategy) }
+
+  if every strategy in 0..count { members.has(strategy) } {
+    pigeonhole_in_range(
+      range_list(0, count),
+      strategy => members.find_where(member => member == strategy) else 0,
+      0,
+      members.size,
+    )
+  }
+}
+
 fn grow_group(scores: Scores, first: Strategy) -> Group {
   require first < scores.count()
+  claim never panics
   claim result.members.size == min(seed_size, scores.count())
   claim are_different_strategies(result.members, scores.count())
 
   var group = Group { members: [first], total: 0 }
   while group.members.size < min(seed_size, scores.count()) {
+    invariant group.total.units.abs() <= (group.members.size - 1) * 3_000_000 * Total(1).units
+
+    proof some_strategy_is_left(group.members, scores.count())
     (next, gain) = closest_outsider(scores, group.members) else panic("some strategy is left")
     group.members.push(next)
     group.total += gain
@@ -42,6 +62,14 @@ fn grow_group(scores: Scores, first: Strategy) -> Group {
 
 // Returns the strategy with the greatest total similarity to the members, and that total.
 fn closest_outsider(scores: Scores, members: [Strategy]) -> (Strategy, Total)? {
+  proved require members.size < seed_size, every member in members { member < scores.count() }
+  claim never panics
+  claim if result is some((outsider, total)) {
+    outsider < scores.count() and not members.has(outsider) and -3_000_000 <= total <= 3_000_000
+  } else {
+    every strategy in 0..scores.count() { members.has(strategy) }
+  }
+
   var best: (Strategy, Total)? = none
   for outsider in 0..scores.count() {
     if members.has(outsider) { continue }

@@ -1,0 +1,36 @@
+// All that the picture shows. A Report whose parts don't belong together can't be made.
+import ./findings { Findings, are_found }
+import ./grid
+import ./input { Roster }
+import ./labels
+import ./layout { Layout, shows }
+import ./mesh { Mesh, is_built_from }
+import ./scores { Score, Scores }
+
+pub type Report {
+  pub readonly roster: Roster,
+  pub readonly scores: Scores,
+  pub readonly mesh: Mesh,
+  pub readonly findings: Findings,
+  pub readonly layout: Layout,
+}
+  claim @scores.count() == @roster.strategies.size <= grid.max_strategies
+  claim is_built_from(@mesh, @scores)
+  claim shows(@layout, @mesh)
+
+  // What's omitted goes by the very links that are drawn.
+  claim are_found(@findings, @scores, @layout.drawing.links)
+
+pub fn Report.of(take roster: Roster, take scores: Scores, strong: Score) -> Report {
+  require scores.count() <= grid.max_strategies
+  proved require scores.count() == roster.strategies.size
+  claim never panics
+  claim terminates
+  claim result.roster == roster and result.scores == scores and result.findings.threshold == strong
+
+  built = mesh.build(scores)
+  widths = roster.strategies.map(entry => labels.text_width(labels.shortened(entry.name)))
+  laid_out = layout.lay_out(built, scores, widths)
+  found = findings.find(scores, built.links, strong)
+  Report { roster, scores, mesh: built, findings: found, layout: laid_out }
+}
