@@ -23,6 +23,8 @@ pub type Roster { pub readonly strategies: List<Entry>, pub readonly styles: Lis
   claim every entry in @strategies { entry.style < @styles.size }
 
 pub fn read_roster(text: Str) -> Roster {
+  claim never panics
+  claim terminates
   claim if succeeds { read_rows(text) returns rows and lists(rows, result) }
 
   var strategies = List<Entry>(), styles = List<Text>()
@@ -82,6 +84,8 @@ spec fn column_of(header: Row, heading: Str) -> Int? {
 
 // Reads a row for each pair, or a matrix with names along its top and down its side.
 pub fn read_scores(text: Str, roster: Roster) -> Scores {
+  claim never panics
+  claim terminates
   claim if succeeds { result.count() == roster.strategies.size }
 
   // The scores are the file's, and a file that has scores is never refused.
@@ -182,6 +186,8 @@ type Format = matrix | pairs(a: Size, b: Size, similarity: Size)
 
 // A matrix with a misspelled name still counts as one, so that the message is about that name.
 fn read_format(header: Row, sheet: ScoreSheet) -> Format {
+  proved require header.cells.size > 0
+  claim never panics
   claim succeeds == is_usable(header, sheet.strategies)
   claim if succeeds {
     (result is :matrix) == is_matrix(header, sheet.strategies) and suits(result, header)
@@ -206,7 +212,8 @@ spec fn suits(format: Format, header: Row) -> Bool {
 
 // A matrix's cell may be blank, since one half of it gives every score.
 fn Format.mentions(self, header: Row, row: Row) -> List<Mention> {
-  proved require suits(self, header)
+  proved require suits(self, header), row.cells.size == header.cells.size
+  claim never panics
   claim result == row_mentions(header, row, self is :matrix)
 
   if self is :pairs(a, b, similarity) {
@@ -258,6 +265,11 @@ data Row { line: Int, cells: List<Text> }
 
 // Returns rows that are all as long as the first, with their cells trimmed.
 fn read_rows(text: Str) -> List<Row> {
+  claim never panics
+  claim if succeeds {
+    every row in result { row.cells.size == result[0].cells.size > 0 }
+  }
+
   var reader = csv.reader(text, ','), rows = List<Row>()
   while reader.next() catch e { fail BadInput { message: "{e}" } } {
     cells = reader.row.map(cell => Text(unicode.trim(cell)))

@@ -7,7 +7,7 @@ import ./input { Roster, Style }
 import ./labels { Rectangle, dot_radius, shortened, text_width }
 import ./layout { Pixels, spot_at }
 import ./report { Report }
-import ./scores { Pair, Score, Total }
+import ./scores { Pair, Score, Total, are_within }
 
 const margin = 40.0
 const min_width = 900.0
@@ -69,6 +69,9 @@ fn score_text(report: Report, pair: Pair) -> Text {
 fn plain(score: Score) -> Text { score.text().without_trailing_zeros() }
 
 pub fn svg(report: Report) -> Text {
+  claim never panics
+  claim terminates
+
   Report { roster, findings, layout, .. } = report
   mixed = findings.linked.filter(pair => mixes_styles(report, pair))
   columns = Columns(report, mixed + findings.omitted)
@@ -259,14 +262,16 @@ fn Page.add_list(
   pairs: [Pair],
   columns: Columns,
 ) {
+  proved require are_within(pairs, report.scores.count())
+  claim never panics
+
   @y += margin
   @add_line("heading", "{heading} ({pairs.size})")
   @y += 6.0
   if pairs.is_empty() { @add_line("note", "None.") }
 
-  across =
-    ((@width - 2.0 * margin) / columns.width()).floor().to_int() else panic("widths are finite")
-  down = pairs.size.ceil_div(max(across, 1))
+  across = ((@width - 2.0 * margin) / columns.width()).to_int_clamped(low: 1)
+  down = pairs.size.ceil_div(across)
   var rows = List<Html>()
   for at, pair in pairs {
     x = margin + F64(at / down) * columns.width()
