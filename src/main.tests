@@ -52,6 +52,11 @@ test "bad input is named, and nothing is saved" with scenarios {
     write_file("few", "a,b,similarity\nv,w,1\n")
     expect run_command("styles few -o out.svg")
       == CommandResult { exit_code: 1, stderr: "mesh: few: there's no score for \"v\" and \"x\"\n" }
+    expect run_command("pairs pairs -o out.svg") == CommandResult {
+      exit_code: 1,
+      stderr: "mesh: pairs: line 1: no column is called \"strategy\"\n",
+    }
+
     expect run_command("styles absent -o out.svg")
       == CommandResult { exit_code: 2, stderr: "mesh: \"absent\": no such file or folder\n" }
     expect read_file("out.svg") is none

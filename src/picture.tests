@@ -1,4 +1,5 @@
-import vectors { vec2 }
+import vectors { Vec2, vec2 }
+import ./samples { Shape, SmallCount, sample_scores }
 
 test "no two styles share a color" {
   expect Set.of(List.filled_by(1000, style => color(style))).size == 1000
@@ -19,4 +20,180 @@ test shown_score {
   -0.0001, -1                         => "0.000"
   0.71234, 0.7123                     => "0.7123"
   999999.000000000001, 0.000000000001 => "999999.000000000001"
+}
+
+type StyleCount = Size where 1 <= it <= 25
+
+// The names differ in width, and some are too long to show whole in the mesh.
+fn sample_report(shape: Shape, count: Size, style_count: Size, seed: u64 = 1) -> Report {
+  rows = List.filled_by(count, at => "{at}-{"n".repeat(at * 17 % 45)},style {at % style_count}\n")
+  roster = input.read_roster("strategy,style\n{rows.join("")}") catch e { panic("{e.message}") }
+  Report.of(roster, sample_scores(shape, count, seed), 0.7)
+}
+
+fn between(text: Str, start: Str, end: Str) -> Text {
+  (_, some(rest)) = text.cut_text(start) else panic("the start is there")
+  rest.cut_text(end).0
+}
+
+// Each element with this tag, up to the next one.
+fn elements(text: Str, tag_name: Str) -> List<Text> {
+  text.split_text("<{tag_name} ").map(part => Text(" {part}"))[1..]
+}
+
+fn attribute(element: Str, name: Str) -> Text { between(element, " {name}='", "'") }
+
+fn content(element: Str) -> Text { between(element, ">", "<") }
+
+fn position(element: Str, x: Str, y: Str) -> Vec2<F64> {
+  [across, down] =
+    [x, y].filter_map(name => attribute(element, name).to_float()) else panic("they're numbers")
+  vec2(across, down)
+}
+
+// The color that the legend gives to a strategy's style.
+fn legend_color(picture: Str, roster: Roster, strategy: Size) -> Text {
+  style = roster.strategies[strategy].style
+  caption = ">{roster.styles[style]} ({roster.strategies.count(entry => entry.style == style)})<"
+  dot = elements(picture, "circle").first_where(item => item.contains(caption))
+    else panic("it's in the legend")
+  attribute(dot, "fill")
+}
+
+fn expect_dots_and_names(report: Report, picture: Str) {
+  drawn = between(picture, "<g class='mesh'", "</g>")
+  (circles, texts) = (elements(drawn, "circle"), elements(drawn, "text"))
+  expect circles.size == report.roster.strategies.size and texts.size == circles.size
+  for strategy, entry in report.roster.strategies {
+    title = "<title>{entry.name} ({report.roster.styles[entry.style]})</title>"
+    dot = circles.first_where(item => item.contains(title)) else panic("it has a dot")
+    center = position(dot, "cx", "cy")
+    expect center == spot_at(report.layout.drawing.points[strategy])
+    expect attribute(dot, "fill") == legend_color(picture, report.roster, strategy)
+
+    // Dots are 30 pixels apart, and a name starts, ends or has its middle within 18 of its own.
+    label =
+      texts.first_where(item => content(item) == shortened(entry.name)) else panic("it has a name")
+    expect (position(label, "x", "y") - vec2(0.0, 5.0) - center).length() < 18.1
+    expect 2.0 * report.layout.labels[strategy].half.x == text_width(content(label))
+  }
+}
+
+fn expect_links_and_shading(report: Report, picture: Str) {
+  Report { roster, scores, mesh, layout, .. } = report
+  spots = layout.drawing.points.map(point => spot_at(point))
+  drawn = between(picture, "<g class='mesh'", "</g>")
+  segments = elements(drawn, "line")
+  expect segments.size == mesh.links.size
+  for link in mesh.links {
+    title = "<title>{roster.strategies[link.low].name} and {roster.strategies[link.high].name}: "
+    segment = segments.first_where(item => item.contains(title)) else panic("it's drawn")
+    expect position(segment, "x1", "y1") == spots[link.low]
+      and position(segment, "x2", "y2") == spots[link.high]
+    expect Total.read(between(segment, title, "<")) == scores.of_pair(link)
+    expect attribute(segment, "class") == loudness(report, [link])
+  }
+
+  shaded =
+    elements(drawn, "polygon").map(item => (attribute(item, "class"), attribute(item, "points")))
+  var expected = List<(Text, Text)>()
+  for triangle in mesh.triangles {
+    [a, b, c] = triangle.corners().map(corner => spots[corner]) else panic("it has three corners")
+    class = loudness(report, triangle.sides())
+    if class == "weak" or (b - a).cross(c - a) < 0.0 { continue }
+    expected.push(
+      (class, [a, b, c].map(spot => "{spot.x.to_fixed(2)},{spot.y.to_fixed(2)}").join(" "))
+    )
+  }
+
+  expect shaded == expected
+}
+
+fn loudness(report: Report, pairs: [Pair]) -> Text {
+  strategies = report.roster.strategies
+  if pairs.any(pair => report.scores.of_pair(pair) < 0.7) { return "weak" }
+  if pairs.all(pair => strategies[pair.low].style == strategies[pair.high].style) {
+    "strong"
+  } else {
+    "mixed"
+  }
+}
+
+fn expect_list(report: Report, picture: Str, id: Str, pairs: [Pair]) {
+  rows = between(picture, "<g class='{id}-list'>", "\n</g>").trim().lines()
+  expect rows.size == pairs.size
+  for at, pair in pairs {
+    [score, first, second] = elements(rows[at], "text") else panic("a row has three texts")
+    expect Total.read(content(score)) == report.scores.of_pair(pair)
+    expect (attribute(score, "class") == "score mixed") == (loudness(report, [pair]) == "mixed")
+    expect [content(first), content(second)]
+      == [pair.low, pair.high].map(strategy => report.roster.strategies[strategy].name)
+    expect elements(rows[at], "circle").map(dot => attribute(dot, "fill"))
+      == [pair.low, pair.high].map(strategy => legend_color(picture, report.roster, strategy))
+  }
+}
+
+// A row that's off the page, or under another, is as good as left out.
+fn expect_all_in_view(report: Report, picture: Str) {
+  [width, height] = ["width", "height"].filter_map(
+    name => between(picture, " {name}=\"", "\"").to_float()
+  ) else panic("it has a size")
+  drawn = between(picture, "<g class='mesh'", "</g>")
+  [left, top] = between(drawn, "translate(", ")").words().filter_map(word => word.to_float())
+    else panic("it's moved")
+  dots = report.layout.drawing.points.map(point => labels.square(spot_at(point), dot_radius))
+  in_mesh = (dots + report.layout.labels).map(area => Rectangle {
+    ..area,
+    center: area.center + vec2(left, top),
+  })
+
+  texts = elements(picture.replace(drawn, ""), "text").map(text => {
+    half = vec2(text_width(content(text)) / 2.0, 8.0)
+    Rectangle { center: position(text, "x", "y") + vec2(half.x, -5.0), half }
+  })
+
+  for area in in_mesh + texts {
+    (low, high) = (area.center - area.half, area.center + area.half)
+    expect low.x >= 0.0 and low.y >= 0.0 and high.x <= width and high.y <= height
+  }
+
+  for at, text in texts {
+    expect not (texts[..at].any(other => other.overlaps(text))
+      or in_mesh.any(other => other.overlaps(text)))
+  }
+}
+
+fn expect_faithful(report: Report) {
+  picture = svg(report)
+  expect_dots_and_names(report, picture)
+  expect_links_and_shading(report, picture)
+  expect_list(report, picture, "omitted", report.findings.omitted)
+  expect_list(
+    report,
+    picture,
+    "mixed",
+    report.findings.linked.filter(pair => loudness(report, [pair]) == "mixed"),
+  )
+  expect_all_in_view(report, picture)
+  expect picture.contains("drawn on a grid") == not report.layout.is_spread
+}
+
+test "the picture shows its report" (
+  shape: Shape,
+  extra: SmallCount,
+  styles: StyleCount,
+  seed: u64,
+) {
+  expect_faithful(sample_report(shape, 1 + extra, styles, seed))
+}
+
+test "long lists, and a legend of several lines, are all in view" {
+  expect_faithful(sample_report(each(:tied, :families), 40, each(1, 3, 25)))
+}
+
+test "a mesh on the grid is shown just as well" {
+  spread = sample_report(:families, 12, 3)
+  report = Report.of(spread.roster, spread.scores, 0.7, reach: 100)
+  expect not report.layout.is_spread
+  expect_faithful(report)
 }

@@ -1,5 +1,6 @@
 // All that the picture shows. A Report whose parts don't belong together can't be made.
 import ./findings { Findings, are_found }
+import ./geometry { Coordinate, max_coordinate }
 import ./grid
 import ./input { Roster }
 import ./labels
@@ -21,7 +22,13 @@ pub type Report {
   // What's omitted goes by the very links that are drawn.
   claim are_found(@findings, @scores, @layout.drawing.links)
 
-pub fn Report.of(take roster: Roster, take scores: Scores, strong: Score) -> Report {
+// `reach` limits the coordinates of a mesh that's spread.
+pub fn Report.of(
+  take roster: Roster,
+  take scores: Scores,
+  strong: Score,
+  reach: Coordinate = max_coordinate,
+) -> Report {
   require scores.count() <= grid.max_strategies
   proved require scores.count() == roster.strategies.size
   claim never panics
@@ -30,7 +37,7 @@ pub fn Report.of(take roster: Roster, take scores: Scores, strong: Score) -> Rep
 
   built = mesh.build(scores)
   widths = roster.strategies.map(entry => labels.text_width(labels.shortened(entry.name)))
-  laid_out = layout.lay_out(built, scores, widths)
+  laid_out = layout.lay_out(built, scores, widths, reach)
   found = findings.find(scores, built.links, strong)
   Report { roster, scores, mesh: built, findings: found, layout: laid_out }
 }
