@@ -109,6 +109,22 @@ fn expect_links_and_shading(report: Report, picture: Str) {
   expect shaded == expected
 }
 
+// What comes later is painted over what comes earlier.
+fn expect_layers(picture: Str) {
+  layers = [
+    "<polygon",
+    "<line class='weak'",
+    "<line class='strong'",
+    "<line class='mixed'",
+    "<circle",
+    "<text",
+  ]
+  drawn = between(picture, "<g class='mesh'", "</g>")
+  expect drawn.lines()
+    .filter_map(row => layers.find_where(start => row.starts_with(start)))
+    .is_sorted()
+}
+
 fn loudness(report: Report, pairs: [Pair]) -> Text {
   strategies = report.roster.strategies
   if pairs.any(pair => report.scores.of_pair(pair) < 0.7) { return "weak" }
@@ -174,6 +190,7 @@ fn expect_faithful(report: Report) {
     "mixed",
     report.findings.linked.filter(pair => loudness(report, [pair]) == "mixed"),
   )
+  expect_layers(picture)
   expect_all_in_view(report, picture)
   expect picture.contains("drawn on a grid") == not report.layout.is_spread
 }
