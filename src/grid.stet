@@ -28,16 +28,8 @@ pub fn draw(mesh: Mesh, cell_width: Size, cell_height: Size) -> Drawing {
   cells = if count < 3 { List.filled_by(count, at => Point { x: at, y: 0 }) } else { place(mesh) }
   largest = max_strategies / max(count, 1)
   (width, height) = (min(cell_width, largest), min(cell_height, largest))
-  prove largest > 0 and largest * count <= max_strategies
-  prove every cell in cells {
-    cell.x * width <= max_coordinate and cell.y * height <= max_coordinate
-  } by {
-    prove cell.x * width <= cells_per_strategy * count * largest
-    prove cell.y * height <= cells_per_strategy * count * largest
-  }
 
   points = cells.map(cell => Point { x: cell.x * width, y: cell.y * height })
-  prove every link in mesh.links { link.high < count }
   prove is_uncrossed(mesh.links, cells) by {
     if count >= 3 { clear_links_are_uncrossed(mesh.members, mesh.links, cells) }
   }

@@ -35,7 +35,6 @@ pub fn read_roster(text: Str) -> Roster {
   style_column = header.column("style")
   for done, row in rows[1..] {
     invariant strategies.size == done
-    invariant strategies.all_distinct(entry => entry.name)
     invariant every entry in strategies { names.has(entry.name) }
     invariant every key, style in style_by_key {
       style < styles.size and unicode.name_key(styles[style]) == key
@@ -174,11 +173,6 @@ proof fn part_agrees(header: Row, rows: [Row], at: Size, strategies: [Entry]) {
         )
     }
   }
-
-  prove all_mentions(header, rows, strategies)
-    == all_mentions(header, rows[..at], strategies)
-      + row_mentions(header, rows[at], is_matrix(header, strategies))
-      + all_mentions(header, rows[at + 1..], strategies)
 }
 
 // Where a file of scores keeps them.
@@ -222,8 +216,6 @@ fn Format.mentions(self, header: Row, row: Row) -> List<Mention> {
 
   var mentions = List<Mention>()
   for column in 1..row.cells.size {
-    invariant mentions == range_list(1, column).flat_map(each => cell_mentions(header, row, each))
-
     if row.cells[column].is_empty() { continue }
     mentions.push(Mention {
       first: row.cells[0],

@@ -3,7 +3,7 @@
 // It covers a closed surface, as the faces of a tetrahedron do, so no triangle is the outer one
 // until it's drawn, and a strategy can be inserted into any of them.
 import ./scores { Pair, Scores, Strategy, Total }
-import ./seed { some_strategy_is_left }
+import ./seed
 
 // All of a mesh's triangles list their corners in the same direction around its surface.
 pub data Triangle { a: Strategy, b: Strategy, c: Strategy } where a != b and b != c and c != a
@@ -81,6 +81,20 @@ pub fn build(scores: Scores) -> Mesh {
 
   proof pigeonhole_in_range(mesh.members, member => member, 0, scores.count())
   mesh
+}
+
+proof fn some_strategy_is_left(members: [Strategy], count: Size) {
+  require members.size < count
+  claim any strategy in 0..count { not members.has(strategy) }
+
+  if every strategy in 0..count { members.has(strategy) } {
+    pigeonhole_in_range(
+      range_list(0, count),
+      strategy => members.find_where(member => member == strategy) else 0,
+      0,
+      members.size,
+    )
+  }
 }
 
 // Whether every strategy after the first four was the best one to insert, and went to the best

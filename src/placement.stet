@@ -24,11 +24,7 @@ fn total_depth(mesh: Mesh, outer: Triangle) -> Int {
 
   var depths = List.filled(mesh.members.size, 0), total = 0
   nested = peel(mesh, outer)
-  for at, Nested { strategy, around } in reverse nested {
-    invariant depths.size == mesh.members.size
-      and every depth in depths { 0 <= depth <= nested.size - at }
-    invariant 0 <= total <= (nested.size - at) * max_strategies
-
+  for Nested { strategy, around } in reverse nested {
     depths[strategy] = 1 + max(depths[around[0]], max(depths[around[1]], depths[around[2]]))
     total += depths[strategy]
   }
@@ -98,10 +94,6 @@ fn peel(mesh: Mesh, outer: Triangle) -> List<Nested> {
   count = mesh.members.size
   var neighbors = List.filled(count, List<Strategy>())
   for Pair { low, high } in mesh.links {
-    invariant neighbors.size == count and every list in neighbors {
-      every each in list { each < count }
-    }
-
     neighbors[low].push(high)
     neighbors[high].push(low)
   }

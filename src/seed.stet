@@ -27,20 +27,6 @@ pub spec fn are_different_strategies(members: [Strategy], count: Int) -> Bool {
   members.all_distinct(member => member) and every member in members { member < count }
 }
 
-pub proof fn some_strategy_is_left(members: [Strategy], count: Size) {
-  require members.size < count
-  claim any strategy in 0..count { not members.has(strategy) }
-
-  if every strategy in 0..count { members.has(strategy) } {
-    pigeonhole_in_range(
-      range_list(0, count),
-      strategy => members.find_where(member => member == strategy) else 0,
-      0,
-      members.size,
-    )
-  }
-}
-
 fn grow_group(scores: Scores, first: Strategy) -> Group {
   require first < scores.count()
   claim never panics
@@ -51,7 +37,6 @@ fn grow_group(scores: Scores, first: Strategy) -> Group {
   while group.members.size < min(seed_size, scores.count()) {
     invariant group.total.units.abs() <= (group.members.size - 1) * 3_000_000 * Total(1).units
 
-    proof some_strategy_is_left(group.members, scores.count())
     (next, gain) = closest_outsider(scores, group.members) else panic("some strategy is left")
     group.members.push(next)
     group.total += gain

@@ -1,4 +1,4 @@
-// Why the grid has no crossings.
+// Why each strategy on the grid passes, in some direction, every link but its own.
 part of grid
 
 spec fn are_in_range(insertions: [Insertion]) -> Bool {
@@ -85,6 +85,7 @@ spec fn point_of(points: [Point], strategy: Strategy) -> Point {
   points.get(strategy) else Point { x: 0, y: 0 }
 }
 
+// Whether each member is further than both ends of any link but its own, in some direction.
 spec fn keeps_clear(members: [Strategy], links: [Pair], points: [Point]) -> Bool {
   every member in members {
     every link in links {
@@ -99,6 +100,10 @@ spec fn is_corner(member: Strategy, t: Triangle) -> Bool {
   member == t.a or member == t.b or member == t.c
 }
 
+// What holds after each insertion. The aim is `keeps_clear`, and the rest lets it last: a new
+// strategy lies above its triangle's floor, so it passes all that the floor reaches, and its links
+// stay under that triangle's top, so whatever passed the top passes them. Triangle 0 is the outer
+// one.
 spec fn is_sound(stage: Stage, points: [Point], rooms: [Int], side: Int) -> Bool {
   is_wired(stage, points.size)
     and keeps_clear(stage.members, stage.links, points)
@@ -174,6 +179,7 @@ spec fn is_framed(stage: Stage, points: [Point], side: Int) -> Bool {
     }
 }
 
+// Whether the hub is where `inside` should put it, whichever corner leads in x.
 spec fn shares_room(
   a: Point,
   b: Point,
@@ -206,7 +212,7 @@ spec fn splits(
     and hub.y == max(a.y, c.y) + facing_b
 }
 
-// What's known of the triangle that replaces the side ab, and of the link from the hub to a.
+// What's known of the new triangle on the side ab.
 spec fn is_good_part(
   a: Point,
   b: Point,
@@ -253,6 +259,7 @@ proof fn starts_sound(base: [Strategy], points: [Point], rooms: [Int], side: Int
   claim is_sound(fully_linked(base), points, rooms, side)
 }
 
+// Whether the hub is where `place` should put it, for an insertion into this triangle.
 spec fn is_hub_of(stage: Stage, at: Size, hub: Point, points: [Point], rooms: [Int]) -> Bool {
   count = stage.triangles.size
   if at >= count or count + 2 > rooms.size { return false }
@@ -299,7 +306,6 @@ proof fn stays_sound(
 
   moved = points.with_item_at(insertion.strategy, hub)
   ignores_outsiders(stage, insertion.strategy, hub, points, rooms, side)
-  prove is_hub_of(stage, insertion.at, hub, moved, rooms)
   if insertion.at == 0 {
     outer_stays_sound(stage, insertion, moved, rooms, side)
   } else {
@@ -319,13 +325,6 @@ proof fn ignores_outsiders(
     outsider < points.size,
     not stage.members.has(outsider)
   claim is_sound(stage, points.with_item_at(outsider, point), rooms, side)
-
-  moved = points.with_item_at(outsider, point)
-  prove every member in stage.members { point_of(moved, member) == point_of(points, member) }
-  prove every link in stage.links { top_of_link(link, moved) == top_of_link(link, points) }
-  prove every t in stage.triangles {
-    top_of(t, moved) == top_of(t, points) and floor_of(t, moved) == floor_of(t, points)
-  }
 }
 
 proof fn inner_stays_sound(

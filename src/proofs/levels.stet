@@ -44,11 +44,11 @@ proof fn passing_links_are_disjoint(a: Point, b: Point, c: Point, d: Point) {
 proof fn diagonal_separates(a: Point, b: Point, c: Point, d: Point) {
   claim if max(a.x + a.y, b.x + b.y) < min(c.x + c.y, d.x + d.y) { are_disjoint(a, b, c, d) }
 
-  // Unless one link is on one side of the other, these products can only add up if all are 0.
   level = max(a.x + a.y, b.x + b.y)
   (past_c, past_d) = (c.x + c.y - level, d.x + d.y - level)
   (short_a, short_b) = (level - a.x - a.y, level - b.x - b.y)
-  prove turn(a, b, c) - turn(a, b, d) == turn(c, d, b) - turn(c, d, a)
+
+  // If each link straddles the other's line, this can only hold with all four ends in one line.
   prove turn(a, b, c) * past_d - turn(a, b, d) * past_c
     == turn(c, d, a) * short_b - turn(c, d, b) * short_a
   if max(a.x + a.y, b.x + b.y) < min(c.x + c.y, d.x + d.y) and not are_disjoint(a, b, c, d) {
@@ -65,7 +65,6 @@ proof fn diagonal_separates(a: Point, b: Point, c: Point, d: Point) {
     in_line(a, b, c)
     in_line(a, b, d)
     in_line(c, d, a)
-    in_line(c, d, b)
   }
 }
 
@@ -102,27 +101,6 @@ proof fn in_line(a: Point, b: Point, c: Point) {
       and are_aligned(b.x - a.x, b.y - a.y, c.x - b.x, c.y - b.y)
       and are_aligned(c.x - a.x, c.y - a.y, c.x - b.x, c.y - b.y)
   }
-
-  if turn(a, b, c) == 0 {
-    parallels_align(b.x - a.x, b.y - a.y, c.x - a.x, c.y - a.y)
-    parallels_align(b.x - a.x, b.y - a.y, c.x - b.x, c.y - b.y)
-    parallels_align(c.x - a.x, c.y - a.y, c.x - b.x, c.y - b.y)
-  }
-}
-
-proof fn parallels_align(x: Int, y: Int, other_x: Int, other_y: Int) {
-  require x * other_y == y * other_x
-  claim are_aligned(x, y, other_x, other_y)
-
-  equal_products(x, other_y, y, other_x)
-  equal_products(x, other_x + other_y, x + y, other_x)
-  equal_products(y, other_x + other_y, x + y, other_y)
-}
-
-proof fn equal_products(p: Int, q: Int, r: Int, s: Int) {
-  require p * q == r * s
-  claim (p == 0 or q == 0) == (r == 0 or s == 0)
-  claim p == 0 or q == 0 or are_alike(p, q) == are_alike(r, s)
 }
 
 proof fn stretching_crosses_nothing(
@@ -142,8 +120,6 @@ proof fn stretching_crosses_nothing(
     (a, b, c, d) = (links[later].low, links[later].high, links[earlier].low, links[earlier].high)
     stretching_keeps_shape(cells, points, a, b, c, width, height)
     stretching_keeps_shape(cells, points, a, b, d, width, height)
-    stretching_keeps_shape(cells, points, b, a, c, width, height)
-    stretching_keeps_shape(cells, points, b, a, d, width, height)
     stretching_keeps_shape(cells, points, c, d, a, width, height)
     stretching_keeps_shape(cells, points, c, d, b, width, height)
   }
@@ -196,7 +172,4 @@ proof fn stretched_turn(
   claim are_alike(turn(a, b, c), turn(far_a, far_b, far_c))
 
   prove turn(far_a, far_b, far_c) == turn(a, b, c) * (width * height)
-  prove width * height > 0
-
-  equal_products(turn(far_a, far_b, far_c), 1, turn(a, b, c), width * height)
 }
