@@ -26,6 +26,8 @@ pub fn read_roster(text: Str) -> Roster {
   claim never panics
   claim terminates
   claim if succeeds { read_rows(text) returns rows and lists(rows, result) }
+  claim if succeeds { result.styles.all_distinct(style => unicode.name_key(style)) }
+  claim if read_rows(text) returns rows and is_roster(rows) { succeeds }
 
   var strategies = List<Entry>(), styles = List<Text>()
   var names = Set<Text>(), style_by_key = Map<Text, Style>()
@@ -36,6 +38,11 @@ pub fn read_roster(text: Str) -> Roster {
   for done, row in rows[1..] {
     invariant strategies.size == done
     invariant every entry in strategies { names.has(entry.name) }
+    invariant every name in names {
+      any entry in strategies { entry.name == name }
+    }
+
+    invariant every at, style in styles { style_by_key.get(unicode.name_key(style)) == at }
     invariant every key, style in style_by_key {
       style < styles.size and unicode.name_key(styles[style]) == key
     }
@@ -57,6 +64,21 @@ pub fn read_roster(text: Str) -> Roster {
 
   if strategies.is_empty() { fail BadInput { message: "it lists no strategies" } }
   Roster { strategies, styles }
+}
+
+// Whether there's a row below the header, and each has a style and a name of its own.
+spec fn is_roster(rows: [Row]) -> Bool {
+  rows.size > 1
+    and has_once(rows[0], "strategy")
+    and has_once(rows[0], "style")
+    and every at in 1..rows.size {
+      not cell_under(rows[0], rows[at], "strategy").is_empty()
+        and not cell_under(rows[0], rows[at], "style").is_empty()
+        and every earlier in 1..at {
+          cell_under(rows[0], rows[earlier], "strategy")
+            != cell_under(rows[0], rows[at], "strategy")
+        }
+    }
 }
 
 // Whether the roster has a strategy for each row below the header, in order.
