@@ -18,6 +18,7 @@
 4. No two links cross, however the points are spread.
 5. No strong similarity goes unseen: it's either a link or listed as omitted, and never both.
 6. No score is made up. One that's missing, unreadable or given two ways is refused.
+7. Valid input always gets a picture, in which each strategy has its own name and its style's color.
 
 ## Other rules
 - One to three strategies are all linked to each other. A list with none is refused.

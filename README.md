@@ -26,20 +26,35 @@ The exit code is 1 for a mistake in a file, and 2 for a bad command line or a fi
 read or written.
 
 ## What's proved
-- Every strategy is in the mesh once. With n of them, four or more, it has exactly 3n - 6 different
-  links.
-- Each insertion has the greatest total similarity of any remaining strategy in any triangle. It
-  links the strategy to all three corners, and splits that triangle in three.
-- The strong similarities that are found as omitted are exactly those that aren't links.
-- A drawing that passes the crossing check has no two links that meet, except at a strategy that
-  they share. No drawing can be made without passing it.
+- **The input.** Each strategy has the name and the style in its row. Each pair's score is one that
+  the file gives it, and any other that it gives is the same, or less by one in the last place. A
+  file with the right columns and no mistake in its rows is never refused. These proofs start from
+  the cells: splitting the CSV, and reading a cell as a number, are only tested.
+- **The mesh.** Every strategy is in it once. With n of them, four or more, it has exactly 3n - 6
+  different links, which are those among the first four and those that the insertions made.
+- **The insertions.** Each one has the greatest total similarity of any remaining strategy in any
+  triangle, and a tie goes to the strategy that's listed first. It links the strategy to all three
+  corners, and splits that triangle in three. How close the first four are is only tested.
+- **No crossings.** The drawing has just the mesh's links, and a point for every strategy. No two of
+  its links meet, except at a strategy that they share.
+- **What's omitted.** It's exactly the strong similarities that aren't links of that drawing.
+- **There's always a picture.** Reading the files' text, growing the mesh, laying it out and making
+  the SVG all come to an end, and none of them can crash. That supposes enough memory, at most 250
+  million strategies, and that Stet's libraries do what they say.
+
+The proofs about what's shown stop at the `Report` in src/report.stet, from which the SVG is written.
 
 ## What's checked on every run
-Spreading uses floats, and refuses any step that turns a triangle over. That this avoids crossings
-isn't proved, so its result goes through the exact check above, at the very coordinates that the SVG
-holds. If that ever failed, the command would stop and write no picture.
+Spreading uses floats, and isn't itself proved to avoid crossings. Its result goes through an exact
+check, at the very coordinates that the SVG holds. If it fails, or is too large, the mesh is drawn on
+a plain grid instead, which is proved to pass that check, and the picture says so. The tests expect
+spreading to succeed on all their samples, and have to force the grid.
 
 ## What's only tested
-Reading the files, how close the first four are, that dots and names keep clear of each other, and
-writing the SVG with its colors and lists. test/run.sh checks the built program's pictures with
-separate code, in Python.
+- That the SVG shows its report: each dot, name, color, link, tooltip and row, with the lists in
+  order, free of repeats and all in view.
+- That dots and names keep clear of each other, and that dots keep clear of links.
+- The command line, opening the files and saving the picture.
+
+test/run.sh checks the built program's pictures against the input files with separate code, in
+Python, which also grows each mesh again.
