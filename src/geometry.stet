@@ -50,8 +50,10 @@ pub proof fn disjoint_segments_never_meet(a: Point, b: Point, c: Point, d: Point
   claim not meet(a, b, c, d, at)
 
   if meet(a, b, c, d, at) {
-    // Segments that meet overlap on both axes, and each straddles the other's line.
+    // Segments that meet overlap from side to side.
     ranges_overlap(a.x, b.x, c.x, d.x, at)
+
+    // They overlap from top to bottom too, and each straddles the other's line.
     ranges_overlap(a.y, b.y, c.y, d.y, at)
     straddles(a, b, c, d, at)
     straddles(c, d, a, b, Fractions { first: at.second, second: at.first, whole: at.whole })
