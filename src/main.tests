@@ -118,3 +118,14 @@ test "the page widens for a long style" with scenarios {
     expect rest.cut('"').0.to_int() is some(width) and width > 200 * 8
   })
 }
+
+test "strategies whose long names differ only in the middle can be told apart" with scenarios {
+  with_tool(() => {
+    fast = "equity_momentum_global_lookback020_voltarget10_monthly"
+    slow = "equity_momentum_global_lookback250_voltarget10_monthly"
+    write_file("styles", "strategy,style\n{fast},Trend\n{slow},Trend\n")
+    write_file("pairs", "a,b,similarity\n{fast},{slow},0.5\n")
+    drawn = Text(mesh_part(run_command("styles pairs").stdout))
+    expect drawn.contains(">{fast}</text>") and drawn.contains(">{slow}</text>")
+  })
+}
