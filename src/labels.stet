@@ -18,6 +18,20 @@ pub fn text_width(text: Str) -> F64 {
   })
 }
 
+// The name that each strategy goes by in the mesh.
+pub fn captions(names: [Text]) -> List<Text> {
+  proved require names.all_distinct(name => name)
+  claim never panics
+  claim result.size == names.size and result.all_distinct(caption => caption)
+  claim every at, caption in result { is_caption_for(caption, names[at]) }
+
+  names.map(name => shortened(name))
+}
+
+pub spec fn is_caption_for(caption: Str, name: Str) -> Bool {
+  caption == name or caption == shortened(name)
+}
+
 // A long name loses its middle, since variants of one strategy tend to differ at the end.
 pub fn shortened(name: Str) -> Text {
   letters = unicode.graphemes(name).list()

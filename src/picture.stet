@@ -4,7 +4,7 @@ import markup
 import ./findings { Findings }
 import ./geometry { turn }
 import ./input { Roster, Style }
-import ./labels { Rectangle, dot_radius, shortened, text_width }
+import ./labels { Rectangle, dot_radius, text_width }
 import ./layout { Pixels, spot_at }
 import ./report { Report }
 import ./scores { Pair, Score, Total, are_within }
@@ -217,11 +217,10 @@ fn dots(report: Report) -> List<Html> {
 
 fn names(report: Report) -> List<Html> {
   var texts = List<Html>()
-  for strategy, entry in report.roster.strategies {
+  for strategy, name in report.captions {
     area = report.layout.labels[strategy]
     (anchor, x) = anchoring(area, spot_at(report.layout.drawing.points[strategy]).x)
     y = px(area.center.y + baseline_drop)
-    name = shortened(entry.name)
     texts.push("<text class='name' text-anchor='{anchor}' x='{px(x)}' y='{y}'>{name}</text>\n")
   }
 

@@ -13,11 +13,16 @@ pub type Report {
   pub readonly scores: Scores,
   pub readonly mesh: Mesh,
   pub readonly findings: Findings,
+  pub readonly captions: List<Text>,  // each strategy's name in the mesh
   pub readonly layout: Layout,
 }
   claim @scores.count() == @roster.strategies.size <= grid.max_strategies
   claim is_built_from(@mesh, @scores)
   claim shows(@layout, @mesh)
+
+  // Each dot has its own strategy's name, and no other dot's reads the same.
+  claim @captions.size == @roster.strategies.size and @captions.all_distinct(caption => caption)
+  claim every at, entry in @roster.strategies { labels.is_caption_for(@captions[at], entry.name) }
 
   // What's omitted goes by the very links that are drawn.
   claim are_found(@findings, @scores, @layout.drawing.links)
@@ -36,8 +41,9 @@ pub fn Report.of(
   claim result.roster == roster and result.scores == scores and result.findings.threshold == strong
 
   built = mesh.build(scores)
-  widths = roster.strategies.map(entry => labels.text_width(labels.shortened(entry.name)))
+  captions = labels.captions(roster.strategies.map(entry => entry.name))
+  widths = captions.map(caption => labels.text_width(caption))
   laid_out = layout.lay_out(built, scores, widths, reach)
   found = findings.find(scores, built.links, strong)
-  Report { roster, scores, mesh: built, findings: found, layout: laid_out }
+  Report { roster, scores, mesh: built, findings: found, captions, layout: laid_out }
 }
