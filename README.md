@@ -37,6 +37,8 @@ read or written.
   corners, and splits that triangle in three. How close the first four are is only tested.
 - **No crossings.** The drawing has just the mesh's links, and a point for every strategy. No two of
   its links meet, except at a strategy that they share.
+- **The names.** Each dot gets its own strategy's name, or a short form of it, and no two get the same.
+  How a name is shortened is only tested.
 - **What's omitted.** It's exactly the strong similarities that aren't links of that drawing.
 - **There's always a picture.** Reading the files' text, growing the mesh, laying it out and making
   the SVG all come to an end, and none of them can crash. That supposes enough memory, at most 250

@@ -18,14 +18,28 @@ pub fn text_width(text: Str) -> F64 {
   })
 }
 
-// The name that each strategy goes by in the mesh.
+// The name that each strategy goes by in the mesh. It's left whole if its short form could be taken
+// for another strategy.
 pub fn captions(names: [Text]) -> List<Text> {
   proved require names.all_distinct(name => name)
   claim never panics
   claim result.size == names.size and result.all_distinct(caption => caption)
   claim every at, caption in result { is_caption_for(caption, names[at]) }
 
-  names.map(name => shortened(name))
+  short = names.map(name => shortened(name))
+  List.filled_by(names.size, at => if is_ambiguous(at, names, short) {
+    names[at]
+  } else {
+    short[at]
+  })
+}
+
+fn is_ambiguous(at: Size, names: [Text], short: [Text]) -> Bool {
+  require at < names.size, short.size == names.size
+
+  any other in 0..names.size {
+    other != at and (short[at] == short[other] or short[at] == names[other])
+  }
 }
 
 pub spec fn is_caption_for(caption: Str, name: Str) -> Bool {
@@ -33,7 +47,7 @@ pub spec fn is_caption_for(caption: Str, name: Str) -> Bool {
 }
 
 // A long name loses its middle, since variants of one strategy tend to differ at the end.
-pub fn shortened(name: Str) -> Text {
+fn shortened(name: Str) -> Text {
   letters = unicode.graphemes(name).list()
   if letters.size <= max_letters { return name }
   "{letters.first_items(max_letters / 2).join("")}…{letters.last_items(max_letters / 2 - 1).join("")}"

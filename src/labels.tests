@@ -13,3 +13,11 @@ test "a long name keeps both its ends" {
   expect shortened("é".repeat(40)) == "é".repeat(40)
   expect shortened("a{"é".repeat(39)}z") == "a{"é".repeat(19)}…{"é".repeat(18)}z"
 }
+
+test "only the names that would read the same are left whole" {
+  [first, second, third] = ["{"a".repeat(25)}1", "{"a".repeat(25)}2", "b".repeat(26)].map(
+    start => "{start}{"z".repeat(25)}"
+  ) else panic("there are three")
+  expect captions([first, second, third]) == [first, second, "{"b".repeat(20)}…{"z".repeat(19)}"]
+  expect captions([first, shortened(first)]) == [first, shortened(first)]
+}

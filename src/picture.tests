@@ -72,7 +72,7 @@ fn expect_dots_and_names(report: Report, picture: Str) {
     expect attribute(dot, "fill") == legend_color(picture, report.roster, strategy)
 
     // Dots are 30 pixels apart, and a name starts, ends or has its middle within 18 of its own.
-    label = texts.first_where(item => content(item) == labels.shortened(entry.name))
+    label = texts.first_where(item => content(item) == report.captions[strategy])
       else panic("it has a name")
     expect (position(label, "x", "y") - vec2(0.0, 5.0) - center).length() < 18.1
     expect 2.0 * report.layout.labels[strategy].half.x == text_width(content(label))
