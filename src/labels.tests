@@ -21,3 +21,8 @@ test "only the names that would read the same are left whole" {
   expect captions([first, second, third]) == [first, second, "{"b".repeat(20)}…{"z".repeat(19)}"]
   expect captions([first, shortened(first)]) == [first, shortened(first)]
 }
+
+// Chromium draws this name 312 pixels wide.
+test "a name in Cyrillic capitals has room" {
+  expect text_width("ШИРОКИЙ_ИМПУЛЬС_ММВБ_ФЬЮЧЕРСЫ_19") >= 312.0
+}
