@@ -26,3 +26,37 @@ test "only the names that would read the same are left whole" {
 test "a name in Cyrillic capitals has room" {
   expect text_width("ШИРОКИЙ_ИМПУЛЬС_ММВБ_ФЬЮЧЕРСЫ_19") >= 312.0
 }
+
+// The most pixels that each of these took in Chromium, in Liberation Sans, which has Arial's
+// widths. The picture shows a tab or a newline as a space, and other control characters as U+FFFD.
+const measured: List<(F64, Text)> = [
+  (3.9, " !',./:;I[\\]fijlt|\u{a0}¦·ÌÍÎÏìíîïĨĩĪīĬĭĮįİıĵĺļłţŧſ\u{387}ΐΙΪίιϊІЇіїј‘’‚‛\t\n"),
+  (4.7, "()-`r\{}¡¨²³´¸¹ľŀŕŗř‐‑“”„․‧"),
+  (7.0, "\"*J^cksvxyzª°ºçýÿćĉċčĳĴķĸśŝşšťŷźżžΊέγεζκλνξςτЈгзкстухѓѕќў‖•↑↓"),
+  (7.8, "#$0123456789?L_abdeghnopqu¢£¤¥§«¯±¶»àáâãäåèéêëðñòóôõö÷ùúûüþāăąđē"),
+  (7.8, "ĕėęěĝğġģĥħĹĻĽĿŁńņňŋōŏőũūŭůűųΓήΰδηθουχϋόύЃГавенопрчьэяѐёђєћџ–‗\u{201f}†‡"),
+  (7.8, "€≤≥"),
+  (8.2, "+<=>~¬µ×άαβμρЌКбдийлцѝ−"),
+  (9.4, "&ABEFKPSTVXYZ¿ÀÁÂÃÄÅÈÉÊËÝÞßøĀĂĄďĒĔĖĘĚĶŉŚŜŞŠŢŤŦŶŸŹŻŽΆΑΒΔΕΖΚΛΞΡΣΤΥ"),
+  (9.4, "ΧΫσφЀЁЅЎАБВЕЗЛРТУХЧЬжъ‒‣‥"),
+  (10.2, "CDHNRUwÇÐÑÙÚÛÜĆĈĊČĎĐĤĦŃŅŇŊŔŖŘŨŪŬŮŰŲŵΗΝΠπψЄЍЏДИЙНПСЭЯмы"),
+  (10.9, "GOQ©®ÒÓÔÕÖØĜĞĠĢĲŌŎŐΌΏΘΟΩОФЦю"),
+  (11.7, "Mm¼½¾ΈΜΦΨωώМЪфшщњ"),
+  (12.5, "%æΉΎЂЋЫ❤"),
+  (13.3, "WœŴЖШЩљ"),
+  (14.0, "ÆŒ—―…‰™←→↔"),
+  (14.4, "@ЊЮ\u{fffd}\u{1}"),
+  (15.1, "Љ№"),
+  (17.5, "⭐📈🚀"),
+]
+
+test "no character is wider in a browser than its estimate" {
+  var too_wide = ""
+  for (pixels, characters) in measured {
+    for c in characters.chars {
+      if text_width("{c}") < pixels { too_wide.push_char(c) }
+    }
+  }
+
+  expect too_wide == ""
+}
