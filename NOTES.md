@@ -37,7 +37,7 @@
 - The lists are never cut short, and run strongest first. They show three decimal places, or as many
   as `--strong` has.
 - The picture grows until no dot touches another dot or a passing link, and no names overlap, going
-  by an estimate of their widths. A name may lie over a link.
+  by an estimate of their widths that's generous for Arial. A name may lie over a link.
 - If spreading fails, or would take the mesh past ten million pixels, the mesh is drawn on a plain
   grid, and the picture says so. If even that is too large, it's squeezed, and names may overlap.
 - `--out` replaces its file all at once, and may not name an input.

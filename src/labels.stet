@@ -12,9 +12,17 @@ const max_letters = 40
 pub fn text_width(text: Str) -> F64 {
   text.char_list().sum(c => match c {
     'i' | 'j' | 'l' | 'f' | 't' | 'r' | 'I' | ' ' | '.' | ',' | '-' | '(' | ')' => 4.8
-    'm' | 'w' | 'M' | 'W' | '%' | '@' | '…' => 13.5
-    'A'..='Z' | '&' => 10.5
-    else => 8.2 * F64(unicode.char_width(c))
+    'm' | 'w' | 'M' | 'W' | '%' | 'æ' | 'œ' | 'Ŵ' => 13.5
+    'ж' | 'м' | 'ф' | 'ш' | 'щ' | 'ъ' | 'ы' | 'ю' | 'ω' | 'ώ' => 11.7
+    '@' | '…' | 'Æ' | 'Œ' => 14.4
+    'Ѐ'..='Я' => 15.1
+    'A'..='Z' | '&' | 'À'..='ž' | 'ά'..='ψ' => 10.9
+    ' '..='~' | 'а'..='я' => 8.2
+
+    // A mark takes no room, but a control character is drawn as a box. Whatever else there is gets
+    // as much as an emoji.
+    '\u{0}'..='\u{9f}' => 14.4
+    else => if unicode.char_width(c) == 0 { 0.0 } else { 17.5 }
   })
 }
 
