@@ -129,3 +129,11 @@ test "strategies whose long names differ only in the middle can be told apart" w
     expect drawn.contains(">{fast}</text>") and drawn.contains(">{slow}</text>")
   })
 }
+
+test "a weak link's score doesn't look strong" with scenarios {
+  with_tool(() => {
+    write_file("pairs", pairs.replace("x,z,0.72", "x,z,0.6996").replace("y,z,0.7", "y,z,0.1"))
+    svg = run_command("styles pairs").stdout
+    expect svg.contains("of 0.7 or more: 8 linked") and svg.contains("x and z: 0.6996<")
+  })
+}
