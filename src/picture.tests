@@ -22,6 +22,23 @@ test shown_score {
   999999.000000000001, 0.000000000001 => "999999.000000000001"
 }
 
+type ShownPlaces = Size where it <= 12
+
+test "a shown score is the nearest, and is strong just if the real one is" (
+  steps: i16,
+  threshold_places: ShownPlaces,
+  offset: i16,
+  offset_places: ShownPlaces,
+) {
+  threshold = Score.units(Int(steps) * 10.pow(12 - threshold_places))
+  score = Score.units(threshold.units + Int(offset) * 10.pow(12 - offset_places))
+  text = shown_score(score, threshold)
+  shown = Total.read(text) else panic("it's a number")
+  (_, some(fraction)) = text.cut('.') else panic("it has a point")
+  expect fraction.size >= 3 and 2 * (shown - score).units.abs() <= 10.pow(12 - fraction.size)
+  expect (shown >= threshold) == (score >= threshold)
+}
+
 type StyleCount = Size where 1 <= it <= 25
 
 // The names differ in width, and some are too long to show whole in the mesh.

@@ -54,6 +54,12 @@ def mixes_styles(pair):
     return len({styles[name] for name in pair}) == 2
 
 
+def shown(score):
+    """The fewest places, from three up, that leave it on its own side of STRONG."""
+    roundings = (round(score, places) for places in itertools.count(3))
+    return next(f"{near + 0:f}" for near in roundings if (near >= STRONG) == (score >= STRONG))
+
+
 def check_dots():
     assert len(dots) == len(names) and sorted(name_at.values()) == sorted(names)
 
@@ -83,7 +89,7 @@ def check_links():
     assert len(lines) == len(links) == 3 * len(names) - 6
     for pair, line in line_of.items():
         first, second = sorted(pair, key=names.index)
-        assert title(line) == f"{first} and {second}: {scores[pair] + 0:.3f}"
+        assert title(line) == f"{first} and {second}: {shown(scores[pair])}"
         loudness = "weak" if scores[pair] < STRONG else "mixed" if mixes_styles(pair) else "strong"
         assert line.get("class") == loudness
 
@@ -146,7 +152,7 @@ def listed(list_class):
     for row in group(list_class):
         score, *tags = row.findall("{*}text")
         pair = frozenset(tag.text for tag in tags)
-        assert Decimal(score.text) == scores[pair]
+        assert score.text == shown(scores[pair])
         assert score.get("class") == ("score mixed" if mixes_styles(pair) else "score")
         assert [dot.get("fill") for dot in row.findall("{*}circle")] \
             == [dot_of[tag.text].get("fill") for tag in tags], "a row has the wrong color"

@@ -12,6 +12,10 @@ check() {
 python3 "$here/sample.py" 100 2 1
 check strategies.csv scores.csv
 
+# Scores with six have to be rounded, and four of these links are only just weak.
+python3 "$here/sample.py" 100 17 6
+check strategies.csv scores.csv
+
 for count in 4 5 100 400; do
   python3 "$here/sample.py" "$count"
   check strategies.csv scores.csv
