@@ -35,7 +35,7 @@
 - In the mesh, a name of over 40 characters loses its middle, unless it would then read the same as
   another. The lists and tooltips have all of it.
 - The lists are never cut short, and run strongest first. They show three decimal places, or as many
-  as `--strong` has.
+  as `--strong` has. So do tooltips, with more for a weak score that would round up to a strong one.
 - The picture grows until no dot touches another dot or a passing link, and no names overlap, going
   by an estimate of their widths that's generous for Arial. A name may lie over a link.
 - If spreading fails, or would take the mesh past ten million pixels, the mesh is drawn on a plain

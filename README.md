@@ -54,7 +54,7 @@ spreading to succeed on all their samples, and have to force the grid.
 
 ## What's only tested
 - That the SVG shows its report: each dot, name, color, link, tooltip and row, with the lists in
-  order, free of repeats and all in view.
+  order, free of repeats and all in view, and that rounding never makes a weak score look strong.
 - That dots and names keep clear of each other, and that dots keep clear of links. The room for a
   name is tested against a browser's widths for Latin, Greek and Cyrillic letters, in one font.
 - The command line, opening the files and saving the picture.

@@ -51,10 +51,13 @@ fn emphasis_of(report: Report, link: Pair) -> Emphasis {
   if mixes_styles(report, link) { :mixed } else { :strong }
 }
 
-// Three decimal places, or as many as the threshold has.
+// Three decimal places, or as many as the threshold has, or as it takes to keep a weak score from
+// rounding up to the threshold.
 fn shown_score(score: Score, threshold: Score) -> Text {
   var places: decimal.Places = Total.places, unit = 1
   while places > 3 and threshold.units % (10 * unit) == 0 {
+    coarser = Total(score).div(10 * unit, :half_even).units
+    if score < threshold and coarser >= threshold.units / (10 * unit) { break }
     places -= 1
     unit *= 10
   }

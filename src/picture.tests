@@ -17,6 +17,10 @@ test shown_score {
   0.12349, 0                          => "0.123"
   -0.12351, -20                       => "-0.124"
   0.8125, 0.7                         => "0.812"
+  0.69949, 0.7                        => "0.699"
+  0.6995, 0.7                         => "0.6995"
+  0.699996, 0.7                       => "0.699996"
+  0.7004, 0.7                         => "0.700"
   -0.0001, -1                         => "0.000"
   0.71234, 0.7123                     => "0.7123"
   999999.000000000001, 0.000000000001 => "999999.000000000001"
