@@ -148,3 +148,16 @@ test "strategies can be named like the columns" {
   roster = read_roster("strategy,style\na,Carry\nb,Carry\n")
   expect read_scores(each("a,b,similarity\na,b,0.5", ",a,b\na,1,0.5"), roster).between(0, 1) == 0.5
 }
+
+test "pairs aren't taken for a matrix, whatever the order of their columns" {
+  roster = read_roster("strategy,style\na,Carry\nb,Carry\nc,Trend\n")
+  scores = read_scores("similarity,a,b\n0.5,a,b\n0.6,a,c\n0.7,b,c\n", roster)
+  expect [scores.between(0, 1), scores.between(0, 2), scores.between(1, 2)] == [0.5, 0.6, 0.7]
+}
+
+test "a wrong guess at the format doesn't hide the real mistake" {
+  expect scores_problem("similarity,x,y,w\nx,,1,1\n")
+    == "line 1: \"w\" isn't in the list of strategies"
+  expect scores_problem("a;b;similarity\nx;y;1\nx;z;1\ny;z;1\n")
+    == "line 1: no column is called \"a\""
+}
