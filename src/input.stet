@@ -124,23 +124,29 @@ pub fn read_scores(text: Str, roster: Roster) -> Scores {
   format = read_format(header, sheet)
   for done, row in rows[1..] {
     invariant sheet.strategies == roster.strategies
-    invariant sheet.mentions == all_mentions(header, rows[1..][..done], roster.strategies)
+    invariant sheet.mentions == all_mentions(header, rows[1..][..done], format is :matrix)
 
-    proof part_agrees(header, rows[1..], done, roster.strategies)
+    proof part_agrees(header, rows[1..], done, format is :matrix, roster.strategies)
     sheet.add_all(row.line, format.mentions(header, row))
   }
 
   sheet.scores()
 }
 
+// Whether the rows give these scores, in either format.
 spec fn has_scores(rows: [Row], roster: Roster, scores: Scores) -> Bool {
-  rows.first() is some(header)
-    and is_usable(header, roster.strategies)
-    and are_given(all_mentions(header, rows[1..], roster.strategies), roster.strategies, scores)
+  has_scores_as(rows, roster, scores, in_matrix: true)
+    or has_scores_as(rows, roster, scores, in_matrix: false)
 }
 
-spec fn is_usable(header: Row, strategies: [Entry]) -> Bool {
-  if is_matrix(header, strategies) {
+spec fn has_scores_as(rows: [Row], roster: Roster, scores: Scores, in_matrix: Bool) -> Bool {
+  rows.first() is some(header)
+    and is_usable(header, in_matrix, roster.strategies)
+    and are_given(all_mentions(header, rows[1..], in_matrix), roster.strategies, scores)
+}
+
+spec fn is_usable(header: Row, in_matrix: Bool, strategies: [Entry]) -> Bool {
+  if in_matrix {
     every column in 1..header.cells.size { is_listed(header.cells[column], strategies) }
   } else {
     has_once(header, "a") and has_once(header, "b") and has_once(header, "similarity")
@@ -157,8 +163,8 @@ spec fn is_matrix(header: Row, strategies: [Entry]) -> Bool {
       and not header.cells.any(cell => cell.equals_no_case_ascii("similarity")))
 }
 
-spec fn all_mentions(header: Row, rows: [Row], strategies: [Entry]) -> [Mention] {
-  rows.flat_map(row => row_mentions(header, row, is_matrix(header, strategies)))
+spec fn all_mentions(header: Row, rows: [Row], in_matrix: Bool) -> [Mention] {
+  rows.flat_map(row => row_mentions(header, row, in_matrix))
 }
 
 spec fn row_mentions(header: Row, row: Row, in_matrix: Bool) -> [Mention] {
@@ -183,16 +189,12 @@ spec fn cell_mentions(header: Row, row: Row, column: Int) -> [Mention] {
   [Mention { first: row.cells[0], second: header.cells[column], cell: row.cells[column] }]
 }
 
-proof fn part_agrees(header: Row, rows: [Row], at: Size, strategies: [Entry]) {
+proof fn part_agrees(header: Row, rows: [Row], at: Size, in_matrix: Bool, strategies: [Entry]) {
   require at < rows.size
   claim every scores: Scores {
-    if all_agree(all_mentions(header, rows, strategies), strategies, scores) {
-      all_agree(all_mentions(header, rows[..at], strategies), strategies, scores)
-        and all_agree(
-          row_mentions(header, rows[at], is_matrix(header, strategies)),
-          strategies,
-          scores,
-        )
+    if all_agree(all_mentions(header, rows, in_matrix), strategies, scores) {
+      all_agree(all_mentions(header, rows[..at], in_matrix), strategies, scores)
+        and all_agree(row_mentions(header, rows[at], in_matrix), strategies, scores)
     }
   }
 }
@@ -204,7 +206,7 @@ type Format = matrix | pairs(a: Size, b: Size, similarity: Size)
 fn read_format(header: Row, sheet: ScoreSheet) -> Format {
   proved require header.cells.size > 0
   claim never panics
-  claim succeeds == is_usable(header, sheet.strategies)
+  claim succeeds == is_usable(header, is_matrix(header, sheet.strategies), sheet.strategies)
   claim if succeeds {
     (result is :matrix) == is_matrix(header, sheet.strategies) and suits(result, header)
   }
