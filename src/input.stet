@@ -120,13 +120,42 @@ pub fn read_scores(text: Str, roster: Roster) -> Scores {
 
   rows = read_rows(text)
   [header, ..] = rows else fail BadInput { message: "it's empty" }
+
+  // Strategies can be named like the columns, so a header may suit both formats. The guess decides
+  // which is tried first, and whose mistake is reported.
+  in_matrix = looks_like_matrix(header, roster)
+  read_scores_as(rows, roster, in_matrix) catch problem {
+    read_scores_as(rows, roster, not in_matrix) catch _ { fail problem }
+  }
+}
+
+// A matrix with a misspelled name still counts as one, so that the message is about that name.
+fn looks_like_matrix(header: Row, roster: Roster) -> Bool {
+  proved require header.cells.size > 0
+
+  roster.strategies.any(entry => header.cells[1..].has(entry.name))
+    and not ["a", "b", "similarity"].all(name => header.has_column(name))
+}
+
+fn read_scores_as(rows: [Row], roster: Roster, in_matrix: Bool) -> Scores {
+  proved require rows.size > 0, every row in rows { row.cells.size == rows[0].cells.size > 0 }
+  claim never panics
+  claim if succeeds {
+    result.count() == roster.strategies.size and has_scores_as(rows, roster, result, in_matrix)
+  }
+
+  claim every scores: Scores {
+    if has_scores_as(rows, roster, scores, in_matrix) { succeeds }
+  }
+
+  header = rows[0]
   var sheet = ScoreSheet(roster)
-  format = read_format(header, sheet)
+  format = read_format(header, sheet, in_matrix)
   for done, row in rows[1..] {
     invariant sheet.strategies == roster.strategies
-    invariant sheet.mentions == all_mentions(header, rows[1..][..done], format is :matrix)
+    invariant sheet.mentions == all_mentions(header, rows[1..][..done], in_matrix)
 
-    proof part_agrees(header, rows[1..], done, format is :matrix, roster.strategies)
+    proof part_agrees(header, rows[1..], done, in_matrix, roster.strategies)
     sheet.add_all(row.line, format.mentions(header, row))
   }
 
@@ -155,12 +184,6 @@ spec fn is_usable(header: Row, in_matrix: Bool, strategies: [Entry]) -> Bool {
 
 spec fn has_once(header: Row, heading: Str) -> Bool {
   header.cells.count(cell => cell.equals_no_case_ascii(heading)) == 1
-}
-
-spec fn is_matrix(header: Row, strategies: [Entry]) -> Bool {
-  (every column in 1..header.cells.size { is_listed(header.cells[column], strategies) })
-    or ((any column in 1..header.cells.size { is_listed(header.cells[column], strategies) })
-      and not header.cells.any(cell => cell.equals_no_case_ascii("similarity")))
 }
 
 spec fn all_mentions(header: Row, rows: [Row], in_matrix: Bool) -> [Mention] {
@@ -202,19 +225,14 @@ proof fn part_agrees(header: Row, rows: [Row], at: Size, in_matrix: Bool, strate
 // Where a file of scores keeps them.
 type Format = matrix | pairs(a: Size, b: Size, similarity: Size)
 
-// A matrix with a misspelled name still counts as one, so that the message is about that name.
-fn read_format(header: Row, sheet: ScoreSheet) -> Format {
+fn read_format(header: Row, sheet: ScoreSheet, in_matrix: Bool) -> Format {
   proved require header.cells.size > 0
   claim never panics
-  claim succeeds == is_usable(header, is_matrix(header, sheet.strategies), sheet.strategies)
-  claim if succeeds {
-    (result is :matrix) == is_matrix(header, sheet.strategies) and suits(result, header)
-  }
+  claim succeeds == is_usable(header, in_matrix, sheet.strategies)
+  claim if succeeds { (result is :matrix) == in_matrix and suits(result, header) }
 
-  names = header.cells[1..]
-  if names.all(name => sheet.has(name))
-      or (names.any(name => sheet.has(name)) and not header.has_column("similarity")) {
-    for name in names { _ = sheet.find(header.line, name) }
+  if in_matrix {
+    for name in header.cells[1..] { _ = sheet.find(header.line, name) }
     return :matrix
   }
 

@@ -161,3 +161,8 @@ test "a wrong guess at the format doesn't hide the real mistake" {
   expect scores_problem("a;b;similarity\nx;y;1\nx;z;1\ny;z;1\n")
     == "line 1: no column is called \"a\""
 }
+
+test "a matrix is read even if its header has all the columns of pairs" {
+  roster = read_roster("strategy,style\na,Carry\nb,Carry\n")
+  expect read_scores("similarity,a,b\na,1,0.5\nb,0.5,1\n", roster).between(0, 1) == 0.5
+}

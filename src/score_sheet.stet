@@ -87,12 +87,6 @@ pub fn ScoreSheet.new(roster: Roster) -> ScoreSheet {
   ScoreSheet { by_name, given: Map(), strategies: roster.strategies, mentions: proof_only([]) }
 }
 
-pub fn ScoreSheet.has(self, name: Str) -> Bool {
-  claim result == is_listed(name, @strategies)
-
-  @by_name.has(name)
-}
-
 pub fn ScoreSheet.find(self, line: Int, name: Str) -> Strategy {
   claim succeeds == is_listed(name, @strategies)
 
