@@ -7,7 +7,21 @@
   A team that sees a strategy and its inverse as one idea should supply absolute values.
 - **Which four start the mesh?** The spec only asks that they're closely related. A group is grown
   from each strategy, by three times adding whichever other is closest to the group, and the group
-  with the greatest total wins. That isn't always the best of all possible fours.
+  with the greatest total wins. That was the best of all possible fours in twenty samples of a
+  hundred, but it misses a close four if each of them has a still closer partner outside it. Trying
+  every four would be quick for a hundred strategies, and far too slow for a thousand.
+- **Which triangle takes a strategy that ties in several?** The spec doesn't say. Here it's the first
+  that's found, so exact copies all hang from the same two strategies, which look like hubs. A
+  hundred copies make a mesh 4,300 pixels wide, where 1,700 is usual. Choosing the least nested
+  triangle should be more compact, but would change the links of inputs that have such ties.
+- **How closely must a pair's two scores agree?** Here, to one in the twelfth decimal place. So a
+  matrix of 32-bit floats is refused if its halves differ by rounding, as 0.8312345 and 0.83123446
+  do, until one half is left blank. A looser limit would accept it, and hide small real conflicts.
+- **Should a matrix of distances be refused?** The diagonal is ignored, so one with 0 there is drawn
+  without a warning, and links the least alike strategies. Refusing a diagonal that's below its row
+  would catch that, but some tools write 0 on the diagonal of a matrix of similarities too.
+- **Will there be more than twenty styles?** Later colors are generated, and the 35th is very like the
+  4th. A dot's tooltip names its style. Shapes as well as colors would tell more styles apart.
 
 ## Rules that must always hold
 1. Every strategy is in the mesh, once.
@@ -26,9 +40,10 @@
 - Any triangle may take an insertion, including the one that ends up as the picture's border.
 - A score is from -1,000,000 to 1,000,000 and is rounded to 12 decimal places, so that sums are exact.
   Halves round to the even digit, there and in the picture.
-- A pair may be given more than once if no two of its scores differ by more than one in the last
-  place, and the greatest is kept. Half of a matrix may be blank. A strategy's score with itself is
-  ignored.
+- A pair may be given more than once if no two of its scores differ by more than one in the twelfth
+  decimal place, and the greatest is kept. Half of a matrix may be blank. A strategy's score with
+  itself is ignored.
+- Columns may come in any order. A file of scores that's good in both formats is read as pairs.
 - Cells are trimmed, and blank rows are skipped. Extra columns are ignored, except in a matrix.
 - A strategy's name has to match exactly in both files. Styles match whatever their case.
 - Twenty styles have hand-picked colors. Later ones get their own too, but may look like earlier ones.
