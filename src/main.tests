@@ -137,3 +137,52 @@ test "a weak link's score doesn't look strong" with scenarios {
     expect svg.contains("of 0.7 or more: 8 linked") and svg.contains("x and z: 0.6996<")
   })
 }
+
+const four = "strategy,style\nw,Trend\nx,Carry\ny,Value\nz,Value\n"
+
+// Runs the command on scores for w, x, y and z, and has it save mesh.svg.
+fn run_on_four(scores: Str, options: Str = "") -> CommandResult {
+  write_file("styles", four)
+  write_file("scores", scores)
+  run_command("styles scores --out mesh.svg {options}")
+}
+
+fn saved_picture() -> Text { read_file("mesh.svg") else panic("the picture was saved") }
+
+// Returns the tooltips of one class of link.
+fn links(svg: Str, class: Str) -> List<Text> {
+  mesh_part(svg).lines().filter(line => line.starts_with("<line class='{class}'")).map(line => {
+    (_, some(rest)) = line.cut_text("<title>") else panic("a link has a tooltip")
+    Text(rest.cut('<').0)
+  })
+}
+
+test "a matrix whose halves differ by rounding is drawn, with the greater scores" with scenarios {
+  with_tool(() => {
+    matrix = """
+      ,w,x,y,z
+      w,1,0.8312345,0.2,0.1
+      x,0.83123446,0.99999994,0.3,0.2
+      y,0.2,0.3,1,0.7
+      z,0.1,0.2,0.699999,1
+      """
+    expect run_on_four(matrix) == CommandResult {}
+    svg = saved_picture()
+    expect links(svg, "mixed") == ["w and x: 0.831"] and links(svg, "strong") == ["y and z: 0.700"]
+    expect links(svg, "weak").size == 4
+  })
+}
+
+test "a real conflict is refused, with the least and the greatest score" with scenarios {
+  with_tool(() => {
+    repeats = "w,x,0.8300005\nx,w,0.83\nw,x,0.8300011"
+    others = "w,y,0.2\nw,z,0.1\nx,y,0.3\nx,z,0.2\ny,z,0.8"
+    expect run_on_four("a,b,similarity\n{repeats}\n{others}\n") == CommandResult {
+      exit_code: 1,
+      stderr: "mesh: scores: line 4: \"w\" and \"x\" already have a different score: "
+        + "theirs run from 0.83 to 0.8300011\n",
+    }
+
+    expect read_file("mesh.svg") is none
+  })
+}
