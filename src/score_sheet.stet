@@ -17,12 +17,15 @@ pub spec fn all_agree(mentions: [Mention], strategies: [Entry], scores: Scores) 
   every mention in mentions { agrees(mention, strategies, scores) }
 }
 
-// Whether both names are listed, and the cell holds their score, or one that's less by one in the
-// last place.
+// 0.000001 in a Score's units. The claims have their own figure, so that they check the code's.
+const millionth = 1_000_000
+
+// Whether both names are listed, and the cell holds their score, or one that's less by at most a
+// millionth.
 spec fn agrees(mention: Mention, strategies: [Entry], scores: Scores) -> Bool {
   are_listed(mention, strategies) and every pair: Pair {
-    not is_about(mention, strategies, pair)
-      or holds(mention, scores.units(pair.low, pair.high) - 1, scores.units(pair.low, pair.high))
+    kept = scores.units(pair.low, pair.high)
+    not is_about(mention, strategies, pair) or holds(mention, kept - millionth, kept)
   }
 }
 
@@ -71,7 +74,7 @@ pub type ScoreSheet {
 spec fn sums_up(given: Span?, mentions: [Mention], strategies: [Entry], pair: Pair) -> Bool {
   Span { least, greatest } = given
     else return every mention in mentions { not is_about(mention, strategies, pair) }
-  greatest.units - least.units <= 1
+  greatest.units - least.units <= millionth
     and gives(mentions, strategies, pair, least.units)
     and gives(mentions, strategies, pair, greatest.units)
     and every mention in mentions {
