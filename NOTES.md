@@ -14,9 +14,6 @@
   that's found, so exact copies all hang from the same two strategies, which look like hubs. A
   hundred copies make a mesh 4,300 pixels wide, where 1,700 is usual. Choosing the least nested
   triangle should be more compact, but would change the links of inputs that have such ties.
-- **How closely must a pair's two scores agree?** Here, to one in the twelfth decimal place. So a
-  matrix of 32-bit floats is refused if its halves differ by rounding, as 0.8312345 and 0.83123446
-  do, until one half is left blank. A looser limit would accept it, and hide small real conflicts.
 - **Should a matrix of distances be refused?** The diagonal is ignored, so one with 0 there is drawn
   without a warning, and links the least alike strategies. Refusing a diagonal that's below its row
   would catch that, but some tools write 0 on the diagonal of a matrix of similarities too.
@@ -31,7 +28,8 @@
    corners of its triangle.
 4. No two links cross, however the points are spread.
 5. No strong similarity goes unseen: it's either a link or listed as omitted, and never both.
-6. No score is made up. One that's missing, unreadable or given two ways is refused.
+6. No score is made up: each is one that the file gives. One that's missing, unreadable or in real
+   conflict with another is refused.
 7. Valid input always gets a picture, in which each strategy has its own name and its style's color.
 
 ## Other rules
@@ -40,9 +38,9 @@
 - Any triangle may take an insertion, including the one that ends up as the picture's border.
 - A score is from -1,000,000 to 1,000,000 and is rounded to 12 decimal places, so that sums are exact.
   Halves round to the even digit, there and in the picture.
-- A pair may be given more than once if no two of its scores differ by more than one in the twelfth
-  decimal place, and the greatest is kept. Half of a matrix may be blank. A strategy's score with
-  itself is ignored.
+- A pair may be given more than once if no two of its scores differ by more than 0.000001, and the
+  greatest is kept. If they do differ, the message shows the least and the greatest so far.
+- Half of a matrix may be blank. A strategy's score with itself is ignored.
 - Columns may come in any order. A file of scores that's good in both formats is read as pairs.
 - Cells are trimmed, and blank rows are skipped. Extra columns are ignored, except in a matrix.
 - A strategy's name has to match exactly in both files. Styles match whatever their case.

@@ -27,8 +27,8 @@ read or written.
 
 ## What's proved
 - **The input.** Each strategy has the name and the style in its row. Each pair's score is one that
-  the file gives it, and any other that it gives is the same, or less by one in the twelfth
-  decimal place. A file with the right columns and no mistake in its rows is never refused. These
+  the file gives it, and any other that it gives is the same, or less by at most 0.000001.
+  A file with the right columns and no mistake in its rows is never refused. These
   proofs start from the cells: splitting the CSV, and reading a cell as a number, are only tested.
 - **The mesh.** Every strategy is in it once. With n of them, four or more, it has exactly 3n - 6
   different links, which are those among the first four and those that the insertions made.

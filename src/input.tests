@@ -56,28 +56,42 @@ test "float noise isn't a disagreement" {
   expect read_scores(text, read_roster(three)).between(0, 1) == 0.100000000001
 }
 
-test "a score can't creep, a last place at a time" {
-  rows = "x,y,0.5\nx,y,0.500000000001\nx,y,0.500000000002\nx,y,0.500000000003\nx,z,0\ny,z,0"
+test "a score can't creep, a millionth at a time" {
+  rows = "x,y,0.5\nx,y,0.500001\nx,y,0.500002\nx,y,0.500003\nx,z,0\ny,z,0"
   expect scores_problem("a,b,similarity\n{rows}")
-    == "line 4: \"x\" and \"y\" already have a different score"
+    == "line 4: \"x\" and \"y\" already have a different score: theirs run from 0.5 to 0.500002"
+}
+
+// Scores on either side of the limit, and at it.
+fn near_half() -> Score {
+  each(0.5, 0.500000000001, 0.500001, 0.500001000001, 0.500002)
 }
 
 test "repeats are judged together, whatever their order" {
-  last_digits = [each(0..4), each(0..4), each(0..4), each(0..4)]
-  rows = last_digits.map(digit => "x,y,0.50000000000{digit}\n").join("")
+  repeats = [near_half(), near_half(), near_half(), near_half()]
+  rows = repeats.map(score => "x,y,{score}\n").join("")
   text = "a,b,similarity\n{rows}x,z,0\ny,z,0\n"
-  [least, _, _, greatest] = last_digits.sorted() else panic("there are four")
-  if greatest - least > 1 {
-    expect scores_problem(text).ends_with("already have a different score")
+  [least, _, _, greatest] = repeats.sorted() else panic("there are four")
+  if greatest - least > 0.000001 {
+    expect scores_problem(text).contains("already have a different score")
   } else {
-    expect read_scores(text, read_roster(three)).between(0, 1).units == 500_000_000_000 + greatest
+    expect read_scores(text, read_roster(three)).between(0, 1) == greatest
   }
+}
+
+test "a conflict shows the least and the greatest so far, without trailing zeros" {
+  (rows, range) = each(
+    ("x,y,100.0\nx,y,100.0000005\nx,y,0.00\nx,y,-5", "0 to 100.0000005"),
+    ("x,y,-0.5000005\nx,y,-0.50\nx,y,1e1\nx,y,20", "-0.5000005 to 10"),
+  )
+  expect scores_problem("a,b,similarity\n{rows}")
+    == "line 4: \"x\" and \"y\" already have a different score: theirs run from {range}"
 }
 
 table BadPairs | rows: Str                     | problem: Str {
   missing      | "x,y,1\ny,z,1"                | "there's no score for \"x\" and \"z\""
   unknown      | "x,w,1"                       | "line 2: \"w\" isn't in the list of strategies"
-  conflict     | "x,y,0.5\ny,x,0.500000000002" | "line 3: \"y\" and \"x\" already have a different score"
+  conflict     | "x,y,0.5\ny,x,0.500001000001" | "line 3: \"y\" and \"x\" already have a different score: theirs run from 0.5 to 0.500001000001"
   blank        | "x,y,"                        | "line 2: \"\" isn't a number from -1000000 to 1000000"
   nan          | "x,y,NaN"                     | "line 2: \"NaN\" isn't a number from -1000000 to 1000000"
   huge         | "x,y,1000000.1"               | "line 2: \"1000000.1\" isn't a number from -1000000 to 1000000"
@@ -141,7 +155,7 @@ test "a matrix with a gap, a wrong name or halves that differ is refused" {
   expect scores_problem(",x,y,z\nx,,1,1\n") == "there's no score for \"y\" and \"z\""
   expect scores_problem(",x,y,w\nx,,1,1\n") == "line 1: \"w\" isn't in the list of strategies"
   expect scores_problem(",x,y,z\nx,1,0.5,0\ny,0.6,1,0\n")
-    == "line 3: \"y\" and \"x\" already have a different score"
+    == "line 3: \"y\" and \"x\" already have a different score: theirs run from 0.5 to 0.6"
 }
 
 test "strategies can be named like the columns" {

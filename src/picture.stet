@@ -7,7 +7,7 @@ import ./input { Roster, Style }
 import ./labels { Rectangle, dot_radius, text_width }
 import ./layout { Pixels, spot_at }
 import ./report { Report }
-import ./scores { Pair, Score, Total, are_within }
+import ./scores { Pair, Score, Total, are_within, plain }
 
 const margin = 40.0
 const min_width = 900.0
@@ -68,8 +68,6 @@ fn shown_score(score: Score, threshold: Score) -> Text {
 fn score_text(report: Report, pair: Pair) -> Text {
   shown_score(report.scores.of_pair(pair), report.findings.threshold)
 }
-
-fn plain(score: Score) -> Text { score.text().without_trailing_zeros() }
 
 pub fn svg(report: Report) -> Text {
   claim never panics

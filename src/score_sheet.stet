@@ -1,6 +1,6 @@
 // Gathers the scores that a file gives, whichever format it's in.
 import ./input { BadInput, Entry, Roster, bad_line, parse_score }
-import ./scores { Pair, Score, Scores, Strategy }
+import ./scores { Pair, Score, Scores, Strategy, Total, plain }
 
 // A place where a file gives a score: two names, and the cell that holds it.
 pub data Mention { first: Str, second: Str, cell: Str }
@@ -53,6 +53,9 @@ spec fn are_listed(mention: Mention, strategies: [Entry]) -> Bool {
 pub spec fn is_listed(name: Str, strategies: [Entry]) -> Bool {
   any entry in strategies { entry.name == name }
 }
+
+// Scores this close count as equal, since 32-bit floats can differ that much by rounding alone.
+const tolerance: Total = 0.000001
 
 // The least and the greatest of the scores that one pair has been given.
 data Span { least: Score, greatest: Score }
@@ -127,11 +130,29 @@ fn ScoreSheet.add(edit self, line: Int, mention: Mention) {
     score = parse_score(cell)
       else fail bad_line(line, "\"{cell}\" isn't a number from -1000000 to 1000000")
 
-    // Two floats that differ only in their last bit can round to neighboring scores.
+    // Any scores that fit the file are just above both this one and those that came before.
+    prove is_about(mention, @strategies, Pair(a, b))
+    prove every scores: Scores {
+      if agrees(mention, @strategies, scores) { 0 <= scores.units(a, b) - score.units <= millionth }
+    }
+
+    prove every scores: Scores {
+      if all_agree(@mentions, @strategies, scores) and @given.get(Pair(a, b)) is some(before) {
+        scores.units(a, b) - millionth
+          <= before.least.units
+          <= before.greatest.units
+          <= scores.units(a, b)
+      }
+    }
+
     edit span = @given.get_or_insert(Pair(a, b), Span { least: score, greatest: score })
     (least, greatest) = (min(span.least, score), max(span.greatest, score))
-    if greatest.units - least.units > 1 {
-      fail bad_line(line, "\"{first}\" and \"{second}\" already have a different score")
+    if greatest - least > tolerance {
+      fail bad_line(
+        line,
+        "\"{first}\" and \"{second}\" already have a different score: "
+          + "theirs run from {plain(least)} to {plain(greatest)}",
+      )
     }
 
     span = Span { least, greatest }

@@ -9,6 +9,8 @@ pub type Total = Decimal(12)
 // The range lets the six scores among four strategies add up without overflow.
 pub type Score = Total where -1_000_000 <= it <= 1_000_000
 
+pub fn plain(score: Score) -> Text { score.text().without_trailing_zeros() }
+
 // Two different strategies, in no particular order.
 pub data Pair { low: Strategy, high: Strategy } where low < high
 
