@@ -186,3 +186,53 @@ test "a real conflict is refused, with the least and the greatest score" with sc
     expect read_file("mesh.svg") is none
   })
 }
+
+const distance_matrix = """
+  ,w,x,y,z
+  w,0,0.1,0.8,0.9
+  x,0.1,0,0.7,0.8
+  y,0.8,0.7,0,0.2
+  z,0.9,0.8,0.2,0
+  """
+
+const distance_pairs = """
+  a,b,similarity
+  w,w,0
+  x,x,1.5e-08
+  y,y,0.0003
+  z,z,0
+  w,x,0.447
+  w,y,1.265
+  w,z,1.342
+  x,y,1.183
+  x,z,1.265
+  y,z,0.632
+  """
+
+test "distances are refused, in either format" with scenarios {
+  with_tool(() => {
+    expect run_on_four(each(distance_matrix, distance_pairs)) == CommandResult {
+      exit_code: 1,
+      stderr: "mesh: scores: these look like distances, since every strategy scores higher with "
+        + "another than with itself. If they're similarities, leave the diagonal blank\n",
+    }
+
+    expect read_file("mesh.svg") is none
+  })
+}
+
+test "a low diagonal is drawn if one strategy is as like itself as any other" with scenarios {
+  with_tool(() => {
+    matrix = """
+      ,w,x,y,z
+      w,0,0.9,0.2,0.1
+      x,0.9,0,0.3,0.2
+      y,0.2,0.3,0,0.8
+      z,0.1,0.2,0.8,0.799999
+      """
+    expect run_on_four(matrix) == CommandResult {}
+    svg = saved_picture()
+    expect links(svg, "mixed") == ["w and x: 0.900"] and links(svg, "strong") == ["y and z: 0.800"]
+    expect links(svg, "weak").size == 4
+  })
+}
