@@ -2,7 +2,7 @@
 import csv
 import decimal
 import unicode
-import ./score_sheet { Mention, ScoreSheet, all_agree, are_given, is_listed }
+import ./score_sheet { Mention, ScoreSheet, all_agree, are_distances, are_given, is_listed }
 import ./scores { Score, Scores, Total }
 
 // What's wrong with a file, in words for the person who made it.
@@ -109,13 +109,16 @@ pub fn read_scores(text: Str, roster: Roster) -> Scores {
   claim terminates
   claim if succeeds { result.count() == roster.strategies.size }
 
-  // The scores are the file's, and a file that has scores is never refused.
+  // The scores are the file's, and they aren't distances.
   claim if succeeds {
-    read_rows(text) returns rows and has_scores(rows, roster, result)
+    read_rows(text) returns rows and has_similarities(rows, roster, result)
   }
 
+  // A file that has similarities is never refused, unless it's also good as pairs of distances.
   claim every scores: Scores {
-    if read_rows(text) returns rows and has_scores(rows, roster, scores) { succeeds }
+    if read_rows(text) returns rows and has_similarities(rows, roster, scores) {
+      fails == has_distances_as_pairs(rows, roster)
+    }
   }
 
   rows = read_rows(text)
@@ -162,10 +165,21 @@ fn read_scores_as(rows: [Row], roster: Roster, in_matrix: Bool) -> Scores {
   sheet.scores()
 }
 
-// Whether the rows give these scores, in either format.
-spec fn has_scores(rows: [Row], roster: Roster, scores: Scores) -> Bool {
-  has_scores_as(rows, roster, scores, in_matrix: true)
-    or has_scores_as(rows, roster, scores, in_matrix: false)
+// Whether the rows give these scores, in either format, and not as distances.
+spec fn has_similarities(rows: [Row], roster: Roster, scores: Scores) -> Bool {
+  any in_matrix: Bool {
+    has_scores_as(rows, roster, scores, in_matrix) and not has_distances_as(rows, roster, in_matrix)
+  }
+}
+
+spec fn has_distances_as_pairs(rows: [Row], roster: Roster) -> Bool {
+  has_distances_as(rows, roster, in_matrix: false)
+    and any scores: Scores { has_scores_as(rows, roster, scores, in_matrix: false) }
+}
+
+spec fn has_distances_as(rows: [Row], roster: Roster, in_matrix: Bool) -> Bool {
+  rows.first() is some(header)
+    and are_distances(all_mentions(header, rows[1..], in_matrix), roster.strategies)
 }
 
 spec fn has_scores_as(rows: [Row], roster: Roster, scores: Scores, in_matrix: Bool) -> Bool {

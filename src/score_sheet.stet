@@ -54,6 +54,36 @@ pub spec fn is_listed(name: Str, strategies: [Entry]) -> Bool {
   any entry in strategies { entry.name == name }
 }
 
+// Whether every strategy is made more like another than like itself.
+pub spec fn are_distances(mentions: [Mention], strategies: [Entry]) -> Bool {
+  every entry in strategies { is_more_like_another(mentions, entry.name) }
+}
+
+// Whether it has a score with itself, and one with another that's over a millionth above any such.
+spec fn is_more_like_another(mentions: [Mention], name: Str) -> Bool {
+  (any mention in mentions { own_units(mention, name) is not none }) and any mention in mentions {
+    (mention.first == name) != (mention.second == name)
+      and parse_score(mention.cell) is some(score)
+      and caps_own(mentions, name, score.units - millionth - 1)
+  }
+}
+
+// Whether none of a strategy's scores with itself is above `limit`.
+spec fn caps_own(mentions: [Mention], name: Str, limit: Int) -> Bool {
+  every mention in mentions {
+    if own_units(mention, name) is some(units) { units <= limit }
+  }
+}
+
+// The score that a mention gives a strategy with itself, if it gives one.
+spec fn own_units(mention: Mention, name: Str) -> Int? {
+  if mention.first == name and mention.second == name {
+    parse_score(mention.cell)?.units
+  } else {
+    none
+  }
+}
+
 // Scores this close count as equal, since 32-bit floats can differ that much by rounding alone.
 const tolerance: Total = 0.000001
 
