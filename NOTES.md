@@ -14,9 +14,6 @@
   that's found, so exact copies all hang from the same two strategies, which look like hubs. A
   hundred copies make a mesh 4,300 pixels wide, where 1,700 is usual. Choosing the least nested
   triangle should be more compact, but would change the links of inputs that have such ties.
-- **Should a matrix of distances be refused?** The diagonal is ignored, so one with 0 there is drawn
-  without a warning, and links the least alike strategies. Refusing a diagonal that's below its row
-  would catch that, but some tools write 0 on the diagonal of a matrix of similarities too.
 - **Will there be more than twenty styles?** Later colors are generated, and the 35th is very like the
   4th. A dot's tooltip names its style. Shapes as well as colors would tell more styles apart.
 
@@ -31,6 +28,8 @@
 6. No score is made up: each is one that the file gives. One that's missing, unreadable or in real
    conflict with another is refused.
 7. Valid input always gets a picture, in which each strategy has its own name and its style's color.
+8. Distances never get a picture. Scores are distances if every strategy has a score with itself
+   that's more than 0.000001 below its score with some other. Of repeats, the greatest counts.
 
 ## Other rules
 - One to three strategies are all linked to each other. A list with none is refused.
@@ -40,7 +39,9 @@
   Halves round to the even digit, there and in the picture.
 - A pair may be given more than once if no two of its scores differ by more than 0.000001, and the
   greatest is kept. If they do differ, the message shows the least and the greatest so far.
-- Half of a matrix may be blank. A strategy's score with itself is ignored.
+- Half of a matrix may be blank. A strategy's score with itself only serves to recognize distances.
+  One that's blank or isn't a valid score counts as none, and repeats of it needn't agree.
+- Any other mistake in a file is reported before distances are.
 - Columns may come in any order. A file of scores that's good in both formats is read as pairs.
 - Cells are trimmed, and blank rows are skipped. Extra columns are ignored, except in a matrix.
 - A strategy's name has to match exactly in both files. Styles match whatever their case.

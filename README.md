@@ -22,14 +22,20 @@ as in example/scores.csv, or a row for each pair:
     a,b,similarity
     trend-us-7,trend-oil-2,0.83
 
+Distances, such as one minus the correlations, are refused. They're recognized by the diagonal: every
+strategy has a score with itself, and it's more than 0.000001 below its score with some other. So
+**distances with no diagonal can't be recognized,** and are drawn as if they were similarities. If
+yours are similarities with 0 on the diagonal, leave it blank.
+
 The exit code is 1 for a mistake in a file, and 2 for a bad command line or a file that can't be
 read or written.
 
 ## What's proved
 - **The input.** Each strategy has the name and the style in its row. Each pair's score is one that
   the file gives it, and any other that it gives is the same, or less by at most 0.000001.
-  A file with the right columns and no mistake in its rows is never refused. These
-  proofs start from the cells: splitting the CSV, and reading a cell as a number, are only tested.
+  Scores that the diagonal shows to be distances are never accepted. Any other file with the right
+  columns and no mistake in its rows is never refused. These proofs start from the cells: splitting
+  the CSV, reading a cell as a number, and what a refusal says are only tested.
 - **The mesh.** Every strategy is in it once. With n of them, four or more, it has exactly 3n - 6
   different links, which are those among the first four and those that the insertions made.
 - **The insertions.** Each one has the greatest total similarity of any remaining strategy in any

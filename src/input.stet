@@ -127,9 +127,19 @@ pub fn read_scores(text: Str, roster: Roster) -> Scores {
   // Strategies can be named like the columns, so a header may suit both formats. The guess decides
   // which is tried first, and whose mistake is reported.
   in_matrix = looks_like_matrix(header, roster)
-  read_scores_as(rows, roster, in_matrix) catch problem {
+  reading = read_scores_as(rows, roster, in_matrix) catch problem {
     read_scores_as(rows, roster, not in_matrix) catch _ { fail problem }
   }
+
+  // This comes after the format is settled, so that a wrong guess at it can't hide the reason.
+  if reading.are_distances {
+    fail BadInput {
+      message: "these look like distances, since every strategy scores higher with another than "
+        + "with itself. If they're similarities, leave the diagonal blank",
+    }
+  }
+
+  reading.scores
 }
 
 // A matrix with a misspelled name still counts as one, so that the message is about that name.
@@ -140,11 +150,15 @@ fn looks_like_matrix(header: Row, roster: Roster) -> Bool {
     and not ["a", "b", "similarity"].all(name => header.has_column(name))
 }
 
-fn read_scores_as(rows: [Row], roster: Roster, in_matrix: Bool) -> Scores {
+data Reading { scores: Scores, are_distances: Bool }
+
+fn read_scores_as(rows: [Row], roster: Roster, in_matrix: Bool) -> Reading {
   proved require rows.size > 0, every row in rows { row.cells.size == rows[0].cells.size > 0 }
   claim never panics
   claim if succeeds {
-    result.count() == roster.strategies.size and has_scores_as(rows, roster, result, in_matrix)
+    result.scores.count() == roster.strategies.size
+      and has_scores_as(rows, roster, result.scores, in_matrix)
+      and result.are_distances == has_distances_as(rows, roster, in_matrix)
   }
 
   claim every scores: Scores {
@@ -162,7 +176,7 @@ fn read_scores_as(rows: [Row], roster: Roster, in_matrix: Bool) -> Scores {
     sheet.add_all(row.line, format.mentions(header, row))
   }
 
-  sheet.scores()
+  Reading { scores: sheet.scores(), are_distances: sheet.has_distances() }
 }
 
 // Whether the rows give these scores, in either format, and not as distances.

@@ -180,3 +180,67 @@ test "a matrix is read even if its header has all the columns of pairs" {
   roster = read_roster("strategy,style\na,Carry\nb,Carry\n")
   expect read_scores("similarity,a,b\na,1,0.5\nb,0.5,1\n", roster).between(0, 1) == 0.5
 }
+
+fn is_taken_for_distances(text: Str, roster: Str = three) -> Bool {
+  _ = read_scores(text, read_roster(roster)) catch e {
+    expect e.message.starts_with("these look like distances")
+    return true
+  }
+
+  false
+}
+
+// The cells that give a strategy its score with itself, and the greatest valid one.
+fn own_cells() -> (List<Text>, Score?) {
+  each(
+    ([], none),
+    (["", "NaN", "-1000001"], none),
+    (["0", "-", "1000001"], 0),
+    (["0.499998999999"], 0.499998999999),
+    (["0", "0.499999", "-1"], 0.499999),
+    (["0.8", "0.1"], 0.8),
+  )
+}
+
+test "scores are distances just if each strategy's own is over a millionth below another" {
+  (pairs, closest): (Str, [Score; 3]) = each(
+    ("x,y,0.5\nz,x,0.9\ny,z,-2\n", [0.9, 0.5, 0.9]),
+    ("x,y,0.499999\ny,x,0.5\nx,y,0.499999\nx,z,-1\ny,z,0.000001\n", [0.5, 0.5, 0.000001]),
+  )
+  var as_pairs = "a,b,similarity\n", are_all_below = true
+  for at, name in ["x", "y", "z"] {
+    (cells, own) = own_cells()
+    for cell in cells { as_pairs.add("{name},{name},{cell}\n") }
+    if not (own is some(score) and closest[at] - score > 0.000001) { are_all_below = false }
+  }
+
+  as_pairs.add(pairs)
+  expect is_taken_for_distances(as_pairs) == are_all_below
+  expect is_taken_for_distances(as_matrix(as_pairs)) == are_all_below
+}
+
+// Gives each pair's score a row of its own, which is otherwise blank.
+fn as_matrix(pairs: Str) -> Text {
+  rows = pairs.lines()[1..].map(line => {
+    [first, second, cell] = line.split(',').list() else panic("a row has three cells")
+    cells = ["z", "x", "y"].map(name => if name == second { cell } else { "" })
+    "{first},{cells.join(",")}\n"
+  })
+
+  ",z,x,y\n{rows.join("")}"
+}
+
+test "a lone strategy has no other to be more like" {
+  expect not is_taken_for_distances(",x\nx,-1\n", roster: "strategy,style\nx,Carry\n")
+}
+
+test "other mistakes are reported before distances" {
+  expect scores_problem(",x,y,z\nx,0,1,1\ny,,0,\nz,,,0\n") == "there's no score for \"y\" and \"z\""
+  expect scores_problem(",x,y,z\nx,0,1,1\ny,,0,1\nz,,,0\nw,1,1,1\n")
+    == "line 5: \"w\" isn't in the list of strategies"
+}
+
+test "distances are named as such if the first guess at their format was wrong" {
+  roster = "strategy,style\na,Carry\nb,Carry\n"
+  expect is_taken_for_distances("similarity,a,b\na,0,0.5\nb,0.5,0\n", roster)
+}

@@ -94,6 +94,7 @@ data Span { least: Score, greatest: Score }
 pub type ScoreSheet {
   by_name: Map<Text, Strategy>,
   given: Map<Pair, Span>,
+  own: Map<Strategy, Score>,  // each strategy's greatest score with itself
   pub readonly strategies: List<Entry>,
   pub readonly mentions: ProofOnly<List<Mention>>,
 }
@@ -103,6 +104,9 @@ pub type ScoreSheet {
   claim every strategy, entry in @strategies { @by_name.get(entry.name) == strategy }
   claim every mention in @mentions { are_listed(mention, @strategies) }
   claim every pair: Pair { sums_up(@given.get(pair), @mentions, @strategies, pair) }
+  claim every strategy, entry in @strategies {
+    is_greatest_own(@own.get(strategy), @mentions, entry.name)
+  }
 
 spec fn sums_up(given: Span?, mentions: [Mention], strategies: [Entry], pair: Pair) -> Bool {
   Span { least, greatest } = given
@@ -115,12 +119,24 @@ spec fn sums_up(given: Span?, mentions: [Mention], strategies: [Entry], pair: Pa
     }
 }
 
+spec fn is_greatest_own(own: Score?, mentions: [Mention], name: Str) -> Bool {
+  score = own else return every mention in mentions { own_units(mention, name) is none }
+  caps_own(mentions, name, score.units)
+    and any mention in mentions { own_units(mention, name) == score.units }
+}
+
 pub fn ScoreSheet.new(roster: Roster) -> ScoreSheet {
   claim result.strategies == roster.strategies and result.mentions.is_empty()
 
   var by_name = Map<Text, Strategy>()
   for strategy, entry in roster.strategies { by_name[entry.name] = strategy }
-  ScoreSheet { by_name, given: Map(), strategies: roster.strategies, mentions: proof_only([]) }
+  ScoreSheet {
+    by_name,
+    given: Map(),
+    own: Map(),
+    strategies: roster.strategies,
+    mentions: proof_only([]),
+  }
 }
 
 pub fn ScoreSheet.find(self, line: Int, name: Str) -> Strategy {
@@ -186,6 +202,9 @@ fn ScoreSheet.add(edit self, line: Int, mention: Mention) {
     }
 
     span = Span { least, greatest }
+  } else if parse_score(cell) is some(score) {
+    edit own = @own.get_or_insert(a, score)
+    own = max(own, score)
   }
 
   @mentions = proof_only(@mentions + [mention])
@@ -206,4 +225,22 @@ pub fn ScoreSheet.scores(self) -> Scores {
       fail BadInput { message: "there's no score for \"{low}\" and \"{high}\"" }
     }
   })
+}
+
+pub fn ScoreSheet.has_distances(self) -> Bool {
+  claim result == are_distances(@mentions, @strategies)
+
+  every strategy in 0..@strategies.size { @scores_higher_with_another(strategy) }
+}
+
+fn ScoreSheet.scores_higher_with_another(self, strategy: Strategy) -> Bool {
+  proved require strategy < @strategies.size
+  claim result == is_more_like_another(@mentions, @strategies[strategy].name)
+
+  own = @own.get(strategy) else return false
+  any other in 0..@strategies.size {
+    other != strategy
+      and @given.get(Pair(strategy, other)) is some(span)
+      and span.greatest - own > tolerance
+  }
 }
