@@ -236,3 +236,22 @@ test "a low diagonal is drawn if one strategy is as like itself as any other" wi
     expect links(svg, "weak").size == 4
   })
 }
+
+test "a matrix with the wrong names is told so" with scenarios {
+  with_tool(() => {
+    matrix = """
+      ,w_ret,x_ret,y_ret,z_ret
+      w_ret,1,0.9,0.2,0.1
+      x_ret,0.9,1,0.3,0.2
+      y_ret,0.2,0.3,1,0.8
+      z_ret,0.1,0.2,0.8,1
+      """
+    expect run_on_four(matrix) == CommandResult {
+      exit_code: 1,
+      stderr: "mesh: scores: line 1: \"w_ret\" isn't in the list of strategies, "
+        + "and a file of pairs needs the columns a, b and similarity\n",
+    }
+
+    expect read_file("mesh.svg") is none
+  })
+}
