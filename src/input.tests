@@ -244,3 +244,38 @@ test "distances are named as such if the first guess at their format was wrong" 
   roster = "strategy,style\na,Carry\nb,Carry\n"
   expect is_taken_for_distances("similarity,a,b\na,0,0.5\nb,0.5,0\n", roster)
 }
+
+// A blank, a strategy, a wrong name, and each column of pairs.
+fn any_heading() -> Text { each("", "x", "x_ret", "A", "b", "Similarity") }
+
+test "a header is blamed for what it was most likely meant to be" {
+  header = List.filled_by(each(1..=4), _ => any_heading())
+  problem = scores_problem("\n{header.join(",")}\n")
+  names = header[1..]
+  columns = ["A", "b", "Similarity"].count(column => header.has(column))
+  if header.all(cell => cell.is_empty()) {
+    expect problem == "it's empty"
+  } else if columns == 0 and not names.is_empty() and not names.has("x") {
+    expect problem
+      == "line 2: \"{names[0]}\" isn't in the list of strategies, "
+        + "and a file of pairs needs the columns a, b and similarity"
+  } else if columns < 3 and names.has("x") {
+    expect problem == match names.first_where(name => name != "x") {
+      some(wrong) => "line 2: \"{wrong}\" isn't in the list of strategies"
+      none => "there's no score for \"x\" and \"y\""
+    }
+  } else {
+    expect problem == problem_as_pairs(header)
+  }
+}
+
+// What's wrong with a file of pairs that has only this header, on its second line.
+fn problem_as_pairs(header: [Text]) -> Text {
+  for column in ["a", "b", "similarity"] {
+    copies = header.count(cell => cell.lower_ascii() == column)
+    if copies == 0 { return "line 2: no column is called \"{column}\"" }
+    if copies > 1 { return "line 2: two columns are called \"{column}\"" }
+  }
+
+  "there's no score for \"x\" and \"y\""
+}
