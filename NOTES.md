@@ -43,6 +43,8 @@
   One that's blank or isn't a valid score counts as none, and repeats of it needn't agree.
 - Any other mistake in a file is reported before distances are.
 - Columns may come in any order. A file of scores that's good in both formats is read as pairs.
+- If the scores' first row has two or more cells, no column of pairs and no listed strategy after its
+  first cell, the message quotes its second cell as unlisted, and names the columns that pairs need.
 - Cells are trimmed, and blank rows are skipped. Extra columns are ignored, except in a matrix.
 - A strategy's name has to match exactly in both files. Styles match whatever their case.
 - Twenty styles have hand-picked colors. Later ones get their own too, but may look like earlier ones.

@@ -128,7 +128,9 @@ pub fn read_scores(text: Str, roster: Roster) -> Scores {
   // which is tried first, and whose mistake is reported.
   in_matrix = looks_like_matrix(header, roster)
   reading = read_scores_as(rows, roster, in_matrix) catch problem {
-    read_scores_as(rows, roster, not in_matrix) catch _ { fail problem }
+    read_scores_as(rows, roster, not in_matrix) catch _ {
+      fail unrecognized_header(header, roster) else problem
+    }
   }
 
   // This comes after the format is settled, so that a wrong guess at it can't hide the reason.
@@ -142,12 +144,33 @@ pub fn read_scores(text: Str, roster: Roster) -> Scores {
   reading.scores
 }
 
+const pair_columns = ["a", "b", "similarity"]
+
 // A matrix with a misspelled name still counts as one, so that the message is about that name.
 fn looks_like_matrix(header: Row, roster: Roster) -> Bool {
   proved require header.cells.size > 0
 
+  names_a_strategy(header, roster) and not pair_columns.all(name => header.has_column(name))
+}
+
+// A header that shows no sign of either format is told what each of them would need.
+fn unrecognized_header(header: Row, roster: Roster) -> BadInput? {
+  second = try header.cells.get(1)
+  if names_a_strategy(header, roster) or pair_columns.any(name => header.has_column(name)) {
+    return none
+  }
+
+  bad_line(
+    header.line,
+    "\"{second}\" isn't in the list of strategies, "
+      + "and a file of pairs needs the columns a, b and similarity",
+  )
+}
+
+fn names_a_strategy(header: Row, roster: Roster) -> Bool {
+  proved require header.cells.size > 0
+
   roster.strategies.any(entry => header.cells[1..].has(entry.name))
-    and not ["a", "b", "similarity"].all(name => header.has_column(name))
 }
 
 data Reading { scores: Scores, are_distances: Bool }
