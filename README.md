@@ -45,7 +45,8 @@ read or written.
   its links meet, except at a strategy that they share.
 - **The names.** Each dot gets its own strategy's name, or a short form of it, and no two get the same.
   How a name is shortened is only tested.
-- **What's omitted.** It's exactly the strong similarities that aren't links of that drawing.
+- **What's omitted.** It's exactly the strong similarities that aren't links of that drawing. They go
+  by the scores that were read, and by the threshold that `--strong` was read as.
 - **There's always a picture.** Reading the files' text, growing the mesh, laying it out and making
   the SVG all come to an end, and none of them can crash. That supposes enough memory, at most 250
   million strategies, and that Stet's libraries do what they say.

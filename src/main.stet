@@ -26,6 +26,11 @@ fn refuse(file: cli.File, problem: BadInput) -> Failure {
 }
 
 fn run(options: Options) {
+  // The picture is of the scores that were accepted, with the threshold that was asked for.
+  claim before Report.of(_, shown, strong) {
+    input.read_scores returned shown and strong == options.strong
+  }
+
   out = options.out?.path()
   if out is some(path)
       and [options.strategies, options.scores].any(file => io.is_same_file(path, file.path())) {

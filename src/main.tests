@@ -255,3 +255,31 @@ test "a matrix with the wrong names is told so" with scenarios {
     expect read_file("mesh.svg") is none
   })
 }
+
+test "scores in percent take a threshold in percent" with scenarios {
+  with_tool(() => {
+    matrix = ",w,x,y,z\nw,100,90,20,10\nx,90,100,69,20\ny,20,69,100,70\nz,10,20,70,100\n"
+    expect run_on_four(matrix, "--strong 70") == CommandResult {}
+    expect saved_picture().contains("of 70 or more: 2 linked, 0 omitted")
+  })
+}
+
+// Gives w and x just the threshold, and the other five pairs the next score down.
+fn expect_threshold(strong: Score) {
+  with_tool(() => {
+    weak = Score.of(strong - 0.000000000001) else strong
+    matrix = ",x,y,z\nw,{strong},{weak},{weak}\nx,,{weak},{weak}\ny,,,{weak}\n"
+    expect run_on_four(matrix, "--strong={strong}") == CommandResult {}
+    linked = if weak < strong { 1 } else { 6 }
+    expect saved_picture()
+      .contains("of {strong.text().without_trailing_zeros()} or more: {linked} linked, 0 omitted")
+  })
+}
+
+test "any --strong in range is the threshold" (strong: Score) with scenarios {
+  expect_threshold(strong)
+}
+
+test "--strong is the threshold at the ends of its range, and to its last place" with scenarios {
+  expect_threshold(each(-1_000_000, -1.5, 0, 0.700000000001, 1_000_000))
+}
