@@ -48,8 +48,8 @@
 - Cells are trimmed, and blank rows are skipped. Extra columns are ignored, except in a matrix.
 - A strategy's name has to match exactly in both files. Styles match whatever their case.
 - Twenty styles have hand-picked colors. Later ones get their own too, but may look like earlier ones.
-- In the mesh, a name of over 40 characters loses its middle, unless it would then read the same as
-  another. The lists and tooltips have all of it.
+- In the mesh, a name of over 40 letters loses its middle, unless it would then read the same as
+  another. It's counted and cut in letters as a reader sees them. Lists and tooltips have all of it.
 - The lists are never cut short, and run strongest first. They show three decimal places, or as many
   as `--strong` has. So do tooltips, with more for a weak score that would round up to a strong one.
 - The picture grows until no dot touches another dot or a passing link, and no names overlap, going

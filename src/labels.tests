@@ -14,6 +14,30 @@ test "a long name keeps both its ends" {
   expect shortened("a{"é".repeat(39)}z") == "a{"é".repeat(19)}…{"é".repeat(18)}z"
 }
 
+// Each of these is one letter to a reader, and all but the first have several code points.
+table Letter     | written: Str {
+  plain          | "a"
+  accented       | "e\u{301}"
+  twice_accented | "e\u{323}\u{302}"
+  devanagari     | "\u{915}\u{93f}"
+  hangul         | "\u{1112}\u{1161}\u{11ab}"
+  flag           | "\u{1f1ef}\u{1f1f5}"
+  joined_emoji   | "\u{1f469}\u{200d}\u{1f4bb}"
+}
+
+test "a name is counted and cut in letters as a reader sees them" {
+  kinds = [each(Letter.all), each(Letter.all)]
+  letters = List.filled_by(each(1, 39, 40, 41, 42, 90), at => Text(kinds[at % 2].written))
+  name = letters.join("")
+  expected = if letters.size <= 40 {
+    name
+  } else {
+    "{letters[..20].join("")}…{letters[letters.size - 19..].join("")}"
+  }
+
+  expect captions([name]) == [expected]
+}
+
 test "only the names that would read the same are left whole" {
   [first, second, third] = ["{"a".repeat(25)}1", "{"a".repeat(25)}2", "b".repeat(26)].map(
     start => "{start}{"z".repeat(25)}"

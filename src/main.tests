@@ -283,3 +283,13 @@ test "any --strong in range is the threshold" (strong: Score) with scenarios {
 test "--strong is the threshold at the ends of its range, and to its last place" with scenarios {
   expect_threshold(each(-1_000_000, -1.5, 0, 0.700000000001, 1_000_000))
 }
+
+test "a name of thirty accented letters is shown whole" with scenarios {
+  with_tool(() => {
+    name = "e\u{301}".repeat(30)
+    write_file("styles", "strategy,style\n{name},Trend\nx,Carry\n")
+    write_file("pairs", "a,b,similarity\n{name},x,0.5\n")
+    expect run_command("styles pairs --out mesh.svg") == CommandResult {}
+    expect mesh_part(saved_picture()).contains(">{name}</text>")
+  })
+}
