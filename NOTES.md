@@ -1,22 +1,5 @@
 # Notes
 
-## Open questions
-- **What counts as a strong similarity?** The spec doesn't say. Here it's a score of at least 0.7,
-  which suits correlations, and `--strong` changes it.
-- **Is a strategy similar to its mirror image?** Scores are taken as given, so -0.9 is very unlike.
-  A team that sees a strategy and its inverse as one idea should supply absolute values.
-- **Which four start the mesh?** The spec only asks that they're closely related. A group is grown
-  from each strategy, by three times adding whichever other is closest to the group, and the group
-  with the greatest total wins. That was the best of all possible fours in twenty samples of a
-  hundred, but it misses a close four if each of them has a still closer partner outside it. Trying
-  every four would be quick for a hundred strategies, and far too slow for a thousand.
-- **Which triangle takes a strategy that ties in several?** The spec doesn't say. Here it's the first
-  that's found, so exact copies all hang from the same two strategies, which look like hubs. A
-  hundred copies make a mesh 4,300 pixels wide, where 1,700 is usual. Choosing the least nested
-  triangle should be more compact, but would change the links of inputs that have such ties.
-- **Will there be more than twenty styles?** Later colors are generated, and the 35th is very like the
-  4th. A dot's tooltip names its style. Shapes as well as colors would tell more styles apart.
-
 ## Rules that must always hold
 1. Every strategy is in the mesh, once.
 2. With at least four strategies, the mesh has exactly three times their number minus six links.
@@ -32,9 +15,14 @@
    that's more than 0.000001 below its score with some other. Of repeats, the greatest counts.
 
 ## Other rules
+- Scores are taken as given, so -0.9 is very unlike. A team that sees a strategy and its inverse as
+  one idea should supply absolute values.
+- The first four are grown greedily. A group is grown from each strategy, by three times adding
+  whichever other is closest to the group, and the group with the greatest total wins.
 - One to three strategies are all linked to each other. A list with none is refused.
 - A tie goes to the strategy that's listed first, and the same files always give the same picture.
-- Any triangle may take an insertion, including the one that ends up as the picture's border.
+- Any triangle may take an insertion, including the one that ends up as the picture's border. Of
+  triangles that tie, the first that's found wins, so exact copies all hang from the same two.
 - A score is from -1,000,000 to 1,000,000 and is rounded to 12 decimal places, so that sums are exact.
   Halves round to the even digit, there and in the picture.
 - A pair may be given more than once if no two of its scores differ by more than 0.000001, and the
@@ -47,7 +35,6 @@
   first cell, the message quotes its second cell as unlisted, and names the columns that pairs need.
 - Cells are trimmed, and blank rows are skipped. Extra columns are ignored, except in a matrix.
 - A strategy's name has to match exactly in both files. Styles match whatever their case.
-- Twenty styles have hand-picked colors. Later ones get their own too, but may look like earlier ones.
 - In the mesh, a name of over 40 letters loses its middle, unless it would then read the same as
   another. It's counted and cut in letters as a reader sees them. Lists and tooltips have all of it.
 - The lists are never cut short, and run strongest first. They show three decimal places, or as many

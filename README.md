@@ -9,7 +9,9 @@ strongest similarities as a mesh of triangles with no crossings, and draws that 
 
 Each dot is a strategy, colored by its claimed style. **Look for pink:** it marks a strong link
 between different styles. Those links are listed below the mesh, and so is every strong similarity
-that the mesh had to omit. In a browser, point at a link to see its score.
+that the mesh had to omit. In a browser, point at a link to see its score. Twenty styles have
+hand-picked colors. Styles past twenty get their own too, but may look alike, so point at a dot to
+see its style.
 
 A score is strong from 0.7 up, unless you set `--strong`. A hundred strategies take under a tenth of
 a second, a thousand about five seconds, and 2,500 about a minute.
