@@ -1,5 +1,11 @@
 # Notes
 
+## Open questions
+- **Should a file that's good in both formats be read as pairs, even if its pairs agree only to within
+  0.000001?** Here it is. A stricter limit would have such a file drawn as a matrix, so it's an
+  exception to old files keeping their picture. It takes strategies called "similarity", "a" or "b",
+  and a number. To keep that picture, the format whose repeats agree to twelve places would have to win.
+
 ## Rules that must always hold
 1. Every strategy is in the mesh, once.
 2. With at least four strategies, the mesh has exactly three times their number minus six links.

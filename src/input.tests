@@ -181,6 +181,14 @@ test "a matrix is read even if its header has all the columns of pairs" {
   expect read_scores("similarity,a,b\na,1,0.5\nb,0.5,1\n", roster).between(0, 1) == 0.5
 }
 
+test "a file that's good in both formats is read as pairs, even if they differ by rounding" {
+  roster = read_roster("strategy,style\nb,Carry\nsimilarity,Carry\n1,Carry\n")
+  rows = "b,similarity,1\nb,1,1\nsimilarity,1,0.5\nsimilarity,1,0.5000001\n1,1,0.3\n"
+  text = "a,b,similarity\n{rows}"
+  expect read_scores_as(read_rows(text), roster, in_matrix: true).scores.between(1, 2) == 0.3
+  expect read_scores(text, roster).between(1, 2) == 0.5000001
+}
+
 fn is_taken_for_distances(text: Str, roster: Str = three) -> Bool {
   _ = read_scores(text, read_roster(roster)) catch e {
     expect e.message.starts_with("these look like distances")
