@@ -1,10 +1,7 @@
 # Notes
 
 ## Open questions
-- **Should a file that's good in both formats be read as pairs, even if its pairs agree only to within
-  0.000001?** Here it is. A stricter limit would have such a file drawn as a matrix, so it's an
-  exception to old files keeping their picture. It takes strategies called "similarity", "a" or "b",
-  and a number. To keep that picture, the format whose repeats agree to twelve places would have to win.
+None.
 
 ## Rules that must always hold
 1. Every strategy is in the mesh, once.
@@ -17,8 +14,12 @@
 6. No score is made up: each is one that the file gives. One that's missing, unreadable or in real
    conflict with another is refused.
 7. Valid input always gets a picture, in which each strategy has its own name and its style's color.
-8. Distances never get a picture. Scores are distances if every strategy has a score with itself
-   that's more than 0.000001 below its score with some other. Of repeats, the greatest counts.
+8. Distances never get a picture or a table. Scores are distances if every strategy has a score with
+   itself that's more than 0.000001 below its score with some other. Of repeats, the greatest counts.
+9. Every strategy is in exactly one idea. Each member but the lead is strongly like its lead, and no
+   more like another lead.
+10. No two leads are strongly alike.
+11. The picture and the table give the same ideas, and `--best` never changes them.
 
 ## Other rules
 - Scores are taken as given, so -0.9 is very unlike. A team that sees a strategy and its inverse as
@@ -49,4 +50,22 @@
   by an estimate of their widths that's generous for Arial. A name may lie over a link.
 - If spreading fails, or would take the mesh past ten million pixels, the mesh is drawn on a plain
   grid, and the picture says so. If even that is too large, it's squeezed, and names may overlap.
+- Ideas go by every score, linked or omitted. Of the strategies left, the one with the most strong
+  similarities to others left becomes a lead, and is set aside with those, until none is left. A tie
+  goes to the greater total of those scores, and then to the one listed first.
+- Every other strategy then joins the lead with which it scores highest, whichever set it aside.
+- Ideas are numbered from 1, largest first, and then by the lead listed first. Members run from the
+  lead, then by score with it, highest first, and then as listed.
+- "Listed first" always means in the strategies file, even among leads that were chosen in another order.
+- An idea's style is the one that more than half of its members claim. A member is odd unless it claims
+  that style, so in an idea with no style, all are odd.
+- `--best` names a column as the other headings are matched, whatever the case of A to Z. Its cells are
+  read as scores are, or are blank. An idea's best has its highest number, and if all are blank it has
+  none. A missing or repeated column, or a bad cell, is refused before the scores are read.
+- In the table, a score is in full without trailing zeros, and styles are spelled as in the legend. Only
+  a cell with a comma, a quote, a CR or an LF is quoted, and lines end in LF.
+- The picture counts the ideas, and those of one strategy alone. Above its two lists, it shows each idea
+  of two or more, with its lowest score and all its members, and then the lone strategies, unmarked.
+- In the mesh, a dot of an idea of two or more is large enough to hold that idea's number, and its
+  lead's has a ring. A number covers no name, other dot or other number.
 - `--out` replaces its file all at once, and may not name an input.
