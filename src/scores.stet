@@ -9,6 +9,8 @@ pub type Total = Decimal(12)
 // The range lets the six scores among four strategies add up without overflow.
 pub type Score = Total where -1_000_000 <= it <= 1_000_000
 
+pub const max_units = 1_000_000_000_000_000_000
+
 pub fn plain(score: Score) -> Text { score.text().without_trailing_zeros() }
 
 // Two different strategies, in no particular order.
@@ -67,6 +69,8 @@ pub fn Scores.count(self) -> Size { @rows.size }
 
 // A pair's score as an exact whole number, for claims. It's 0 for what isn't a pair.
 pub spec fn Scores.units(self, a: Int, b: Int) -> Int {
+  claim -max_units <= result <= max_units
+
   if 0 <= min(a, b) < max(a, b) < @rows.size { @rows[max(a, b)][min(a, b)].units } else { 0 }
 }
 
@@ -81,6 +85,17 @@ pub fn Scores.of_pair(self, pair: Pair) -> Score {
   require pair.high < @count()
 
   @between(pair.low, pair.high)
+}
+
+pub spec fn Scores.is_strong(self, a: Int, b: Int, strong: Score) -> Bool {
+  a != b and @units(a, b) >= strong.units
+}
+
+pub fn Scores.are_alike(self, a: Strategy, b: Strategy, strong: Score) -> Bool {
+  require a < @count(), b < @count()
+  claim result == @is_strong(a, b, strong)
+
+  a != b and @between(a, b) >= strong
 }
 
 test "a score is the same in both directions" {
