@@ -1,7 +1,9 @@
-// mesh STRATEGIES SCORES [--out FILE] [--strong SCORE]
+// mesh STRATEGIES SCORES [--out FILE] [--strong SCORE] [--ideas]
 import cli
 import io
 import system
+import ./idea_table
+import ./ideas
 import ./input { BadInput }
 import ./picture
 import ./report { Report }
@@ -11,8 +13,9 @@ import ./scores { Score }
 data Options {
   strategies: cli.File,  // a CSV file with the columns strategy and style
   scores: cli.File,      // a CSV matrix of similarities, or the columns a, b and similarity
-  out: cli.File?,        // save the picture here, in place of printing it
+  out: cli.File?,        // save the picture or the table here, in place of printing it
   strong: Score = 0.7,   // the least score that counts as strong
+  ideas: Bool,           // give the ideas as a CSV table, in place of the picture
 }
 
 Options is cli.Cli {
@@ -31,6 +34,11 @@ fn run(options: Options) {
     input.read_scores returned shown and strong == options.strong
   }
 
+  // So is the table, and its ideas are those that a Report would have.
+  claim before idea_table.csv(_, shown, listed) {
+    input.read_scores returned shown and listed == ideas.group(shown, options.strong)
+  }
+
   out = options.out?.path()
   if out is some(path)
       and [options.strategies, options.scores].any(file => io.is_same_file(path, file.path())) {
@@ -45,8 +53,13 @@ fn run(options: Options) {
     fail refuse(options.scores, problem)
   }
 
-  svg = picture.svg(Report.of(roster, scores, options.strong))
-  io.save_or_print(out, add => add(svg))
+  text = if options.ideas {
+    idea_table.csv(roster, scores, ideas.group(scores, options.strong))
+  } else {
+    picture.svg(Report.of(roster, scores, options.strong))
+  }
+
+  io.save_or_print(out, add => add(text))
 }
 
 fn main() -> u8 {

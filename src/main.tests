@@ -293,3 +293,137 @@ test "a name of thirty accented letters is shown whole" with scenarios {
     expect mesh_part(saved_picture()).contains(">{name}</text>")
   })
 }
+
+fn run_on(styles: Str, scores: Str, options: Str) -> CommandResult {
+  write_file("styles", styles)
+  write_file("scores", scores)
+  run_command("styles scores {options}")
+}
+
+fn table_of(rows: Str) -> CommandResult {
+  CommandResult { stdout: "idea,strategy,style,lead,similarity,idea_style,odd\n{rows}\n" }
+}
+
+const seven = "strategy,style\ngap,Event\nfx,Carry\nbond,Carry\nfast,Trend\nmid,Trend\nslow,trend\ncheap,Value\n"
+
+const seven_scores = """
+  ,gap,fx,bond,fast,mid,slow,cheap
+  gap,1,0.699999999999,0.1,0.1,0.1,0.1,0.1
+  fx,0.699999999999,1,0.75,0.1,0.1,0.1,0.1
+  bond,0.1,0.75,1,0.1,0.1,0.1,0.1
+  fast,0.1,0.1,0.1,1,0.88,0.62,0.55
+  mid,0.1,0.1,0.1,0.88,1,0.910,0.7
+  slow,0.1,0.1,0.1,0.62,0.910,1,0.73
+  cheap,0.1,0.1,0.1,0.55,0.7,0.73,1
+  """
+
+test "the table of ideas is printed, or saved" with scenarios {
+  with_tool(() => {
+    rows = """
+      1,mid,Trend,mid,,Trend,no
+      1,slow,Trend,mid,0.91,Trend,no
+      1,fast,Trend,mid,0.88,Trend,no
+      1,cheap,Value,mid,0.7,Trend,yes
+      2,fx,Carry,fx,,Carry,no
+      2,bond,Carry,fx,0.75,Carry,no
+      3,gap,Event,gap,,Event,no
+      """
+    expect run_on(seven, seven_scores, "--ideas") == table_of(rows)
+    expect run_on(seven, seven_scores, "--ideas --out ideas.csv") == CommandResult {}
+    expect read_file("ideas.csv") == table_of(rows).stdout
+  })
+}
+
+test "a chain of similarities makes two ideas" with scenarios {
+  with_tool(() => {
+    styles = "strategy,style\nd10,Trend\nd20,Trend\nd40,Trend\nd80,Trend\nd160,Trend\n"
+    scores = """
+      a,b,similarity
+      d10,d20,75
+      d10,d40,40
+      d10,d80,40
+      d10,d160,40
+      d20,d40,72
+      d20,d80,40
+      d20,d160,40
+      d40,d80,78
+      d40,d160,40
+      d80,d160,80
+      """
+    rows = """
+      1,d80,Trend,d80,,Trend,no
+      1,d160,Trend,d80,80,Trend,no
+      1,d40,Trend,d80,78,Trend,no
+      2,d10,Trend,d10,,Trend,no
+      2,d20,Trend,d10,75,Trend,no
+      """
+    expect run_on(styles, scores, "--ideas --strong 70") == table_of(rows)
+  })
+}
+
+test "a strategy joins its nearest lead, and an idea may have no style" with scenarios {
+  with_tool(() => {
+    styles =
+      "strategy,style\np,Carry\nq,Carry\nr,Value\ns,Value\nt,Trend\nu,Trend\nv,Trend\nw,Value\n"
+    scores = """
+      ,p,q,r,s,t,u,v,w
+      p,1,0.9,0.72,0.71,0.1,0.1,0.95,0.8
+      q,0.9,1,0.1,0.1,0.1,0.1,0.1,0.1
+      r,0.72,0.1,1,0.1,0.85,0.1,0.1,0.1
+      s,0.71,0.1,0.1,1,0.75,0.1,0.1,0.1
+      t,0.1,0.1,0.85,0.75,1,0.7,0.1,0.8
+      u,0.1,0.1,0.1,0.1,0.7,1,0.1,0.1
+      v,0.95,0.1,0.1,0.1,0.1,0.1,1,0.1
+      w,0.8,0.1,0.1,0.1,0.8,0.1,0.1,1
+      """
+    rows = """
+      1,p,Carry,p,,,yes
+      1,v,Trend,p,0.95,,yes
+      1,q,Carry,p,0.9,,yes
+      1,w,Value,p,0.8,,yes
+      2,t,Trend,t,,,yes
+      2,r,Value,t,0.85,,yes
+      2,s,Value,t,0.75,,yes
+      2,u,Trend,t,0.7,,yes
+      """
+    expect run_on(styles, scores, "--ideas") == table_of(rows)
+  })
+}
+
+test "the table quotes only the cells that need it" with scenarios {
+  with_tool(() => {
+    a = `"a, ""new"""`
+    styles = "strategy,style\n{a},Value\nb,\"Carry, FX\"\nc,Trend\nd,Trend\n"
+    scores = "a,b,similarity\n{a},b,1\n{a},c,0.1\n{a},d,0.1\nb,c,0.1\nb,d,0.1\nc,d,-0.9\n"
+    rows = """
+      1,{a},Value,{a},,,yes
+      1,b,"Carry, FX",{a},1,,yes
+      2,c,Trend,c,,Trend,no
+      3,d,Trend,d,,Trend,no
+      """
+    expect run_on(styles, scores, "--ideas") == table_of(rows)
+  })
+}
+
+test "the table has a score in full" with scenarios {
+  with_tool(() => {
+    score = each("0.700000000001", "0", "-0.000000000001", "100", "-1000000")
+    expect run_on("strategy,style\nw,A\nx,A\n", ",x\nw,{score}\n", "--ideas --strong=-1000000")
+      == table_of("1,w,A,w,,A,no\n1,x,A,w,{score},A,no")
+  })
+}
+
+test "the table is refused just as the picture is" with scenarios {
+  with_tool(() => {
+    styles = "strategy,style\nw,Trend\nx,Carry\ny,Value\n"
+    (scores, options, problem) = each(
+      (",w,x,y\nw,0,0.1,0.9\nx,0.1,0,0.9\ny,0.9,0.9,0\n", "", "distances"),
+      (",x,y\nw,0.1,0.9\n", "", "no score"),
+      (",x,y\nw,0.1,0.9\nx,,0.9\n", "--out scores", "one of the input files"),
+    )
+    refusal = run_on(styles, scores, "--ideas {options}")
+    expect refusal.stdout == "" and refusal.stderr.contains(problem)
+    expect refusal.exit_code == if options == "" { 1 } else { 2 }
+    expect refusal == run_on(styles, scores, options)
+  })
+}
