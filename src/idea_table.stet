@@ -1,19 +1,22 @@
 // Writes the ideas as CSV, with a row for each strategy.
 import ./ideas { Idea, is_odd, is_partition }
-import ./input { Roster }
+import ./input { Ratings, Roster }
 import ./scores { Scores, plain }
 
-pub fn csv(roster: Roster, scores: Scores, ideas: [Idea]) -> Text {
+pub fn csv(roster: Roster, scores: Scores, ideas: [Idea], ratings: Ratings?) -> Text {
   proved require scores.count() == roster.strategies.size, is_partition(ideas, scores.count())
+  proved require if ratings is some(given) { given.numbers.size == scores.count() }
   claim never panics
   claim terminates
 
-  var text = line(["idea", "strategy", "style", "lead", "similarity", "idea_style", "odd"])
+  headings: List<Text> = ["idea", "strategy", "style", "lead", "similarity", "idea_style", "odd"]
+  var text = line(if ratings is none { headings } else { headings + ["best"] })
   for at, idea in ideas {
     style = idea.style(roster)
+    best = if ratings is some(given) { idea.best(given) } else { none }
     for member in idea.members() {
       entry = roster.strategies[member]
-      text.add(line([
+      var cells: List<Text> = [
         "{at + 1}",
         entry.name,
         roster.styles[entry.style],
@@ -21,7 +24,12 @@ pub fn csv(roster: Roster, scores: Scores, ideas: [Idea]) -> Text {
         if member == idea.lead { "" } else { plain(scores.between(member, idea.lead)) },
         if style is some(shared) { roster.styles[shared] } else { "" },
         if is_odd(entry.style, style) { "yes" } else { "no" },
-      ]))
+      ]
+      if ratings is not none {
+        cells.push(if best is some(kept) { roster.strategies[kept].name } else { "" })
+      }
+
+      text.add(line(cells))
     }
   }
 

@@ -1,5 +1,5 @@
 // Groups the strategies into ideas, each around a lead.
-import ./input { Roster, Style }
+import ./input { Ratings, Roster, Style }
 import ./leads { are_apart, is_reached }
 import ./scores { Score, Scores, Strategy }
 
@@ -192,3 +192,20 @@ spec fn is_majority(style: Style, members: [Strategy], roster: Roster) -> Bool {
 
 // In an idea with no style, every member is odd.
 pub fn is_odd(claimed: Style, idea_style: Style?) -> Bool { idea_style != claimed }
+
+// The member with the highest number, unless all are blank. A tie goes to the one listed first.
+pub fn Idea.best(self, ratings: Ratings) -> Strategy? {
+  proved require @is_within(ratings.numbers.size)
+  claim never panics
+  claim (result is none) == every member in @members() { ratings.numbers[member] is none }
+  claim if result is some(best) {
+    @has(best) and ratings.numbers[best] is some(highest) and every member in @members() {
+      if ratings.numbers[member] is some(number) {
+        number < highest or (number == highest and best <= member)
+      }
+    }
+  }
+
+  rated = @members().filter_map(member => ratings.numbers[member].map(number => (number, member)))
+  rated.max_by(((number, member)) => (number.units, -member))?.1
+}

@@ -75,3 +75,10 @@ test "an idea's style takes more than half of its members" {
   expect Idea { lead: 0, others: [1, 2] }.style(roster) == 1
   expect Idea { lead: 1, others: [2, 0, 3] }.style(roster) is none
 }
+
+test "the best has the highest number, and a tie goes to the one listed first" {
+  ratings = Ratings { heading: "Sharpe", numbers: [none, -2, 0.5, 0.5, none, -1] }
+  expect Idea { lead: 3, others: [5, 2] }.best(ratings) == 2
+  expect Idea { lead: 0, others: [1, 5, 4] }.best(ratings) == 5
+  expect Idea { lead: 4, others: [0] }.best(ratings) is none
+}

@@ -1,4 +1,4 @@
-// mesh STRATEGIES SCORES [--out FILE] [--strong SCORE] [--ideas]
+// mesh STRATEGIES SCORES [--out FILE] [--strong SCORE] [--ideas] [--best COLUMN]
 import cli
 import io
 import system
@@ -16,10 +16,11 @@ data Options {
   out: cli.File?,        // save the picture or the table here, in place of printing it
   strong: Score = 0.7,   // the least score that counts as strong
   ideas: Bool,           // give the ideas as a CSV table, in place of the picture
+  best: Text?,           // name each idea's best, by this column of STRATEGIES
 }
 
 Options is cli.Cli {
-  strategies as "STRATEGIES", scores as "SCORES", out as "-o --out FILE"
+  strategies as "STRATEGIES", scores as "SCORES", out as "-o --out FILE", best as "--best COLUMN"
 }
 
 data Failure { exit_code: u8, message: Text }
@@ -35,7 +36,7 @@ fn run(options: Options) {
   }
 
   // So is the table, and its ideas are those that a Report would have.
-  claim before idea_table.csv(_, shown, listed) {
+  claim before idea_table.csv(_, shown, listed, _) {
     input.read_scores returned shown and listed == ideas.group(shown, options.strong)
   }
 
@@ -45,7 +46,11 @@ fn run(options: Options) {
     fail Failure { exit_code: 2, message: "--out names one of the input files" }
   }
 
-  roster = input.read_roster(io.read_text(options.strategies.path())) catch BadInput(problem) {
+  listing = io.read_text(options.strategies.path())
+  (roster, ratings) = (
+    input.read_roster(listing),
+    options.best.map(heading => input.read_ratings(listing, heading)),
+  ) catch BadInput(problem) {
     fail refuse(options.strategies, problem)
   }
 
@@ -54,7 +59,7 @@ fn run(options: Options) {
   }
 
   text = if options.ideas {
-    idea_table.csv(roster, scores, ideas.group(scores, options.strong))
+    idea_table.csv(roster, scores, ideas.group(scores, options.strong), ratings)
   } else {
     picture.svg(Report.of(roster, scores, options.strong))
   }

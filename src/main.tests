@@ -427,3 +427,51 @@ test "the table is refused just as the picture is" with scenarios {
     expect refusal == run_on(styles, scores, options)
   })
 }
+
+const seven_rated = """
+  strategy,style,Sharpe
+  gap,Event,
+  fx,Carry,0.9
+  bond,Carry,0.90
+  fast,Trend,-0.2
+  mid,Trend,0.8
+  slow,trend,
+  cheap,Value,1.4
+  """
+
+test "--best adds each idea's best to the table" with scenarios {
+  with_tool(() => {
+    expected = """
+      idea,strategy,style,lead,similarity,idea_style,odd,best
+      1,mid,Trend,mid,,Trend,no,cheap
+      1,slow,Trend,mid,0.91,Trend,no,cheap
+      1,fast,Trend,mid,0.88,Trend,no,cheap
+      1,cheap,Value,mid,0.7,Trend,yes,cheap
+      2,fx,Carry,fx,,Carry,no,fx
+      2,bond,Carry,fx,0.75,Carry,no,fx
+      3,gap,Event,gap,,Event,no,
+      """
+    expect run_on(seven_rated, seven_scores, "--ideas --best sharpe")
+      == CommandResult { stdout: "{expected}\n" }
+  })
+}
+
+test "a bad column for --best is refused, and only if it's asked for" with scenarios {
+  with_tool(() => {
+    styles = "strategy,style,Sharpe\nw,Trend,1.1\noil-7,Carry,n/a\n"
+    scores = ",w,oil-7\nw,1,0.8\noil-7,0.8,1\n"
+    output = each("--ideas", "")
+    expect run_on(styles, scores, "{output} --best Sharpe") == CommandResult {
+      exit_code: 1,
+      stderr: "mesh: styles: line 3: \"oil-7\" has \"n/a\" under \"Sharpe\", "
+        + "which isn't a number from -1000000 to 1000000\n",
+    }
+
+    expect run_on(styles, scores, "{output} --best Calmar") == CommandResult {
+      exit_code: 1,
+      stderr: "mesh: styles: line 1: no column is called \"Calmar\"\n",
+    }
+
+    expect run_on(styles, scores, output).exit_code == 0
+  })
+}
