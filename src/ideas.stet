@@ -176,6 +176,31 @@ proof fn nearest_is_strong(ideas: [Idea], chosen: [Strategy], scores: Scores, st
   }
 }
 
+// The lowest score between any two members, if it has two.
+pub fn Idea.lowest(self, scores: Scores) -> Score? {
+  proved require @is_within(scores.count())
+  claim never panics
+  claim (result is none) == @is_lone()
+  claim if result is some(score) {
+    (any a in @members() {
+      any b in @members() { a != b and scores.units(a, b) == score.units }
+    })
+      and every a in @members() {
+        every b in @members() { a == b or scores.units(a, b) >= score.units }
+      }
+  }
+
+  var lowest = scores.between(@lead, try @others.first())
+  members = @members()
+  for a in members {
+    for b in members {
+      if a != b { lowest = min(lowest, scores.between(a, b)) }
+    }
+  }
+
+  lowest
+}
+
 // The style that more than half of its members claim, if any.
 pub fn Idea.style(self, roster: Roster) -> Style? {
   proved require @is_within(roster.strategies.size)

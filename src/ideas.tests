@@ -82,3 +82,10 @@ test "the best has the highest number, and a tie goes to the one listed first" {
   expect Idea { lead: 0, others: [1, 5, 4] }.best(ratings) == 5
   expect Idea { lead: 4, others: [0] }.best(ratings) is none
 }
+
+test "an idea's lowest score is between any two of its members, and no others" {
+  scores = Scores.of(5, pair => Score(10 * pair.high + pair.low))
+  expect Idea { lead: 4, others: [3, 2, 1] }.lowest(scores) == 21
+  expect Idea { lead: 1, others: [4, 3] }.lowest(scores) == 31
+  expect Idea { lead: 4, others: [] }.lowest(scores) is none
+}

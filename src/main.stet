@@ -31,7 +31,7 @@ fn refuse(file: cli.File, problem: BadInput) -> Failure {
 
 fn run(options: Options) {
   // The picture is of the scores that were accepted, with the threshold that was asked for.
-  claim before Report.of(_, shown, strong) {
+  claim before Report.of(_, shown, strong, _) {
     input.read_scores returned shown and strong == options.strong
   }
 
@@ -61,7 +61,7 @@ fn run(options: Options) {
   text = if options.ideas {
     idea_table.csv(roster, scores, ideas.group(scores, options.strong), ratings)
   } else {
-    picture.svg(Report.of(roster, scores, options.strong))
+    picture.svg(Report.of(roster, scores, options.strong, ratings))
   }
 
   io.save_or_print(out, add => add(text))

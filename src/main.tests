@@ -74,6 +74,11 @@ test "an input is never overwritten" with scenarios {
 // Returns the texts in each row of one of the picture's lists.
 fn listed(svg: Str, list: Str) -> List<Text> {
   (_, some(rest)) = svg.cut_text("{list}-list'>") else panic("the list is there")
+  texts_by_line(rest)
+}
+
+// Reads as far as the end of the group.
+fn texts_by_line(rest: Str) -> List<Text> {
   (body, _) = rest.cut_text("\n</g>")
   body.trim().lines().map(row => {
     row.split('<')
@@ -473,5 +478,53 @@ test "a bad column for --best is refused, and only if it's asked for" with scena
     }
 
     expect run_on(styles, scores, output).exit_code == 0
+  })
+}
+
+// Returns the texts on each line of each idea's card.
+fn cards(svg: Str) -> List<List<Text>> {
+  svg.split_text("<g class='idea'>")
+    .list()[1..]
+    .map(rest => texts_by_line(rest.cut('\n').1 else ""))
+}
+
+test "the picture lists the ideas, with the lead, the best and the odd marked" with scenarios {
+  with_tool(() => {
+    expect run_on(seven_rated, seven_scores, "--best Sharpe --out mesh.svg") == CommandResult {}
+    svg = saved_picture()
+    expect svg.contains(">3 ideas, of which 1 is one strategy alone.<")
+    expect svg.contains("member with the highest Sharpe.<")
+    expect cards(svg) == [
+      [
+        "Idea 1: 4 strategies",
+        "Style: Trend",
+        "Lowest score: 0.550",
+        "lead mid",
+        "0.910 slow",
+        "0.880 fast",
+        "0.700 cheap odd best",
+      ],
+      ["Idea 2: 2 strategies", "Style: Carry", "Lowest score: 0.750", "lead fx best", "0.750 bond"],
+    ]
+    expect listed(svg, "lone") == ["gap"]
+    expect not run_on(seven_rated, seven_scores, "").stdout.replace(".best", "").contains("best")
+  })
+}
+
+test "a card shows a lack of style, and a weak lowest score doesn't look strong" with scenarios {
+  with_tool(() => {
+    svg = run_on("strategy,style\nw,A\nx,B\ny,C\n", ",x,y\nw,0.8,0.9\nx,,0.6996\n", "").stdout
+    expect svg.contains(">1 idea, of which 0 are one strategy alone.<")
+    expect cards(svg) == [
+      [
+        "Idea 1: 3 strategies",
+        "No majority style",
+        "Lowest score: 0.6996",
+        "lead w odd",
+        "0.900 y odd",
+        "0.800 x odd",
+      ],
+    ]
+    expect listed(svg, "lone") == []
   })
 }

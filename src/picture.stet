@@ -1,13 +1,17 @@
-// Writes the SVG: a heading, a legend of styles, the mesh, and lists of strong similarities.
+// Writes the SVG: a heading, a legend of styles, the mesh, the ideas, and lists of strong
+// similarities.
+part idea_cards
+
 import decimal
 import markup
 import ./findings { Findings }
 import ./geometry { turn }
+import ./ideas { Idea, is_odd }
 import ./input { Roster, Style }
 import ./labels { Rectangle, dot_radius, text_width }
 import ./layout { Pixels, spot_at }
 import ./report { Report }
-import ./scores { Pair, Score, Total, are_within, plain }
+import ./scores { Pair, Score, Strategy, Total, are_within, plain }
 
 const margin = 40.0
 const min_width = 900.0
@@ -22,6 +26,10 @@ const stylesheet: Html = """
     .heading \{ font-size: 19px; font-weight: bold }
     .note, .score \{ fill: #596173 }
     .score.mixed \{ fill: #b3125f; font-weight: bold }
+    .idea rect \{ fill: #f5f6f9 }
+    .idea-title, .lead, .odd, .best \{ font-weight: bold }
+    .odd \{ fill: #b3125f }
+    .best \{ fill: #14703c }
     line.weak \{ stroke: #c9ced7; stroke-width: 0.8 }
     line.strong \{ stroke: #667085; stroke-width: 1.3 }
     line.mixed \{ stroke: #c4186b; stroke-width: 1.7 }
@@ -76,7 +84,10 @@ pub fn svg(report: Report) -> Text {
   Report { roster, findings, layout, .. } = report
   mixed = findings.linked.filter(pair => mixes_styles(report, pair))
   columns = Columns(report, mixed + findings.omitted)
+  cards = Cards(report)
   var content_width = max(2.0 * layout.bounds().half.x, columns.width())
+  content_width = max(content_width, max(cards.width, cards.lone))
+  for note in card_key(report) { content_width = max(content_width, text_width(note)) }
   for style in 0..roster.styles.size {
     content_width = max(content_width, tag_width(legend_label(roster, style)))
   }
@@ -85,14 +96,18 @@ pub fn svg(report: Report) -> Text {
 
   page.add_line("title", "Strategy similarity mesh")
   page.y += 6.0
+  page.add_line("idea-title", idea_summary(report.ideas))
   page.add_line("note", summary(report))
   page.add_legend(roster)
   page.add_key()
+  for note in card_key(report) { page.add_line("note", note) }
   if not layout.is_spread {
     page.add_line("note", "The mesh couldn't be spread, so it's drawn on a grid.")
   }
 
   page.add_mesh(report)
+  page.add_cards(report, cards)
+  page.add_lone(report, cards.lone)
   page.add_list("mixed", "Strong links between different styles", report, mixed, columns)
   page.add_list(
     "omitted",
@@ -253,7 +268,6 @@ fn Columns.new(report: Report, pairs: [Pair]) -> Columns {
 
 fn Columns.width(self) -> F64 { @score + 2.0 * @name + line_height }
 
-// Lists every pair, down each of as many columns as fit across the page.
 fn Page.add_list(
   edit self,
   id: Str,
@@ -265,17 +279,30 @@ fn Page.add_list(
   proved require are_within(pairs, report.scores.count())
   claim never panics
 
-  @y += margin
-  @add_line("heading", "{heading} ({pairs.size})")
-  @y += 6.0
-  if pairs.is_empty() { @add_line("note", "None.") }
+  @add_heading(heading, pairs.size)
+  @add_columns(id, pairs.size, columns.width(), (at, x, y) => row(report, pairs[at], columns, x, y))
+}
 
-  across = ((@width - 2.0 * margin) / columns.width()).to_int_clamped(low: 1)
-  down = pairs.size.ceil_div(across)
+fn Page.add_heading(edit self, heading: Str, count: Size) {
+  @y += margin
+  @add_line("heading", "{heading} ({count})")
+  @y += 6.0
+  if count == 0 { @add_line("note", "None.") }
+}
+
+// Puts `count` rows down each of as many columns as fit across the page.
+inline fn Page.add_columns(
+  edit self,
+  id: Str,
+  count: Size,
+  width: F64,
+  row_at: fn(Size, F64, F64) -> Html,
+) {
+  across = ((@width - 2.0 * margin) / width).to_int_clamped(low: 1)
+  down = count.ceil_div(across)
   var rows = List<Html>()
-  for at, pair in pairs {
-    x = margin + F64(at / down) * columns.width()
-    rows.push(row(report, pair, columns, x, @y + F64(at % down + 1) * line_height))
+  for at in 0..count {
+    rows.push(row_at(at, margin + F64(at / down) * width, @y + F64(at % down + 1) * line_height))
   }
 
   @parts.push("<g class='{id}-list'>\n{rows}</g>\n")

@@ -1,5 +1,8 @@
+import csv
 import vectors { Vec2, vec2 }
+import ./idea_table
 import ./samples { Shape, SmallCount, sample_scores }
+import ./scores { Scores }
 
 test "no two styles share a color" {
   expect Set.of(List.filled_by(1000, style => color(style))).size == 1000
@@ -49,7 +52,15 @@ type StyleCount = Size where 1 <= it <= 25
 fn sample_report(shape: Shape, count: Size, style_count: Size, seed: u64 = 1) -> Report {
   rows = List.filled_by(count, at => "{at}-{"n".repeat(at * 17 % 45)},style {at % style_count}\n")
   roster = input.read_roster("strategy,style\n{rows.join("")}") catch e { panic("{e.message}") }
-  Report.of(roster, sample_scores(shape, count, seed), 0.7)
+  numbers: List<Score?> =
+    List.filled_by(count, at => if at % 3 == 0 { none } else { Score(at * 7 % 5) })
+  ratings: input.Ratings? = if style_count % 2 == 1 {
+    input.Ratings { heading: "Sharpe", numbers }
+  } else {
+    none
+  }
+
+  Report.of(roster, sample_scores(shape, count, seed), 0.7, ratings)
 }
 
 fn between(text: Str, start: Str, end: Str) -> Text {
@@ -170,6 +181,69 @@ fn expect_list(report: Report, picture: Str, id: Str, pairs: [Pair]) {
   }
 }
 
+// Reads the ideas back from the picture, and expects what the table says of each strategy.
+fn expect_ideas_as_in_table(report: Report, picture: Str) {
+  Report { roster, scores, ratings, .. } = report
+  written = idea_table.csv(roster, scores, ideas.group(scores, 0.7), ratings)
+  rows = csv.rows(written, ',') catch e { panic("{e}") }
+  groups = rows[1..].chunks_by(cells => cells[0]).map(chunk => copy chunk)
+  lone = groups.filter(group => group.size == 1).map(group => group[0][1])
+  expect picture.contains(">{groups.size} idea") and picture.contains(", of which {lone.size} ")
+  lone_rows = between(picture, "<g class='lone-list'>", "\n</g>").trim().lines()
+  expect lone_rows.map(row => expect_tag(report, picture, row)) == lone
+
+  drawn = picture.split_text("<g class='idea'>").list()[1..]
+  expect drawn.size == groups.size - lone.size
+  for at, rest in drawn {
+    expect_card(report, picture, rest.cut_text("\n</g>").0, groups[at])
+  }
+}
+
+// Returns the name that follows the row's dot, which has to be of that strategy's color.
+fn expect_tag(report: Report, picture: Str, row: Str) -> Text {
+  [dot] = elements(row, "circle") else panic("a row has one dot")
+  name = content(elements(dot, "text")[0])
+  expect attribute(dot, "fill") == legend_color(picture, report.roster, named(report, name))
+  name
+}
+
+fn named(report: Report, name: Str) -> Strategy {
+  report.roster.strategies.find_where(entry => entry.name == name) else panic("it's listed")
+}
+
+fn expect_card(report: Report, picture: Str, drawn: Str, group: [List<Text>]) {
+  [frame, title, style, lowest, ..] = drawn.lines() else panic("a card has a top")
+  expect content(title) == "Idea {group[0][0]}: {group.size} strategies"
+  expect content(style)
+    == if group[0][5] == "" { "No majority style" } else { "Style: {group[0][5]}" }
+  members = group.map(cells => named(report, cells[1]))
+  among = members.flat_map(a => members.filter(b => b < a).map(b => report.scores.between(a, b)))
+  expect Total.read(between(lowest, "Lowest score: ", "<")) == among.min()
+
+  rows = drawn.lines()[4..]
+  expect rows.size == group.size
+  for at, cells in group {
+    expect expect_tag(report, picture, rows[at]) == cells[1]
+    texts = elements(rows[at], "text").map(text => content(text))
+    expect if cells[1] == cells[3] {
+      texts[0] == "lead"
+    } else {
+      Total.read(texts[0]) == Total.read(cells[4])
+    }
+
+    expect texts.has("odd") == (cells[6] == "yes")
+      and texts.has("best") == (cells.get(7) == cells[1])
+  }
+
+  (low, size) = (position(frame, "x", "y"), position(frame, "width", "height"))
+  for text in elements(drawn, "text") {
+    start = position(text, "x", "y") - low
+    expect start.x > 0.0
+      and start.x + text_width(content(text)) < size.x
+      and 14.0 < start.y < size.y
+  }
+}
+
 // A row that's off the page, or under another, is as good as left out.
 fn expect_all_in_view(report: Report, picture: Str) {
   [width, height] = ["width", "height"].filter_map(
@@ -211,6 +285,10 @@ fn expect_faithful(report: Report) {
     "mixed",
     report.findings.linked.filter(pair => loudness(report, [pair]) == "mixed"),
   )
+  expect_ideas_as_in_table(report, picture)
+  expect ["<g class='mesh'", "<g class='idea'", "'lone-list'", "'mixed-list'", "'omitted-list'"]
+    .filter_map(start => picture.find_bytes(start))
+    .is_sorted()
   expect_layers(picture)
   expect_all_in_view(report, picture)
   expect picture.contains("drawn on a grid") == not report.layout.is_spread
@@ -234,4 +312,12 @@ test "a mesh on the grid is shown just as well" {
   report = Report.of(spread.roster, spread.scores, 0.7, reach: 100)
   expect not report.layout.is_spread
   expect_faithful(report)
+}
+
+test "the page widens for a lone strategy, a style or a column with a long name" {
+  (name, style, heading) = each((300, 1, 1), (1, 300, 1), (1, 1, 300))
+  listing = "strategy,style\n{"n".repeat(name)},A\nx,{"s".repeat(style)}\ny,{"s".repeat(style)}\n"
+  scores = Scores.of(3, pair => if pair.low == 1 { 1 } else { 0 })
+  ratings = input.Ratings { heading: "h".repeat(heading), numbers: [1, 1, 2] }
+  expect_faithful(Report.of(input.read_roster(listing), scores, 0.7, ratings))
 }

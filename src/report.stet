@@ -2,7 +2,8 @@
 import ./findings { Findings, are_found }
 import ./geometry { Coordinate, max_coordinate }
 import ./grid
-import ./input { Roster }
+import ./ideas { Idea, are_sound }
+import ./input { Ratings, Roster }
 import ./labels
 import ./layout { Layout, shows }
 import ./mesh { Mesh, is_built_from }
@@ -13,6 +14,8 @@ pub type Report {
   pub readonly scores: Scores,
   pub readonly mesh: Mesh,
   pub readonly findings: Findings,
+  pub readonly ideas: List<Idea>,
+  pub readonly ratings: Ratings?,
   pub readonly captions: List<Text>,  // each strategy's name in the mesh
   pub readonly layout: Layout,
 }
@@ -27,23 +30,40 @@ pub type Report {
   // What's omitted goes by the very links that are drawn.
   claim are_found(@findings, @scores, @layout.drawing.links)
 
+  // The ideas go by every score, and by the same threshold.
+  claim are_sound(@ideas, @scores, @findings.threshold)
+  claim if @ratings is some(given) { given.numbers.size == @scores.count() }
+
 // `reach` limits the coordinates of a mesh that's spread.
 pub fn Report.of(
   take roster: Roster,
   take scores: Scores,
   strong: Score,
+  take ratings: Ratings? = none,
   reach: Coordinate = max_coordinate,
 ) -> Report {
   require scores.count() <= grid.max_strategies
   proved require scores.count() == roster.strategies.size
+  proved require if ratings is some(given) { given.numbers.size == scores.count() }
   claim never panics
   claim terminates
   claim result.roster == roster and result.scores == scores and result.findings.threshold == strong
+  claim result.ideas == ideas.group(scores, strong) and result.ratings == ratings
 
   built = mesh.build(scores)
+  grouped = ideas.group(scores, strong)
   captions = labels.captions(roster.strategies.map(entry => entry.name))
   widths = captions.map(caption => labels.text_width(caption))
   laid_out = layout.lay_out(built, scores, widths, reach)
   found = findings.find(scores, built.links, strong)
-  Report { roster, scores, mesh: built, findings: found, captions, layout: laid_out }
+  Report {
+    roster,
+    scores,
+    mesh: built,
+    findings: found,
+    ideas: grouped,
+    ratings,
+    captions,
+    layout: laid_out,
+  }
 }

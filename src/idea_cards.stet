@@ -1,0 +1,151 @@
+// The picture's list of ideas: a card for each of two or more, and then the lone strategies.
+part of picture
+
+const card_padding = 12.0
+const card_gap = 14.0
+const mark_width = 38.0
+const bold_stretch = 1.1  // how much wider bold text is
+
+fn idea_summary(ideas: [Idea]) -> Text {
+  lone = ideas.count(idea => idea.is_lone())
+  "{ideas.size.with_noun("idea", "ideas")}, of which {lone.with_noun("is", "are")} one strategy alone."
+}
+
+// What the marks on the cards mean.
+fn card_key(report: Report) -> List<Text> {
+  var notes: List<Text> = [
+    "An idea is a lead and the strategies that are strongly like it, and no more like another lead.",
+    "An idea's style is claimed by more than half of its members. A member is odd unless it claims that style.",
+  ]
+  if report.ratings is some(ratings) {
+    notes.push("An idea's best is its member with the highest {ratings.heading}.")
+  }
+
+  notes
+}
+
+// What a card says above its members. The first line is its title.
+fn card_lines(report: Report, at: Size) -> List<Text> {
+  proved require at < report.ideas.size
+  claim never panics
+
+  idea = report.ideas[at]
+  var texts: List<Text> = ["Idea {at + 1}: {idea.members().size} strategies"]
+  texts.push(match idea.style(report.roster) {
+    some(style) => "Style: {report.roster.styles[style]}"
+    none => "No majority style"
+  })
+
+  if idea.lowest(report.scores) is some(score) {
+    texts.push("Lowest score: {shown_score(score, report.findings.threshold)}")
+  }
+
+  texts
+}
+
+// The widths of a card and of its cells, and of a lone strategy. All the cards share them.
+data Cards { score: F64, name: F64, width: F64, lone: F64 }
+
+fn Cards.new(report: Report) -> Cards {
+  claim never panics
+
+  var score = 0.0, name = 0.0, top = 0.0, lone = 0.0
+  for at, idea in report.ideas {
+    if idea.is_lone() {
+      lone = max(lone, tag_width(report.roster.strategies[idea.lead].name) + line_height)
+      continue
+    }
+
+    for text in card_lines(report, at) { top = max(top, bold_stretch * text_width(text)) }
+    for member in idea.members() {
+      score = max(score, text_width(standing(report, idea, member)) + 10.0)
+      name = max(name, tag_width(report.roster.strategies[member].name) + 6.0)
+    }
+  }
+
+  marks = if report.ratings is none { mark_width } else { 2.0 * mark_width }
+  Cards { score, name, width: max(top, score + name + marks) + 2.0 * card_padding, lone }
+}
+
+// A member's score with the lead, unless it's the lead.
+fn standing(report: Report, idea: Idea, member: Strategy) -> Text {
+  proved require member < report.scores.count(), idea.lead < report.scores.count()
+  claim never panics
+
+  if member == idea.lead { "lead" } else { score_text(report, Pair(member, idea.lead)) }
+}
+
+// The cards run across the page. They're largest first, so those in a row are of similar heights.
+fn Page.add_cards(edit self, report: Report, cards: Cards) {
+  claim never panics
+
+  count = report.ideas.count(idea => not idea.is_lone())
+  @add_heading("Ideas of two or more", count)
+  if count == 0 { return }
+  @add_line(
+    "note",
+    "Each member has its score with the lead. The lowest score is between any two members.",
+  )
+
+  var x = margin, top = @y + card_gap
+  for at, idea in report.ideas {
+    if idea.is_lone() { continue }
+    if x > margin and x + cards.width > @width - margin { (x, top) = (margin, @y + card_gap) }
+    (shape, height) = card(report, at, cards, x, top)
+    @parts.push(shape)
+    @y = max(@y, top + height)
+    x += cards.width + card_gap
+  }
+}
+
+// Returns the card and its height.
+fn card(report: Report, at: Size, cards: Cards, left: F64, top: F64) -> (Html, F64) {
+  proved require at < report.ideas.size
+  claim never panics
+
+  x = left + card_padding
+  var y = top + 2.0, rows = List<Html>()
+  for line_at, text in card_lines(report, at) {
+    y += line_height
+    class = if line_at == 0 { "idea-title" } else { "note" }
+    rows.push("<text class='{class}' x='{px(x)}' y='{px(y)}'>{text}</text>\n")
+  }
+
+  y += 4.0
+  idea = report.ideas[at]
+  style = idea.style(report.roster)
+  best = if report.ratings is some(ratings) { idea.best(ratings) } else { none }
+  for member in idea.members() {
+    y += line_height
+    entry = report.roster.strategies[member]
+    class = if member == idea.lead { "lead" } else { "score" }
+    var cells: List<Html> = [
+      "<text class='{class}' x='{px(x)}' y='{px(y)}'>{standing(report, idea, member)}</text>",
+      tag(entry.style, entry.name, x + cards.score, y),
+    ]
+    marks_x = x + cards.score + cards.name
+    if is_odd(entry.style, style) { cells.push(mark("odd", marks_x, y)) }
+    if best == member { cells.push(mark("best", marks_x + mark_width, y)) }
+    rows.push("<g>{cells}</g>\n")
+  }
+
+  height = y + card_padding - top
+  frame: Html =
+    "<rect x='{px(left)}' y='{px(top)}' width='{px(cards.width)}' height='{px(height)}' rx='6'/>"
+  ("<g class='idea'>{frame}\n{rows}</g>\n", height)
+}
+
+fn mark(word: Str, x: F64, y: F64) -> Html {
+  "<text class='{word}' x='{px(x)}' y='{px(y)}'>{word}</text>"
+}
+
+fn Page.add_lone(edit self, report: Report, width: F64) {
+  claim never panics
+
+  lone =
+    report.ideas.filter(idea => idea.is_lone()).map(idea => report.roster.strategies[idea.lead])
+  @add_heading("Ideas of one strategy alone", lone.size)
+  @add_columns("lone", lone.size, width, (at, x, y) => {
+    "<g>{tag(lone[at].style, lone[at].name, x, y)}</g>\n"
+  })
+}
