@@ -4,7 +4,7 @@ import vectors { vec2 }
 import ./placement { Spot }
 import ./scores { Pair, are_within }
 
-pub const dot_radius = 7.0
+pub const dot_radius = 7.0  // of a plain dot
 const label_height = 16.0
 const max_letters = 40
 
@@ -89,18 +89,19 @@ const directions = [
   (-1.0, 1.0),
 ]
 
-// A label this near to another dot could be taken for that dot's.
-const confusing_distance = 20.0
+// A label this near to the edge of another dot could be taken for that dot's.
+const confusing_distance = 13.0
 const links_per_confusing_dot = 6
 const passes = 4
 
 // Returns none if it finds no way to keep every label off the other labels and the dots.
-pub fn arrange(spots: [Spot], links: [Pair], widths: [F64]) -> List<Rectangle>? {
-  proved require widths.size == spots.size, are_within(links, spots.size)
+pub fn arrange(spots: [Spot], radii: [F64], links: [Pair], widths: [F64]) -> List<Rectangle>? {
+  proved require radii.size == spots.size, widths.size == spots.size, are_within(links, spots.size)
   claim never panics
   claim if result is some(areas) { areas.size == spots.size }
 
-  choices = List.filled_by(spots.size, at => choices_for(at, widths[at], spots, links))
+  dots = List.filled_by(spots.size, at => square(spots[at], radii[at]))
+  choices = List.filled_by(spots.size, at => choices_for(at, widths[at], dots, links))
   var labels = List<Rectangle>()
   for options in choices { labels.push((try options.first()).area) }
 
@@ -121,29 +122,30 @@ fn collisions(area: Rectangle, owner: Size, labels: [Rectangle]) -> Int {
 }
 
 // The places around a dot that cover no dot, least cluttered first.
-fn choices_for(owner: Size, width: F64, spots: [Spot], links: [Pair]) -> List<Choice> {
-  proved require owner < spots.size, are_within(links, spots.size)
+fn choices_for(owner: Size, width: F64, dots: [Rectangle], links: [Pair]) -> List<Choice> {
+  proved require owner < dots.size, are_within(links, dots.size)
   claim never panics
 
   var choices = List<Choice>()
   for (x, y) in directions {
-    area = beside(spots[owner], width, x, y)
-    if spots.any(spot => area.overlaps(square(spot, dot_radius))) { continue }
+    area = beside(dots[owner], width, x, y)
+    if dots.any(dot => area.overlaps(dot)) { continue }
 
-    near_dots = spots.count(spot => area.overlaps(square(spot, confusing_distance)))
-    covered = links.count(link => area.is_crossed_by(spots[link.low], spots[link.high]))
+    near_dots =
+      dots.count(dot => area.overlaps(square(dot.center, dot.half.x + confusing_distance)))
+    covered = links.count(link => area.is_crossed_by(dots[link.low].center, dots[link.high].center))
     choices.push(Choice { area, clutter: covered + links_per_confusing_dot * near_dots })
   }
 
   choices.sorted_by(choice => choice.clutter)
 }
 
-pub fn to_the_right(dot: Spot, width: F64) -> Rectangle { beside(dot, width, 1.0, 0.0) }
+pub fn to_the_right(dot: Rectangle, width: F64) -> Rectangle { beside(dot, width, 1.0, 0.0) }
 
-fn beside(dot: Spot, width: F64, x: F64, y: F64) -> Rectangle {
+fn beside(dot: Rectangle, width: F64, x: F64, y: F64) -> Rectangle {
   half = vec2(width, label_height).scale(0.5)
-  gap = if x == 0.0 or y == 0.0 { dot_radius + 3.0 } else { dot_radius + 0.5 }
-  Rectangle { center: dot + vec2(x * (half.x + gap), y * (half.y + gap)), half }
+  gap = dot.half.x + if x == 0.0 or y == 0.0 { 3.0 } else { 0.5 }
+  Rectangle { center: dot.center + vec2(x * (half.x + gap), y * (half.y + gap)), half }
 }
 
 pub fn square(center: Spot, radius: F64) -> Rectangle {

@@ -1,12 +1,12 @@
 test "labels keep off the link between their dots" {
-  labels = arrange([vec2(0.0, 0.0), vec2(500.0, 0.0)], [Pair(0, 1)], [80.0, 80.0])
+  labels = arrange([vec2(0.0, 0.0), vec2(500.0, 0.0)], [7.0, 7.0], [Pair(0, 1)], [80.0, 80.0])
     else panic("there's room")
   expect labels.map(label => label.center) == [vec2(-50.0, 0.0), vec2(550.0, 0.0)]
 }
 
 test "a label that's hemmed in has no place" {
   grid = List.filled_by(9, at => vec2(20.0 * F64(at % 3), 20.0 * F64(at / 3)))
-  expect arrange(grid, [], List.filled(9, 80.0)) is none
+  expect arrange(grid, List.filled(9, 7.0), [], List.filled(9, 80.0)) is none
 }
 
 test "a long name keeps both its ends" {

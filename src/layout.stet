@@ -16,20 +16,22 @@ pub type Pixels = Decimal(2)
 const side_per_root_strategy = 170.0
 const frame_aspect = 0.7
 
-// In pixels, from a strategy's center to a link that passes it, and to another strategy's center.
-const min_clearance = 9.0
-const min_distance = 30.0
+// In pixels, from the edge of a dot to a link that passes it, and to the edge of another dot.
+const link_gap = 2.0
+const dot_gap = 16.0
 
 // This many steps take the smallest frame past the range of a Coordinate.
 const zoom_step = 1.1
 const max_zooms = 120
 
-pub data Layout { drawing: Drawing, labels: List<Rectangle>, is_spread: Bool }
+pub data Layout { drawing: Drawing, radii: List<F64>, labels: List<Rectangle>, is_spread: Bool }
 
-// Whether the layout has just the mesh's links, and a point and a label for each strategy.
+// Whether the layout has just the mesh's links, and a point, a radius and a label for each
+// strategy.
 pub spec fn shows(layout: Layout, mesh: Mesh) -> Bool {
   layout.drawing.links == mesh.links
     and layout.drawing.points.size == mesh.members.size
+    and layout.radii.size == mesh.members.size
     and layout.labels.size == mesh.members.size
 }
 
@@ -38,31 +40,40 @@ pub spec fn shows(layout: Layout, mesh: Mesh) -> Bool {
 pub fn lay_out(
   mesh: Mesh,
   scores: Scores,
+  radii: [F64],
   label_widths: [F64],
   reach: Coordinate = max_coordinate,
 ) -> Layout {
   proved require mesh.is_numbered(), mesh.members.size <= grid.max_strategies
-  proved require scores.count() == mesh.members.size, label_widths.size == mesh.members.size
+  proved require scores.count() == mesh.members.size
+  proved require radii.size == mesh.members.size, label_widths.size == mesh.members.size
   claim never panics
   claim terminates
   claim shows(result, mesh)
 
-  spread_out(mesh, scores, label_widths, reach) else on_grid(mesh, label_widths)
+  spread_out(mesh, scores, radii, label_widths, reach) else on_grid(mesh, radii, label_widths)
 }
 
-fn spread_out(mesh: Mesh, scores: Scores, label_widths: [F64], reach: Coordinate) -> Layout? {
+fn spread_out(
+  mesh: Mesh,
+  scores: Scores,
+  radii: [F64],
+  label_widths: [F64],
+  reach: Coordinate,
+) -> Layout? {
   proved require mesh.is_numbered(), mesh.members.size <= grid.max_strategies
-  proved require scores.count() == mesh.members.size, label_widths.size == mesh.members.size
+  proved require scores.count() == mesh.members.size
+  proved require radii.size == mesh.members.size, label_widths.size == mesh.members.size
   claim never panics
   claim if result is some(layout) { shows(layout, mesh) }
 
-  var spots = enlarged(mesh, try spread_in_frame(mesh, scores))
+  var spots = enlarged(mesh, try spread_in_frame(mesh, scores), radii)
 
   // Labels stay the same size as the mesh grows, so in the end they all fit.
   for _ in 0..max_zooms {
-    if labels.arrange(spots, mesh.links, label_widths) is some(areas) {
+    if labels.arrange(spots, radii, mesh.links, label_widths) is some(areas) {
       drawing = try Drawing.of(mesh.links, try points_at(spots, reach))
-      return Layout { drawing, labels: areas, is_spread: true }
+      return Layout { drawing, radii, labels: areas, is_spread: true }
     }
 
     for edit spot in spots { spot = spot.scale(zoom_step) }
@@ -71,20 +82,24 @@ fn spread_out(mesh: Mesh, scores: Scores, label_widths: [F64], reach: Coordinate
   none
 }
 
-// Each cell has room for a dot, and the widest label to its right.
-fn on_grid(mesh: Mesh, label_widths: [F64]) -> Layout {
+// Each cell has room for the largest dot, and the widest label to its right.
+fn on_grid(mesh: Mesh, radii: [F64], label_widths: [F64]) -> Layout {
   proved require mesh.is_numbered(), mesh.members.size <= grid.max_strategies
-  proved require label_widths.size == mesh.members.size
+  proved require radii.size == mesh.members.size, label_widths.size == mesh.members.size
   claim never panics
   claim shows(result, mesh)
 
-  cell_width = min_distance + (label_widths.max() else 0.0)
-  drawing = grid.draw(mesh, cell_size(cell_width), cell_size(min_distance))
+  cell_height = 2.0 * (radii.max() else 0.0) + dot_gap
+  cell_width = cell_height + (label_widths.max() else 0.0)
+  drawing = grid.draw(mesh, cell_size(cell_width), cell_size(cell_height))
   areas = List.filled_by(
     drawing.points.size,
-    at => labels.to_the_right(spot_at(drawing.points[at]), label_widths[at]),
+    at => labels.to_the_right(
+      labels.square(spot_at(drawing.points[at]), radii[at]),
+      label_widths[at],
+    ),
   )
-  Layout { drawing, labels: areas, is_spread: false }
+  Layout { drawing, radii, labels: areas, is_spread: false }
 }
 
 fn cell_size(pixels: F64) -> Size { (pixels * 100.0).to_int_clamped(1, max_coordinate) }
@@ -109,21 +124,24 @@ fn spread_in_frame(mesh: Mesh, scores: Scores) -> List<Spot>? {
 }
 
 // However well they're spread, deeply nested triangles need more room than the frame has.
-fn enlarged(mesh: Mesh, spots: [Spot]) -> List<Spot> {
-  proved require mesh.is_numbered(), spots.size == mesh.members.size
+fn enlarged(mesh: Mesh, spots: [Spot], radii: [F64]) -> List<Spot> {
+  proved require mesh.is_numbered(), spots.size == mesh.members.size, radii.size == spots.size
   claim never panics
   claim result.size == spots.size
 
   var zoom = 1.0
   for triangle in mesh.triangles {
     (a, b, c) = (spots[triangle.a], spots[triangle.b], spots[triangle.c])
-    longest_side = max((a - b).length(), max((b - c).length(), (c - a).length()))
-    least_height = (b - a).cross(c - a).abs() / longest_side
-    zoom = max(zoom, min_clearance / least_height)
+    twice_area = (b - a).cross(c - a).abs()
+    for (corner, base) in [(triangle.a, b - c), (triangle.b, c - a), (triangle.c, a - b)] {
+      zoom = max(zoom, (radii[corner] + link_gap) / (twice_area / base.length()))
+    }
   }
 
   for at, spot in spots {
-    for other in spots[..at] { zoom = max(zoom, min_distance / (spot - other).length()) }
+    for other in 0..at {
+      zoom = max(zoom, (radii[at] + radii[other] + dot_gap) / (spot - spots[other]).length())
+    }
   }
 
   spots.map(spot => spot.scale(zoom))
@@ -147,8 +165,10 @@ pub fn spot_at(point: Point) -> Spot { vec2(F64(point.x) / 100.0, F64(point.y) /
 
 // The smallest rectangle that holds all the dots and labels.
 pub fn Layout.bounds(self) -> Rectangle {
+  proved require @radii.size == @drawing.points.size
+
   var low = vec2(0.0, 0.0), high = vec2(0.0, 0.0)
-  dots = @drawing.points.map(point => labels.square(spot_at(point), labels.dot_radius))
+  dots = List.filled_by(@radii.size, at => labels.square(spot_at(@drawing.points[at]), @radii[at]))
   for area in dots + @labels {
     low = low.min(area.center - area.half)
     high = high.max(area.center + area.half)

@@ -1,9 +1,15 @@
 import ./mesh { build }
 import ./samples { Shape, SmallCount, sample_scores }
 
+// Either every dot is plain, or they range up to 20 pixels.
+fn sample_radii(count: Size) -> List<F64> {
+  sizes = each(1, 14)
+  List.filled_by(count, at => F64(7 + at * 5 % sizes))
+}
+
 fn sample_layout(shape: Shape, count: Size, seed: u64 = 1, label_width: F64 = 90.0) -> Layout {
   scores = sample_scores(shape, count, seed)
-  layout = lay_out(build(scores), scores, List.filled(count, label_width))
+  layout = lay_out(build(scores), scores, sample_radii(count), List.filled(count, label_width))
 
   // The grid would hide a fault in the spreading.
   expect layout.is_spread
@@ -15,21 +21,24 @@ fn distance_to_link(spot: Spot, from: Spot, to: Spot) -> F64 {
   (spot - from.mix(to, along)).length()
 }
 
-// Dots have a radius of 7 pixels.
 fn expect_legible(layout: Layout) {
-  Layout { drawing, labels: areas, .. } = layout
+  Layout { drawing, radii, labels: areas, .. } = layout
   spots = drawing.points.map(point => spot_at(point))
   for strategy, spot in spots {
-    for other in spots[..strategy] { expect (spot - other).length() > 25.0 }
+    radius = radii[strategy]
+    for at, other in spots[..strategy] {
+      expect (spot - other).length() > radius + radii[at] + 11.0
+    }
+
     for area in areas {
-      expect (spot - area.center).abs().x > area.half.x + 6.9
-        or (spot - area.center).abs().y > area.half.y + 6.9
+      expect (spot - area.center).abs().x > area.half.x + radius - 0.1
+        or (spot - area.center).abs().y > area.half.y + radius - 0.1
     }
 
     for area in areas[..strategy] { expect not area.overlaps(areas[strategy]) }
     for link in drawing.links {
       if strategy == link.low or strategy == link.high { continue }
-      expect distance_to_link(spot, spots[link.low], spots[link.high]) > 7.0
+      expect distance_to_link(spot, spots[link.low], spots[link.high]) > radius
     }
   }
 }
@@ -49,7 +58,7 @@ test "with a hundred strategies, no dot or label covers another, and links clear
 test "a mesh that can't be spread is still legible" (shape: Shape, extra: SmallCount, seed: u64) {
   scores = sample_scores(shape, 2 + extra, seed)
   widths = List.filled_by(scores.count(), at => F64(at * 137 % 500))
-  layout = lay_out(build(scores), scores, widths, reach: 100)
+  layout = lay_out(build(scores), scores, sample_radii(scores.count()), widths, reach: 100)
   expect not layout.is_spread and layout.drawing.points.size == scores.count()
   expect layout.labels.map(area => 2.0 * area.half.x) == widths
   expect_legible(layout)

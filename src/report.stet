@@ -54,7 +54,8 @@ pub fn Report.of(
   grouped = ideas.group(scores, strong)
   captions = labels.captions(roster.strategies.map(entry => entry.name))
   widths = captions.map(caption => labels.text_width(caption))
-  laid_out = layout.lay_out(built, scores, widths, reach)
+  radii = List.filled(scores.count(), labels.dot_radius)
+  laid_out = layout.lay_out(built, scores, radii, widths, reach)
   found = findings.find(scores, built.links, strong)
   Report {
     roster,
