@@ -507,6 +507,11 @@ test "the picture lists the ideas, with the lead, the best and the odd marked" w
       ["Idea 2: 2 strategies", "Style: Carry", "Lowest score: 0.750", "lead fx best", "0.750 bond"],
     ]
     expect listed(svg, "lone") == ["gap"]
+
+    // The numbers come in the order of the strategies, and gap has none.
+    numbers = mesh_part(svg).lines().filter(line => line.starts_with("<text class='number"))
+    expect texts_by_line(numbers.join("\n")) == ["2", "2", "1", "1", "1", "1"]
+    expect mesh_part(svg).count("class='ring'") == 2 and svg.contains(">Lead of that idea<")
     expect not run_on(seven_rated, seven_scores, "").stdout.replace(".best", "").contains("best")
   })
 }

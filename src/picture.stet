@@ -2,8 +2,10 @@
 // similarities.
 part idea_cards
 
+import colors
 import decimal
 import markup
+import ./dots { Dot }
 import ./findings { Findings }
 import ./geometry { turn }
 import ./ideas { Idea, is_odd }
@@ -17,6 +19,8 @@ const margin = 40.0
 const min_width = 900.0
 const line_height = 22.0
 const baseline_drop = 5.0  // from the middle of a line of text
+const number_drop = 4.3
+const key_color = "#596173"
 const tag_indent = 2.0 * dot_radius + 4.0
 
 const stylesheet: Html = """
@@ -37,6 +41,10 @@ const stylesheet: Html = """
     polygon.mixed \{ fill: #fce6f0 }
     .name \{ stroke: #fff; stroke-width: 3; stroke-linejoin: round; paint-order: stroke }
     circle \{ stroke: #fff; stroke-width: 1.5 }
+    circle.ring \{ fill: #fff; stroke: #1f2430; stroke-width: 2 }
+    .number \{ font-size: 12px; font-weight: bold; text-anchor: middle; pointer-events: none }
+    .number.black \{ fill: #000 }
+    .number.white \{ fill: #fff }
   </style>
   """
 
@@ -100,6 +108,7 @@ pub fn svg(report: Report) -> Text {
   page.add_line("note", summary(report))
   page.add_legend(roster)
   page.add_key()
+  page.add_dot_key()
   for note in card_key(report) { page.add_line("note", note) }
   if not layout.is_spread {
     page.add_line("note", "The mesh couldn't be spread, so it's drawn on a grid.")
@@ -179,11 +188,33 @@ fn Page.add_key(edit self) {
   )
 }
 
+fn Page.add_dot_key(edit self) {
+  var x = margin
+  @y += 1.5 * line_height
+  for (dot, caption) in [
+    (Dot.member(1), "Member of the idea with that number"),
+    (Dot.lead(1), "Lead of that idea"),
+    (Dot.plain, "One strategy alone"),
+  ] {
+    x += dot.outer_radius()
+    (center, middle) = (px(x), px(@y - baseline_drop))
+    sample: Html = "<circle cx='{center}' cy='{middle}' r='{dot.radius()}' fill='{key_color}'/>"
+    number = number_on(dot, x, @y - baseline_drop, key_color)
+    x += dot.outer_radius() + 6.0
+    @parts.push(
+      "<g class='key'>{ring(dot, center, middle)}{sample}{number}<text x='{px(x)}' y='{px(@y)}'>{caption}</text></g>\n"
+    )
+    x += text_width(caption) + line_height
+  }
+
+  @y += 6.0
+}
+
 fn Page.add_mesh(edit self, report: Report) {
   bounds = report.layout.bounds()
   @y += line_height
   (left, top) = (@width / 2.0 - bounds.center.x, @y + bounds.half.y - bounds.center.y)
-  layers = shading(report) + lines(report) + dots(report) + names(report)
+  layers = shading(report) + lines(report) + circles(report) + numbers(report) + names(report)
   @parts.push("<g class='mesh' transform='translate({px(left)} {px(top)})'>\n{layers}</g>\n")
   @y += 2.0 * bounds.half.y
 }
@@ -219,16 +250,40 @@ fn line(report: Report, link: Pair) -> Html {
   "<line class='{class}' x1='{x1}' y1='{y1}' x2='{x2}' y2='{y2}'>{title}</line>\n"
 }
 
-fn dots(report: Report) -> List<Html> {
+fn circles(report: Report) -> List<Html> {
   var shapes = List<Html>()
   for strategy, entry in report.roster.strategies {
     point = report.layout.drawing.points[strategy]
     (x, y, fill) = (exact(point.x), exact(point.y), color(entry.style))
     title: Html = "<title>{entry.name} ({report.roster.styles[entry.style]})</title>"
-    shapes.push("<circle cx='{x}' cy='{y}' r='{dot_radius}' fill='{fill}'>{title}</circle>\n")
+    dot = report.dots[strategy]
+    shapes.push(
+      "{ring(dot, x, y)}<circle cx='{x}' cy='{y}' r='{dot.radius()}' fill='{fill}'>{title}</circle>\n"
+    )
   }
 
   shapes
+}
+
+// A lead's ring lies under its dot, and its stroke ends at the outer radius.
+fn ring(dot: Dot, x: Str, y: Str) -> Html {
+  if dot is not :lead(_) { return "" }
+  "<circle class='ring' cx='{x}' cy='{y}' r='{dot.outer_radius() - 1.0}'/>\n"
+}
+
+fn numbers(report: Report) -> List<Html> {
+  var texts = List<Html>()
+  for strategy, entry in report.roster.strategies {
+    center = spot_at(report.layout.drawing.points[strategy])
+    texts.push(number_on(report.dots[strategy], center.x, center.y, color(entry.style)))
+  }
+
+  texts
+}
+
+fn number_on(dot: Dot, x: F64, y: F64, fill: Str) -> Html {
+  number = dot.number() else return ""
+  "<text class='number {ink_on(fill)}' x='{px(x)}' y='{px(y + number_drop)}'>{number}</text>\n"
 }
 
 fn names(report: Report) -> List<Html> {
@@ -338,6 +393,17 @@ fn color(style: Style) -> Text {
   palette.get(style)
     else "hsl({(F64(style) * 137.508 % 360.0).to_fixed(3)}, 70%, {32 + style % 3 * 18}%)"
 }
+
+// Black or white, whichever has more contrast. They have the same at a luminance of 0.179. A
+// browser would ignore a fill that can't be parsed, and draw the dot black.
+fn ink_on(fill: Str) -> Str {
+  shade = colors.parse(fill) else return "white"
+  luminance =
+    0.2126 * light(shade.red()) + 0.7152 * light(shade.green()) + 0.0722 * light(shade.blue())
+  if luminance < 0.179 { "white" } else { "black" }
+}
+
+fn light(channel: u8) -> F64 { colors.srgb_to_linear(F64(channel) / 255.0) }
 
 fn px(pixels: F64) -> Text { pixels.to_fixed(1) }
 

@@ -8,6 +8,12 @@ test "no two styles share a color" {
   expect Set.of(List.filled_by(1000, style => color(style))).size == 1000
 }
 
+test "a number is black on a light dot, and white on a dark one" {
+  expect ["#f5c518", "#e8820c", "hsl(60.000, 70%, 50%)"].all(fill => ink_on(fill) == "black")
+  expect ["#30343f", "#1f6fc4", "hsl(240.000, 70%, 50%)"].all(fill => ink_on(fill) == "white")
+  for style in 0..1000 { expect colors.parse(color(style)) is not none }
+}
+
 test "a name is held against its dot" {
   area = labels.square(vec2(100.0, 0.0), 30.0)
   expect anchoring(area, 60.0) == ("start", 70.0)
@@ -73,6 +79,10 @@ fn elements(text: Str, tag_name: Str) -> List<Text> {
   text.split_text("<{tag_name} ").map(part => Text(" {part}"))[1..]
 }
 
+fn of_class(text: Str, tag_name: Str, class: Str) -> List<Text> {
+  elements(text, tag_name).filter(item => item.starts_with(" class='{class}"))
+}
+
 fn attribute(element: Str, name: Str) -> Text { between(element, " {name}='", "'") }
 
 fn content(element: Str) -> Text { between(element, ">", "<") }
@@ -94,7 +104,10 @@ fn legend_color(picture: Str, roster: Roster, strategy: Size) -> Text {
 
 fn expect_dots_and_names(report: Report, picture: Str) {
   drawn = between(picture, "<g class='mesh'", "</g>")
-  (circles, texts) = (elements(drawn, "circle"), elements(drawn, "text"))
+  (circles, texts) = (
+    elements(drawn, "circle").filter(item => not item.starts_with(" class='ring'")),
+    of_class(drawn, "text", "name"),
+  )
   expect circles.size == report.roster.strategies.size and texts.size == circles.size
   for strategy, entry in report.roster.strategies {
     title = "<title>{entry.name} ({report.roster.styles[entry.style]})</title>"
@@ -103,10 +116,12 @@ fn expect_dots_and_names(report: Report, picture: Str) {
     expect center == spot_at(report.layout.drawing.points[strategy])
     expect attribute(dot, "fill") == legend_color(picture, report.roster, strategy)
 
-    // Dots are 30 pixels apart, and a name starts, ends or has its middle within 18 of its own.
+    // A name starts, ends or has its middle by a side or a corner of the square around its own dot.
+    radius = report.layout.radii[strategy]
+    farthest = max(radius + 11.0, (radius + 0.5).hypot(radius + 8.5))
     label = texts.first_where(item => content(item) == report.captions[strategy])
       else panic("it has a name")
-    expect (position(label, "x", "y") - vec2(0.0, 5.0) - center).length() < 18.1
+    expect (position(label, "x", "y") - vec2(0.0, 5.0) - center).length() < farthest + 0.1
     expect 2.0 * report.layout.labels[strategy].half.x == text_width(content(label))
   }
 }
@@ -197,6 +212,45 @@ fn expect_ideas_as_in_table(report: Report, picture: Str) {
   for at, rest in drawn {
     expect_card(report, picture, rest.cut_text("\n</g>").0, groups[at])
   }
+
+  expect_marks(report, picture, groups[..drawn.size])
+}
+
+// The square around a circle, with half of a ring's stroke.
+fn extent(circle: Str) -> Rectangle {
+  radius = attribute(circle, "r").to_float() else panic("it's a number")
+  stroke = if circle.starts_with(" class='ring'") { 1.0 } else { 0.0 }
+  labels.square(position(circle, "cx", "cy"), radius + stroke)
+}
+
+// Each member's dot holds its idea's number, each lead's has a ring, and there are no others.
+fn expect_marks(report: Report, picture: Str, groups: [List<List<Text>>]) {
+  drawn = between(picture, "<g class='mesh'", "</g>")
+  (texts, circles) = (of_class(drawn, "text", "number"), elements(drawn, "circle"))
+  rings = of_class(drawn, "circle", "ring").map(item => extent(item))
+  expect rings.size == groups.size and texts.size == groups.sum(group => group.size)
+  expect texts.size + report.captions.size == elements(drawn, "text").size
+  for cells in groups.flat_map(group => copy group) {
+    dot = circles.first_where(item => item.contains("<title>{cells[1]} ("))
+      else panic("it has a dot")
+    Rectangle { center, half } = extent(dot)
+    baseline = center + vec2(0.0, 4.3)
+    number = texts.first_where(text => (position(text, "x", "y") - baseline).length() < 0.1)
+      else panic("it has a number")
+    expect content(number) == cells[0]
+    expect vec2(F64(cells[0].size) * 6.7, 8.6).length() / 2.0 < half.x
+    expect attribute(number, "class") == "number {ink_on(attribute(dot, "fill"))}"
+    has_ring = rings.any(area => area.center == center and area.half.x > half.x + 2.0)
+    expect has_ring == (cells[1] == cells[3])
+  }
+
+  areas = circles.map(circle => extent(circle))
+  for area in areas {
+    expect not report.layout.labels.any(label => label.overlaps(area))
+    for other in areas.filter(each => each.center != area.center) {
+      expect (other.center - area.center).length() > other.half.x + area.half.x
+    }
+  }
 }
 
 // Returns the name that follows the row's dot, which has to be of that strategy's color.
@@ -252,13 +306,15 @@ fn expect_all_in_view(report: Report, picture: Str) {
   drawn = between(picture, "<g class='mesh'", "</g>")
   [left, top] = between(drawn, "translate(", ")").words().filter_map(word => word.to_float())
     else panic("it's moved")
-  dots = report.layout.drawing.points.map(point => labels.square(spot_at(point), dot_radius))
+  dots = elements(drawn, "circle").map(dot => extent(dot))
   in_mesh = (dots + report.layout.labels).map(area => Rectangle {
     ..area,
     center: area.center + vec2(left, top),
   })
 
-  texts = elements(picture.replace(drawn, ""), "text").map(text => {
+  // The numbers in the key are centered in their dots.
+  outside = elements(picture.replace(drawn, ""), "text")
+  texts = outside.filter(text => not text.starts_with(" class='number")).map(text => {
     half = vec2(text_width(content(text)) / 2.0, 8.0)
     Rectangle { center: position(text, "x", "y") + vec2(half.x, -5.0), half }
   })
@@ -320,4 +376,12 @@ test "the page widens for a lone strategy, a style or a column with a long name"
   scores = Scores.of(3, pair => if pair.low == 1 { 1 } else { 0 })
   ratings = input.Ratings { heading: "h".repeat(heading), numbers: [1, 1, 2] }
   expect_faithful(Report.of(input.read_roster(listing), scores, 0.7, ratings))
+}
+
+test "numbers of two digits fit too, whether the mesh is spread or on the grid" {
+  roster = sample_report(:tied, 25, 25).roster
+  scores = Scores.of(25, pair => if pair.low / 2 == pair.high / 2 { 0.9 } else { 0.1 })
+  report = Report.of(roster, scores, 0.7, reach: each(100, geometry.max_coordinate))
+  expect report.ideas.size == 13
+  expect_faithful(report)
 }

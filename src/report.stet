@@ -1,4 +1,5 @@
 // All that the picture shows. A Report whose parts don't belong together can't be made.
+import ./dots { Dot, show_ideas }
 import ./findings { Findings, are_found }
 import ./geometry { Coordinate, max_coordinate }
 import ./grid
@@ -16,6 +17,7 @@ pub type Report {
   pub readonly findings: Findings,
   pub readonly ideas: List<Idea>,
   pub readonly ratings: Ratings?,
+  pub readonly dots: List<Dot>,
   pub readonly captions: List<Text>,  // each strategy's name in the mesh
   pub readonly layout: Layout,
 }
@@ -32,6 +34,7 @@ pub type Report {
 
   // The ideas go by every score, and by the same threshold.
   claim are_sound(@ideas, @scores, @findings.threshold)
+  claim @dots.size == @scores.count() and show_ideas(@dots, @ideas)
   claim if @ratings is some(given) { given.numbers.size == @scores.count() }
 
 // `reach` limits the coordinates of a mesh that's spread.
@@ -54,7 +57,8 @@ pub fn Report.of(
   grouped = ideas.group(scores, strong)
   captions = labels.captions(roster.strategies.map(entry => entry.name))
   widths = captions.map(caption => labels.text_width(caption))
-  radii = List.filled(scores.count(), labels.dot_radius)
+  marked = dots.of_ideas(grouped, scores.count())
+  radii = marked.map(dot => dot.outer_radius())
   laid_out = layout.lay_out(built, scores, radii, widths, reach)
   found = findings.find(scores, built.links, strong)
   Report {
@@ -64,6 +68,7 @@ pub fn Report.of(
     findings: found,
     ideas: grouped,
     ratings,
+    dots: marked,
     captions,
     layout: laid_out,
   }

@@ -40,7 +40,8 @@ styles = {row["strategy"]: row["style"] for row in csv.DictReader(open(sys.argv[
 names = list(styles)
 scores = read_scores(sys.argv[3])
 
-dots = group("mesh").findall("{*}circle")
+rings = group("mesh").findall("{*}circle[@class='ring']")
+dots = [circle for circle in group("mesh").findall("{*}circle") if circle not in rings]
 dot_of = {title(dot).rsplit(" (", 1)[0]: dot for dot in dots}
 name_at = {point(dot, "cx", "cy"): name for name, dot in dot_of.items()}
 
@@ -60,6 +61,15 @@ def shown(score):
     return next(f"{near + 0:f}" for near in roundings if (near >= STRONG) == (score >= STRONG))
 
 
+def ring_of(dot):
+    return next((ring for ring in rings if point(ring, "cx", "cy") == point(dot, "cx", "cy")), None)
+
+
+def outer_radius(dot):
+    ring = ring_of(dot)
+    return float(dot.get("r")) if ring is None else float(ring.get("r")) + 1
+
+
 def check_dots():
     assert len(dots) == len(names) and sorted(name_at.values()) == sorted(names)
 
@@ -74,13 +84,15 @@ def check_dots():
 
 
 def check_labels():
-    labels = group("mesh").findall("{*}text")
+    labels = group("mesh").findall("{*}text[@class='name']")
     assert sorted(label.text for label in labels) == sorted(names)
     for label in labels:
         dot = dot_of[label.text]
         right = float(label.get("x")) - float(dot.get("cx"))
         down = float(label.get("y")) - 5 - float(dot.get("cy"))
-        assert math.hypot(right, down) < 19, f"{label.text} isn't beside its own dot"
+        radius = outer_radius(dot)
+        farthest = max(radius + 11, math.hypot(radius + 0.5, radius + 8.5))
+        assert math.hypot(right, down) < farthest + 1, f"{label.text} isn't beside its own dot"
         away = "start" if right > 1 else "end" if right < -1 else "middle"
         assert label.get("text-anchor") == away, f"{label.text} runs over its dot"
 
