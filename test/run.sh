@@ -1,11 +1,13 @@
 #!/bin/sh
-# Runs the built program on made-up backtests, and checks the pictures that it saves.
+# Runs the built program on made-up backtests, and checks the pictures and tables that it saves.
 set -eu
 here=$(dirname "$0")
 
 check() {
   "$PROGRAM" "$1" "$2" --out mesh.svg
   python3 "$here/check_picture.py" mesh.svg "$1" "$2"
+  "$PROGRAM" "$1" "$2" --ideas > ideas.csv
+  python3 "$here/check_ideas.py" ideas.csv mesh.svg "$1" "$2"
 }
 
 # Scores with one decimal place make many ties.
