@@ -49,7 +49,8 @@ None.
 - The picture grows until no dot touches another dot or a passing link, and no names overlap, going
   by an estimate of their widths that's generous for Arial. A name may lie over a link.
 - If spreading fails, or would take the mesh past ten million pixels, the mesh is drawn on a plain
-  grid, and the picture says so. If even that is too large, it's squeezed, and names may overlap.
+  grid, and the picture says so. If even that is too large, it's squeezed, and names may overlap
+  each other, or dots and their numbers.
 - Ideas go by every score, linked or omitted. Of the strategies left, the one with the most strong
   similarities to others left becomes a lead, and is set aside with those, until none is left. A tie
   goes to the greater total of those scores, and then to the one listed first.

@@ -1,11 +1,13 @@
 # Strategy Similarity Mesh
 
 Shows which of your supposedly different trading strategies are the same idea. It keeps their
-strongest similarities as a mesh of triangles with no crossings, and draws that as an SVG.
+strongest similarities as a mesh of triangles with no crossings, and draws that as an SVG. It also
+groups the strategies into ideas, which it shows in the picture or gives as a table.
 
     stet build -o tmp/mesh
     tmp/mesh example/strategies.csv example/scores.csv --out tmp/mesh.svg
     tmp/mesh example/strategies.csv example/scores.csv --strong 0.8 > tmp/strict.svg
+    tmp/mesh example/strategies.csv example/scores.csv --ideas > tmp/ideas.csv
 
 Each dot is a strategy, colored by its claimed style. **Look for pink:** it marks a strong link
 between different styles. Those links are listed below the mesh, and so is every strong similarity
@@ -15,6 +17,27 @@ see its style.
 
 A score is strong from 0.7 up, unless you set `--strong`. A hundred strategies take under a tenth of
 a second, a thousand about five seconds, and 2,500 about a minute.
+
+## Ideas
+The strategy with the most strong similarities becomes a **lead**, and is set aside with those strongly
+like it. That's repeated on the rest. Then every other strategy joins the lead with which it scores
+highest, and a lead and those who join it are an idea. NOTES.md says how ties are settled.
+
+- An idea's style is the one that more than half of its members claim. A member is **odd** unless it
+  claims that style, so if there's none, all are odd.
+- Members are strongly like their lead, but needn't be like each other. An idea's **lowest score**
+  shows how loose it is.
+- `--best Sharpe` names each idea's **best**: the member with the highest number in that column of
+  the strategies file. A cell may be blank. This never changes the ideas.
+
+In the mesh, the dots of an idea of two or more hold its number, and its lead has a ring. The ideas
+are listed below the mesh. `--ideas` gives this table in place of the picture, with a last column for
+`--best` if you ask for that. It takes about a second for 2,500 strategies.
+
+    idea,strategy,style,lead,similarity,idea_style,odd
+    1,mid,Trend,mid,,Trend,no
+    1,slow,Trend,mid,0.91,Trend,no
+    1,cheap,Value,mid,0.7,Trend,yes
 
 ## Input
 The first CSV file has the columns `strategy` and `style`. The second gives a score for every pair,
@@ -49,11 +72,19 @@ read or written.
   How a name is shortened is only tested.
 - **What's omitted.** It's exactly the strong similarities that aren't links of that drawing. They go
   by the scores that were read, and by the threshold that `--strong` was read as.
-- **There's always a picture.** Reading the files' text, growing the mesh, laying it out and making
-  the SVG all come to an end, and none of them can crash. That supposes enough memory, at most 250
-  million strategies, and that Stet's libraries do what they say.
+- **The ideas.** Every strategy is in exactly one. Each member but the lead is strongly like its lead,
+  and no more like another lead. No two leads are strongly alike. The leads, who joins them and the
+  order of ideas and members all follow the rules, ties included. The picture and the table are
+  written from the same ideas, and each dot is given its own idea's number, unless it's alone.
+- **An idea's style, best and lowest score** are as described above. The numbers for `--best` are those
+  in its column, which is refused just if it's missing or repeated, or has a bad cell. Who's marked as
+  odd is only tested.
+- **There's always a picture, or a table.** Reading the files' text, grouping the ideas, growing the
+  mesh, laying it out and making the SVG or the CSV all come to an end, and none of them can crash.
+  That supposes enough memory, at most 250 million strategies, and that Stet's libraries do what they say.
 
-The proofs about what's shown stop at the `Report` in src/report.stet, from which the SVG is written.
+The proofs about what's shown stop at the `Report` in src/report.stet, from which the SVG is written,
+and at the ideas from which the table is written.
 
 ## What's checked on every run
 Spreading uses floats, and isn't itself proved to avoid crossings. Its result goes through an exact
@@ -64,9 +95,13 @@ spreading to succeed on all their samples, and have to force the grid.
 ## What's only tested
 - That the SVG shows its report: each dot, name, color, link, tooltip and row, with the lists in
   order, free of repeats and all in view, and that rounding never makes a weak score look strong.
+- That the table's rows and quoting are right, and that the picture's list of ideas, numbers and rings
+  say what the table does.
+- That a number fits inside its dot, in a color that can be read there.
 - That dots and names keep clear of each other, and that dots keep clear of links. The room for a
   name is tested against a browser's widths for Latin, Greek and Cyrillic letters, in one font.
 - The command line, opening the files and saving the picture.
 
-test/run.sh checks the built program's pictures against the input files with separate code, in
-Python, which also grows each mesh again.
+test/run.sh checks the built program's pictures and tables against the input files with separate code,
+in Python, which also grows each mesh and groups the ideas again. test/large_table.sh runs `--ideas`
+on 2,500 strategies.
