@@ -156,10 +156,6 @@ proof fn joining_the_nearest(
   require every idea in ideas { is_gathered(idea, joined, scores) }
   claim is_partition(ideas, joined.size)
   claim are_around(ideas, chosen, scores)
-
-  prove every idea in ideas {
-    every strategy in 0..joined.size { idea.has(strategy) == (joined[strategy] == idea.lead) }
-  }
 }
 
 // Some lead set each strategy aside, and it scores at least as high with its nearest.

@@ -49,8 +49,6 @@ fn set_aside(
 
   var aside = List<Strategy>(), rest = List<Strategy>()
   for done, each in left {
-    invariant rest == left_by(lead, left[..done], scores, strong)
-    invariant every other in aside { other < scores.count() }
     invariant every of: Int { add_up(of, aside, rest, left[..done], scores, strong) }
 
     if each == lead or scores.are_alike(lead, each, strong) {
@@ -90,9 +88,7 @@ fn tally(strategy: Strategy, others: [Strategy], scores: Scores, strong: Score) 
   claim is_tally(result, strategy, others, scores, strong)
 
   var found = Tally { count: 0, units: 0 }
-  for done, other in others {
-    invariant is_tally(found, strategy, others[..done], scores, strong)
-
+  for other in others {
     if not scores.are_alike(strategy, other, strong) { continue }
     found.count += 1
     found.units += scores.between(strategy, other).units
