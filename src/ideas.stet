@@ -6,7 +6,11 @@ import ./scores { Score, Scores, Strategy }
 // The others run from the highest score with the lead, and then as they're listed.
 pub data Idea { lead: Strategy, others: List<Strategy> }
 
-pub fn Idea.members(self) -> List<Strategy> { [@lead] + @others }
+pub fn Idea.members(self) -> List<Strategy> {
+  claim result.size == @others.size + 1 and result[0] == @lead and result[1..] == @others
+
+  [@lead] + @others
+}
 
 pub fn Idea.is_lone(self) -> Bool { @others.is_empty() }
 
