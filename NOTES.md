@@ -1,7 +1,11 @@
 # Notes
 
 ## Open questions
-None.
+- **What should `--lead` do with two strategies that are strongly alike?** The ticket makes every named
+  strategy a lead, but rule 10 says that no two leads are strongly alike, and the ticket doesn't lift it.
+  So such a command line is refused, with exit code 2 and a message that gives both names and their
+  score. Either both could lead, if rule 10 is only for leads that the program chooses, or one could
+  give way and become a member, if you say which.
 
 ## Rules that must always hold
 1. Every strategy is in the mesh, once.
@@ -18,8 +22,9 @@ None.
    itself that's more than 0.000001 below its score with some other. Of repeats, the greatest counts.
 9. Every strategy is in exactly one idea. Each member but the lead is strongly like its lead, and no
    more like another lead.
-10. No two leads are strongly alike.
+10. No two leads are strongly alike, whether they're named or chosen.
 11. The picture and the table give the same ideas, and `--best` never changes them.
+12. `--lead` never changes the mesh's links or the two lists of strong similarities.
 
 ## Other rules
 - Scores are taken as given, so -0.9 is very unlike. A team that sees a strategy and its inverse as
@@ -51,10 +56,16 @@ None.
 - If spreading fails, or would take the mesh past ten million pixels, the mesh is drawn on a plain
   grid, and the picture says so. If even that is too large, it's squeezed, and names may overlap
   each other, or dots and their numbers.
-- Ideas go by every score, linked or omitted. Of the strategies left, the one with the most strong
-  similarities to others left becomes a lead, and is set aside with those, until none is left. A tie
-  goes to the greater total of those scores, and then to the one listed first.
-- Every other strategy then joins the lead with which it scores highest, whichever set it aside.
+- Ideas go by every score, linked or omitted. The strategies that `--lead` names become leads first, and
+  are set aside with those strongly like any of them. Of the strategies left, the one with the most
+  strong similarities to others left becomes a lead, and is set aside with those, until none is left.
+  A tie goes to the greater total of those scores, and then to the one listed first.
+- Every other strategy then joins the lead with which it scores highest, named or not, and whichever
+  set it aside. A named lead gets no other preference or mark, and may end up alone.
+- `--lead` takes the next argument as one name, untrimmed, even if it has a comma or starts with a dash.
+  Repeats and the order of the names make no difference to the ideas.
+- A mistake in either file is reported first, then the first `--lead` that isn't exactly a listed name,
+  and then two named leads that are strongly alike. Nothing is printed or saved.
 - Ideas are numbered from 1, largest first, and then by the lead listed first. Members run from the
   lead, then by score with it, highest first, and then as listed.
 - "Listed first" always means in the strategies file, even among leads that were chosen in another order.
