@@ -24,14 +24,18 @@ pub spec fn Idea.is_within(self, count: Int) -> Bool {
 }
 
 // Returns the ideas in the order that they're numbered.
-pub fn group(scores: Scores, strong: Score) -> List<Idea> {
+pub fn group(scores: Scores, strong: Score, named: [Strategy] = []) -> List<Idea> {
+  proved require are_apart(named, scores, strong)
   claim never panics
   claim terminates
   claim are_sound(result, scores, strong)
+  claim every lead in named {
+    any idea in result { idea.lead == lead }
+  }
 
-  claim are_around(result, leads.choose(scores, strong), scores) and are_in_order(result)
+  claim are_around(result, leads.choose(scores, strong, named), scores) and are_in_order(result)
 
-  chosen = leads.choose(scores, strong)
+  chosen = leads.choose(scores, strong, named)
   joined = List.filled_by(scores.count(), strategy => lead_of(strategy, chosen, scores))
   ideas = gather_all(chosen, joined, scores)
   proof joining_the_nearest(ideas, chosen, joined, scores)

@@ -1,9 +1,13 @@
-import ./samples { Shape, SmallCount, sample_scores }
+import ./samples { Shape, SmallCount, sample_leads, sample_scores }
 
 // The rules, step by step and with no thought for speed. Each idea is a list of its members.
-fn model(scores: Scores, strong: Score) -> List<List<Strategy>> {
+fn model(scores: Scores, strong: Score, named: [Strategy]) -> List<List<Strategy>> {
   everyone: List<Strategy> = List.filled_by(scores.count(), strategy => strategy)
-  var left = copy everyone, chosen = List<Strategy>()
+  var chosen = copy named
+  var left = everyone.filter(each => {
+    not named.has(each) and named.all(lead => scores.between(each, lead) < strong)
+  })
+
   while left.first() is some(first) {
     var lead = first
     for each in left {
@@ -43,9 +47,10 @@ fn standing(of: Strategy, left: [Strategy], scores: Scores, strong: Score) -> (I
   (count, total)
 }
 
-fn expect_as_modeled(scores: Scores) {
+fn expect_as_modeled(scores: Scores, wanted: [u8] = []) {
   for strong in [Score(-1_000_000), -0.2, 0, 0.35, 0.7, 0.85, 0.97, 1_000_000] {
-    expect group(scores, strong).map(idea => idea.members()) == model(scores, strong)
+    named = sample_leads(wanted, scores, strong)
+    expect group(scores, strong, named).map(idea => idea.members()) == model(scores, strong, named)
   }
 }
 
@@ -55,6 +60,24 @@ test "the ideas are those of a plain model" (shape: Shape, count: SmallCount, se
 
 test "so are the ideas among sixty strategies" {
   expect_as_modeled(sample_scores(each(Shape.all), 60))
+}
+
+test "so are the ideas around named leads" (
+  shape: Shape,
+  count: SmallCount,
+  seed: u64,
+  wanted: List<u8>,
+) {
+  expect_as_modeled(sample_scores(shape, count, seed), wanted)
+}
+
+test "so are the ideas around named leads, among sixty strategies" {
+  expect_as_modeled(sample_scores(each(Shape.all), 60), [59, 7, 30, 12, 44])
+}
+
+test "a named lead doesn't win a tie, and may end up alone" {
+  scores = Scores.of(3, pair => if pair.high - pair.low == 1 { 1 } else { 0 })
+  expect group(scores, 1, [2]) == [Idea { lead: 0, others: [1] }, Idea { lead: 2, others: [] }]
 }
 
 // Rule 1 chooses 6 and then 0, and it's 6 that sets 2 aside.

@@ -1,11 +1,13 @@
 // Chooses the strategies that lead the ideas.
 import ./scores { Score, Scores, Strategy, max_units }
 
-// Returns the leads in the order that they're chosen.
-pub fn choose(scores: Scores, strong: Score) -> List<Strategy> {
+// Returns the named leads, and then the rest in the order that they're chosen.
+pub fn choose(scores: Scores, strong: Score, named: [Strategy] = []) -> List<Strategy> {
+  proved require are_apart(named, scores, strong)
   claim never panics
   claim terminates
-  claim are_greedy(result, scores, strong) and left_after(result, scores, strong).is_empty()
+  claim result.size >= named.size and result[..named.size] == named
+  claim are_greedy(result, named, scores, strong) and left_after(result, scores, strong).is_empty()
   claim are_apart(result, scores, strong)
     and every strategy in 0..scores.count() { is_reached(strategy, result, scores, strong) }
 
@@ -15,10 +17,12 @@ pub fn choose(scores: Scores, strong: Score) -> List<Strategy> {
   while left.size > 0 {
     decreases left.size
     invariant left == left_after(leads, scores, strong) and tallies.size == scores.count()
-    invariant are_greedy(leads, scores, strong) and are_apart(leads, scores, strong)
+    invariant are_greedy(leads, named, scores, strong) and are_apart(leads, scores, strong)
     invariant every each, found in tallies { is_tally(found, each, left, scores, strong) }
 
-    lead = left.max_by(each => (tallies[each].count, tallies[each].units))
+    // No named lead sets another aside, so each is still left when its turn comes.
+    lead = named.get(leads.size)
+      else left.max_by(each => (tallies[each].count, tallies[each].units))
       else panic("a strategy is left")
     (aside, rest) = set_aside(lead, left, scores, strong)
 
@@ -145,9 +149,14 @@ spec fn left_by(lead: Int, left: [Int], scores: Scores, strong: Score) -> [Int] 
   left.filter(each => each != lead and not scores.is_strong(lead, each, strong))
 }
 
-spec fn are_greedy(leads: [Strategy], scores: Scores, strong: Score) -> Bool {
+// Whether the named leads come first, and each later one is the next of those that were left.
+spec fn are_greedy(leads: [Strategy], named: [Strategy], scores: Scores, strong: Score) -> Bool {
   every at, lead in leads {
-    is_next(lead, left_after(leads[..at], scores, strong), scores, strong)
+    if at < named.size {
+      lead == named[at]
+    } else {
+      is_next(lead, left_after(leads[..at], scores, strong), scores, strong)
+    }
   }
 }
 

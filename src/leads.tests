@@ -29,6 +29,14 @@ test "similarities to those that were set aside no longer count" {
   expect choose(scores_with(8, given), 1) == [0, 6]
 }
 
+test "named leads come first, and the rest are chosen from those that they leave" {
+  chain = scores_with(7, [(0, 1, 1), (1, 2, 1), (2, 3, 1), (3, 4, 1), (4, 5, 1), (5, 6, 1)])
+  expect choose(chain, 1) == [1, 4, 6]
+  expect choose(chain, 1, [0]) == [0, 3, 5]
+  expect choose(chain, 1, [6, 0]) == [6, 0, 3]
+  expect choose(chain, 1, [0, 2, 4, 6]) == [0, 2, 4, 6]
+}
+
 test "totals are exact, even beyond the range of an Int" {
   end: Score = each(999_999, -1_000_000)
   scores = Scores.of(30, pair => if pair.high == 29 { end + 0.000000000001 } else { end })

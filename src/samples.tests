@@ -1,6 +1,6 @@
 // Scores for the other modules' tests.
 import random
-import ./scores { Score, Scores }
+import ./scores { Score, Scores, Strategy }
 
 pub type SmallCount = Size where it <= 14
 
@@ -23,6 +23,19 @@ pub fn sample_scores(shape: Shape, count: Size, seed: u64 = 1) -> Scores {
     :hubs => thousandths(if pair.low < 2 { 900 } else { rng.below(100) })
     :families => thousandths(rng.below(300) + if pair.low / 8 == pair.high / 8 { 650 } else { 0 })
   })
+}
+
+// Strategies that may all be named as leads: the wanted ones, but for any that's like an earlier
+// one.
+pub fn sample_leads(wanted: [u8], scores: Scores, strong: Score) -> List<Strategy> {
+  var named = List<Strategy>()
+  if scores.count() == 0 { return named }
+  for number in wanted {
+    next = Int(number) % scores.count()
+    if named.all(lead => lead != next and scores.between(lead, next) < strong) { named.push(next) }
+  }
+
+  named
 }
 
 fn thousandths(count: Int) -> Score { Score.units(count * 1_000_000_000) }
