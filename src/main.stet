@@ -1,27 +1,35 @@
-// mesh STRATEGIES SCORES [--out FILE] [--strong SCORE] [--ideas] [--best COLUMN]
+// mesh STRATEGIES SCORES [--out FILE] [--strong SCORE] [--ideas] [--best COLUMN] [--lead NAME]...
 import cli
 import io
 import system
 import ./idea_table
 import ./ideas
 import ./input { BadInput }
+import ./named_leads { BadLead }
 import ./picture
 import ./report { Report }
 import ./scores { Score }
 
 // Draws the strongest similarities among trading strategies as a mesh of triangles, in SVG.
 data Options {
-  strategies: cli.File,  // a CSV file with the columns strategy and style
-  scores: cli.File,      // a CSV matrix of similarities, or the columns a, b and similarity
-  out: cli.File?,        // save the picture or the table here, in place of printing it
-  strong: Score = 0.7,   // the least score that counts as strong
-  ideas: Bool,           // give the ideas as a CSV table, in place of the picture
-  best: Text?,           // name each idea's best, by this column of STRATEGIES
+  strategies: cli.File,      // a CSV file with the columns strategy and style
+  scores: cli.File,          // a CSV matrix of similarities, or the columns a, b and similarity
+  out: cli.File?,            // save the picture or the table here, in place of printing it
+  strong: Score = 0.7,       // the least score that counts as strong
+  ideas: Bool,               // give the ideas as a CSV table, in place of the picture
+  best: Text?,               // name each idea's best, by this column of STRATEGIES
+  leads: List<cli.AnyText>,  // make this strategy a lead, before the rest are chosen
 }
 
 Options is cli.Cli {
-  strategies as "STRATEGIES", scores as "SCORES", out as "-o --out FILE", best as "--best COLUMN"
+  strategies as "STRATEGIES",
+  scores as "SCORES",
+  out as "-o --out FILE",
+  best as "--best COLUMN",
+  leads as "--lead NAME"
 }
+
+fn Options.lead_names(self) -> List<Text> { @leads.map(name => name.text()) }
 
 data Failure { exit_code: u8, message: Text }
 
@@ -30,14 +38,19 @@ fn refuse(file: cli.File, problem: BadInput) -> Failure {
 }
 
 fn run(options: Options) {
-  // The picture is of the scores that were accepted, with the threshold that was asked for.
-  claim before Report.of(_, shown, strong, _) {
-    input.read_scores returned shown and strong == options.strong
+  // The picture is of the scores that were accepted, with the threshold and leads as asked for.
+  claim before Report.of(roster, shown, strong, _, named) {
+    input.read_scores returned shown
+      and strong == options.strong
+      and named_leads.find(options.lead_names(), roster, shown, strong) returns found
+      and named == found
   }
 
   // So is the table, and its ideas are those that a Report would have.
-  claim before idea_table.csv(_, shown, listed, _) {
-    input.read_scores returned shown and listed == ideas.group(shown, options.strong)
+  claim before idea_table.csv(roster, shown, listed, _) {
+    input.read_scores returned shown
+      and named_leads.find(options.lead_names(), roster, shown, options.strong) returns named
+      and listed == ideas.group(shown, options.strong, named)
   }
 
   out = options.out?.path()
@@ -58,10 +71,15 @@ fn run(options: Options) {
     fail refuse(options.scores, problem)
   }
 
+  names = options.lead_names()
+  named = named_leads.find(names, roster, scores, options.strong) catch BadLead(problem) {
+    fail Failure { exit_code: 2, message: "--lead: {problem.message}" }
+  }
+
   text = if options.ideas {
-    idea_table.csv(roster, scores, ideas.group(scores, options.strong), ratings)
+    idea_table.csv(roster, scores, ideas.group(scores, options.strong, named), ratings)
   } else {
-    picture.svg(Report.of(roster, scores, options.strong, ratings))
+    picture.svg(Report.of(roster, scores, options.strong, ratings, named))
   }
 
   io.save_or_print(out, add => add(text))

@@ -533,3 +533,228 @@ test "a card shows a lack of style, and a weak lowest score doesn't look strong"
     expect listed(svg, "lone") == []
   })
 }
+
+const traded = """
+  strategy,style,Sharpe
+  fast,Trend,0.8
+  mid,Trend,1.1
+  slow,Trend,0.9
+  cheap,Value,1.4
+  fx,Carry,0.7
+  bond,Carry,0.5
+  gap,Event,
+  """
+
+const traded_scores = """
+  ,fast,mid,slow,cheap,fx,bond,gap
+  fast,1,0.85,0.72,0.55,0.1,0.1,0.1
+  mid,0.85,1,0.91,0.7,0.1,0.1,0.1
+  slow,0.72,0.91,1,0.6,0.1,0.1,0.1
+  cheap,0.55,0.7,0.6,1,0.1,0.1,0.1
+  fx,0.1,0.1,0.1,0.1,1,0.75,0.1
+  bond,0.1,0.1,0.1,0.1,0.75,1,0.1
+  gap,0.1,0.1,0.1,0.1,0.1,0.1,1
+  """
+
+test "a named strategy leads its idea, which keeps its place in the order" with scenarios {
+  with_tool(() => {
+    rows = """
+      1,mid,Trend,mid,,Trend,no
+      1,slow,Trend,mid,0.91,Trend,no
+      1,fast,Trend,mid,0.85,Trend,no
+      1,cheap,Value,mid,0.7,Trend,yes
+      2,bond,Carry,bond,,Carry,no
+      2,fx,Carry,bond,0.75,Carry,no
+      3,gap,Event,gap,,Event,no
+      """
+    expect run_on(traded, traded_scores, "--ideas --lead bond") == table_of(rows)
+  })
+}
+
+test "a strategy that isn't strongly like the named lead is left out of its idea" with scenarios {
+  with_tool(() => {
+    rows = """
+      1,slow,Trend,slow,,Trend,no
+      1,mid,Trend,slow,0.91,Trend,no
+      1,fast,Trend,slow,0.72,Trend,no
+      2,fx,Carry,fx,,Carry,no
+      2,bond,Carry,fx,0.75,Carry,no
+      3,cheap,Value,cheap,,Value,no
+      4,gap,Event,gap,,Event,no
+      """
+    expect run_on(traded, traded_scores, "--ideas --lead slow") == table_of(rows)
+  })
+}
+
+test "a named lead ends up alone if those like it are more like another lead" with scenarios {
+  with_tool(() => {
+    rows = """
+      1,fast,Trend,fast,,Trend,no
+      1,mid,Trend,fast,0.85,Trend,no
+      1,slow,Trend,fast,0.72,Trend,no
+      2,fx,Carry,fx,,Carry,no
+      2,bond,Carry,fx,0.75,Carry,no
+      3,cheap,Value,cheap,,Value,no
+      4,gap,Event,gap,,Event,no
+      """
+    expect run_on(traded, traded_scores, "--ideas --lead cheap") == table_of(rows)
+  })
+}
+
+test "several leads may be named, and a name that's given twice counts once" with scenarios {
+  with_tool(() => {
+    expected = """
+      idea,strategy,style,lead,similarity,idea_style,odd,best
+      1,slow,Trend,slow,,Trend,no,mid
+      1,mid,Trend,slow,0.91,Trend,no,mid
+      1,fast,Trend,slow,0.72,Trend,no,mid
+      2,bond,Carry,bond,,Carry,no,fx
+      2,fx,Carry,bond,0.75,Carry,no,fx
+      3,cheap,Value,cheap,,Value,no,cheap
+      4,gap,Event,gap,,Event,no,
+      """
+    options = "--ideas --lead gap --lead slow --lead bond --lead slow --best Sharpe"
+    expect run_on(traded, traded_scores, options) == CommandResult { stdout: "{expected}\n" }
+  })
+}
+
+test "a tie between named leads goes to the one listed first, not named first" with scenarios {
+  with_tool(() => {
+    styles = """
+      strategy,style,Sharpe
+      "oil, v2",Trend,1
+      blend,Trend,1
+      gold live,Carry,1
+      silver,Carry,1
+      """
+    scores = """
+      ,"oil, v2",blend,gold live,silver
+      "oil, v2",1,0.8,0.4,0.1
+      blend,0.8,1,0.8,0.7
+      gold live,0.4,0.8,1,0.9
+      silver,0.1,0.7,0.9,1
+      """
+    rows = """
+      1,"oil, v2",Trend,"oil, v2",,Trend,no
+      1,blend,Trend,"oil, v2",0.8,Trend,no
+      2,gold live,Carry,gold live,,Carry,no
+      2,silver,Carry,gold live,0.9,Carry,no
+      """
+    expect run_on(styles, scores, "--ideas --lead 'gold live' --lead 'oil, v2'") == table_of(rows)
+  })
+}
+
+test "more leads are chosen by their similarities to those that the named ones leave"
+    with scenarios {
+  with_tool(() => {
+    styles = """
+      strategy,style,Sharpe
+      live,Trend,1
+      p,Trend,1
+      q,Trend,1
+      x,Value,1
+      y,Value,1
+      z,Value,1
+      """
+    scores = """
+      ,live,p,q,x,y,z
+      live,1,0.9,0.9,0.75,0.1,0.1
+      p,0.9,1,0.85,0.82,0.1,0.1
+      q,0.9,0.85,1,0.82,0.1,0.1
+      x,0.75,0.82,0.82,1,0.8,0.5
+      y,0.1,0.1,0.1,0.8,1,0.84
+      z,0.1,0.1,0.1,0.5,0.84,1
+      """
+    rows = """
+      1,live,Trend,live,,Trend,no
+      1,p,Trend,live,0.9,Trend,no
+      1,q,Trend,live,0.9,Trend,no
+      2,y,Value,y,,Value,no
+      2,z,Value,y,0.84,Value,no
+      2,x,Value,y,0.8,Value,no
+      """
+    expect run_on(styles, scores, "--ideas --lead live --strong 0.8") == table_of(rows)
+  })
+}
+
+test "a lead's name may start with a dash" with scenarios {
+  with_tool(() => {
+    expect run_on("strategy,style\nw,A\n-x,A\n", ",-x\nw,0.8\n", "--ideas --lead -x")
+      == table_of("1,-x,A,-x,,A,no\n1,w,A,-x,0.8,A,no")
+  })
+}
+
+test "a bad --lead is refused, and nothing is printed or saved" with scenarios {
+  with_tool(() => {
+    (leads, problem) = each(
+      ("--lead bond --lead Slow", "\"Slow\" isn't in the list of strategies"),
+      ("--lead ' slow'", "\" slow\" isn't in the list of strategies"),
+      ("--lead ''", "\"\" isn't in the list of strategies"),
+      (
+        "--lead slow --lead bond --lead fast",
+        "\"fast\" and \"slow\" can't both lead, since they're strongly alike, with a score of 0.72. "
+          + "Name just one of them, or raise --strong",
+      ),
+    )
+    expect run_on(traded, traded_scores, "{leads} {each("--ideas", "")} {each("--out saved", "")}")
+      == CommandResult { exit_code: 2, stderr: "mesh: --lead: {problem}\n" }
+    expect read_file("saved") is none
+  })
+}
+
+test "a mistake in either file is reported before a bad --lead" with scenarios {
+  with_tool(() => {
+    (styles, scores, options) = each(
+      ("strategy,style\nw,A\nw,A\n", ",w\n", ""),
+      (four, distance_matrix, "--best Sharpe"),
+      (four, "a,b,similarity\nw,x,0.9\n", ""),
+      (four, distance_matrix, ""),
+    )
+    refusal = run_on(styles, scores, "{options} --lead absent")
+    expect refusal.exit_code == 1 and refusal == run_on(styles, scores, options)
+  })
+}
+
+test "the picture has the named leads' ideas, with the same links and lists" with scenarios {
+  with_tool(() => {
+    expect run_on(traded, traded_scores, "--out mesh.svg --lead slow --lead bond")
+      == CommandResult {}
+    svg = saved_picture()
+    expect svg.contains(">4 ideas, of which 2 are one strategy alone.<")
+    expect cards(svg) == [
+      [
+        "Idea 1: 3 strategies",
+        "Style: Trend",
+        "Lowest score: 0.720",
+        "lead slow",
+        "0.910 mid",
+        "0.720 fast",
+      ],
+      ["Idea 2: 2 strategies", "Style: Carry", "Lowest score: 0.750", "lead bond", "0.750 fx"],
+    ]
+    expect listed(svg, "lone") == ["cheap", "gap"]
+
+    numbers = mesh_part(svg).lines().filter(line => line.starts_with("<text class='number"))
+    expect texts_by_line(numbers.join("\n")) == ["1", "1", "1", "2", "2"]
+    expect mesh_part(svg).count("class='ring'") == 2
+
+    unnamed = run_on(traded, traded_scores, "").stdout
+    for class in ["weak", "strong", "mixed"] { expect links(svg, class) == links(unnamed, class) }
+    for list in ["mixed", "omitted"] { expect listed(svg, list) == listed(unnamed, list) }
+  })
+}
+
+test "naming a strategy that would lead anyway leaves no mark" with scenarios {
+  with_tool(() => {
+    output = each("--ideas", "")
+    expect run_on(traded, traded_scores, "{output} --lead gap --lead mid")
+      == run_on(traded, traded_scores, output)
+  })
+}
+
+test "--help describes --lead" with scenarios {
+  with_tool(() => {
+    help = run_command("--help").stdout
+    expect help.contains("--lead NAME") and help.contains("make this strategy a lead")
+  })
+}

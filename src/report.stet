@@ -7,8 +7,9 @@ import ./ideas { Idea, are_sound }
 import ./input { Ratings, Roster }
 import ./labels
 import ./layout { Layout, shows }
+import ./leads { are_apart }
 import ./mesh { Mesh, is_built_from }
-import ./scores { Score, Scores }
+import ./scores { Score, Scores, Strategy }
 
 pub type Report {
   pub readonly roster: Roster,
@@ -37,24 +38,30 @@ pub type Report {
   claim @dots.size == @scores.count() and show_ideas(@dots, @ideas)
   claim if @ratings is some(given) { given.numbers.size == @scores.count() }
 
-// `reach` limits the coordinates of a mesh that's spread.
+// `named` are made leads first. `reach` limits the coordinates of a mesh that's spread.
 pub fn Report.of(
   take roster: Roster,
   take scores: Scores,
   strong: Score,
   take ratings: Ratings? = none,
+  named: [Strategy] = [],
   reach: Coordinate = max_coordinate,
 ) -> Report {
   require scores.count() <= grid.max_strategies
   proved require scores.count() == roster.strategies.size
   proved require if ratings is some(given) { given.numbers.size == scores.count() }
+  proved require are_apart(named, scores, strong)
   claim never panics
   claim terminates
   claim result.roster == roster and result.scores == scores and result.findings.threshold == strong
-  claim result.ideas == ideas.group(scores, strong) and result.ratings == ratings
+  claim result.ideas == ideas.group(scores, strong, named) and result.ratings == ratings
+
+  // The named leads have no say in the links, or in the strong similarities that are listed.
+  claim result.mesh.links == mesh.build(scores).links
+  claim result.findings == findings.find(scores, result.mesh.links, strong)
 
   built = mesh.build(scores)
-  grouped = ideas.group(scores, strong)
+  grouped = ideas.group(scores, strong, named)
   captions = labels.captions(roster.strategies.map(entry => entry.name))
   widths = captions.map(caption => labels.text_width(caption))
   marked = dots.of_ideas(grouped, scores.count())
