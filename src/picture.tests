@@ -1,7 +1,7 @@
 import csv
 import vectors { Vec2, vec2 }
 import ./idea_table
-import ./samples { Shape, SmallCount, sample_scores }
+import ./samples { Shape, SmallCount, sample_leads, sample_scores }
 import ./scores { Scores }
 
 test "no two styles share a color" {
@@ -197,9 +197,9 @@ fn expect_list(report: Report, picture: Str, id: Str, pairs: [Pair]) {
 }
 
 // Reads the ideas back from the picture, and expects what the table says of each strategy.
-fn expect_ideas_as_in_table(report: Report, picture: Str) {
+fn expect_ideas_as_in_table(report: Report, picture: Str, named_leads: [Strategy]) {
   Report { roster, scores, ratings, .. } = report
-  written = idea_table.csv(roster, scores, ideas.group(scores, 0.7), ratings)
+  written = idea_table.csv(roster, scores, ideas.group(scores, 0.7, named_leads), ratings)
   rows = csv.rows(written, ',') catch e { panic("{e}") }
   groups = rows[1..].chunks_by(cells => cells[0]).map(chunk => copy chunk)
   lone = groups.filter(group => group.size == 1).map(group => group[0][1])
@@ -330,7 +330,7 @@ fn expect_all_in_view(report: Report, picture: Str) {
   }
 }
 
-fn expect_faithful(report: Report) {
+fn expect_faithful(report: Report, named_leads: [Strategy] = []) {
   picture = svg(report)
   expect_dots_and_names(report, picture)
   expect_links_and_shading(report, picture)
@@ -341,7 +341,7 @@ fn expect_faithful(report: Report) {
     "mixed",
     report.findings.linked.filter(pair => loudness(report, [pair]) == "mixed"),
   )
-  expect_ideas_as_in_table(report, picture)
+  expect_ideas_as_in_table(report, picture, named_leads)
   expect ["<g class='mesh'", "<g class='idea'", "'lone-list'", "'mixed-list'", "'omitted-list'"]
     .filter_map(start => picture.find_bytes(start))
     .is_sorted()
@@ -357,6 +357,19 @@ test "the picture shows its report" (
   seed: u64,
 ) {
   expect_faithful(sample_report(shape, 1 + extra, styles, seed))
+}
+
+test "so it does with named leads, which change neither the links nor the lists" (
+  shape: Shape,
+  extra: SmallCount,
+  seed: u64,
+  wanted: List<u8>,
+) {
+  unnamed = sample_report(shape, 1 + extra, 3, seed)
+  named_leads = sample_leads(wanted, unnamed.scores, 0.7)
+  report = Report.of(unnamed.roster, unnamed.scores, 0.7, unnamed.ratings, named_leads)
+  expect report.mesh.links == unnamed.mesh.links and report.findings == unnamed.findings
+  expect_faithful(report, named_leads)
 }
 
 test "long lists, and a legend of several lines, are all in view" {

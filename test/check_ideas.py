@@ -1,6 +1,6 @@
 """Groups the strategies again, using none of the program's code, and checks a table and a picture.
 
-python3 check_ideas.py TABLE PICTURE STRATEGIES SCORES
+python3 check_ideas.py TABLE PICTURE STRATEGIES SCORES [--lead NAME]...
 """
 import csv
 import itertools
@@ -10,7 +10,8 @@ from xml.etree import ElementTree
 
 STRONG = Decimal("0.7")
 
-table, picture, strategies_path, scores_path = sys.argv[1:]
+table, picture, strategies_path, scores_path, *options = sys.argv[1:]
+named = options[1::2]
 styles = {row["strategy"]: row["style"] for row in csv.DictReader(open(strategies_path))}
 names = list(styles)
 
@@ -26,7 +27,9 @@ def find_ideas():
         strong = [score[name, other] for other in left if other != name and score[name, other] >= STRONG]
         return len(strong), sum(strong)
 
-    left, leads = names, []
+    leads = list(named)
+    left = [name for name in names
+            if name not in named and all(score[name, lead] < STRONG for lead in named)]
     while left:
         lead = max(left, key=standing)
         leads.append(lead)

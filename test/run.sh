@@ -3,11 +3,12 @@
 set -eu
 here=$(dirname "$0")
 
+# check STRATEGIES SCORES [--lead NAME]...
 check() {
-  "$PROGRAM" "$1" "$2" --out mesh.svg
+  "$PROGRAM" "$@" --out mesh.svg
   python3 "$here/check_picture.py" mesh.svg "$1" "$2"
-  "$PROGRAM" "$1" "$2" --ideas > ideas.csv
-  python3 "$here/check_ideas.py" ideas.csv mesh.svg "$1" "$2"
+  "$PROGRAM" "$@" --ideas > ideas.csv
+  python3 "$here/check_ideas.py" ideas.csv mesh.svg "$@"
 }
 
 # Scores with one decimal place make many ties.
@@ -29,3 +30,7 @@ cmp mesh.svg printed.svg
 
 check "$here/../example/strategies.csv" "$here/../example/scores.csv"
 grep -q '24 strategies and 66 links' mesh.svg
+
+# None of these three would lead unless it were named.
+check "$here/../example/strategies.csv" "$here/../example/scores.csv" \
+  --lead vol-gold-17 --lead trend-oil-2 --lead revert-eu-3
