@@ -24,7 +24,9 @@ pub fn choose(scores: Scores, strong: Score, named: [Strategy] = []) -> List<Str
     lead = named.get(leads.size)
       else left.max_by(each => (tallies[each].count, tallies[each].units))
       else panic("a strategy is left")
+    prove left.has(lead)
     (aside, rest) = set_aside(lead, left, scores, strong)
+    prove rest.size < left.size
 
     // Counting afresh for each lead would take cubic time when most strategies are alone.
     tallies = List.filled_by(
