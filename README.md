@@ -8,6 +8,7 @@ groups the strategies into ideas, which it shows in the picture or gives as a ta
     tmp/mesh example/strategies.csv example/scores.csv --out tmp/mesh.svg
     tmp/mesh example/strategies.csv example/scores.csv --strong 0.8 > tmp/strict.svg
     tmp/mesh example/strategies.csv example/scores.csv --ideas > tmp/ideas.csv
+    tmp/mesh example/strategies.csv example/scores.csv --ideas --lead trend-oil-2 --lead carry-em-9
 
 Each dot is a strategy, colored by its claimed style. **Look for pink:** it marks a strong link
 between different styles. Those links are listed below the mesh, and so is every strong similarity
@@ -39,6 +40,18 @@ are listed below the mesh. `--ideas` gives this table in place of the picture, w
     1,slow,Trend,mid,0.91,Trend,no
     1,cheap,Value,mid,0.7,Trend,yes
 
+### Naming the leads
+To see which candidates repeat the strategies that you already trade, give `--lead NAME` once for each,
+with the picture or the table. Those become leads first, and are set aside with the strategies strongly
+like any of them. More leads are then chosen from the rest.
+
+- A named lead gets no other preference or mark. Every other strategy still joins the lead with which
+  it scores highest, so a named lead may end up alone, even if some are strongly like it.
+- A name has to match one in the strategies file exactly, and one that's given twice counts once.
+- No two leads are ever strongly alike, so **naming two that are is refused,** with their score. Name
+  just one of them, or raise `--strong` above that score.
+- The links and the two lists of strong similarities stay the same, though the dots may move.
+
 ## Input
 The first CSV file has the columns `strategy` and `style`. The second gives a score for every pair,
 where higher means more alike. It's either a matrix with the names along its top and down its side,
@@ -53,7 +66,7 @@ strategy has a score with itself, and it's more than 0.000001 below its score wi
 yours are similarities with 0 on the diagonal, leave it blank.
 
 The exit code is 1 for a mistake in a file, and 2 for a bad command line or a file that can't be
-read or written.
+read or written. A `--lead` that's refused gives 2, but a mistake in either file is reported first.
 
 ## What's proved
 - **The input.** Each strategy has the name and the style in its row. Each pair's score is one that
@@ -76,6 +89,10 @@ read or written.
   and no more like another lead. No two leads are strongly alike. The leads, who joins them and the
   order of ideas and members all follow the rules, ties included. The picture and the table are
   written from the same ideas, and each dot is given its own idea's number, unless it's alone.
+- **Named leads.** Each strategy that's named leads an idea, and every other lead is chosen by the rules
+  from the strategies left. The names are refused just if one isn't listed, or two are strongly alike.
+  They have no say in the mesh's links, or in which strong similarities are linked and which omitted.
+  What a refusal says, and that a mistake in a file comes first, are only tested.
 - **An idea's style, best and lowest score** are as described above. The numbers for `--best` are those
   in its column, which is refused just if it's missing or repeated, or has a bad cell. Who's marked as
   odd is only tested.
@@ -104,4 +121,4 @@ spreading to succeed on all their samples, and have to force the grid.
 
 test/run.sh checks the built program's pictures and tables against the input files with separate code,
 in Python, which also grows each mesh and groups the ideas again. test/large_table.sh runs `--ideas`
-on 2,500 strategies.
+on 2,500 strategies. Both do so with and without `--lead`.
