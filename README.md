@@ -69,39 +69,41 @@ The exit code is 1 for a mistake in a file, and 2 for a bad command line or a fi
 read or written. A `--lead` that's refused gives 2, but a mistake in either file is reported first.
 
 ## What's proved
-- **The input.** Each strategy has the name and the style in its row. Each pair's score is one that
-  the file gives it, and any other that it gives is the same, or less by at most 0.000001.
-  Scores that the diagonal shows to be distances are never accepted. Any other file with the right
-  columns and no mistake in its rows is never refused. These proofs start from the cells: splitting
-  the CSV, reading a cell as a number, and what a refusal says are only tested.
-- **The mesh.** Every strategy is in it once. With n of them, four or more, it has exactly 3n - 6
-  different links, which are those among the first four and those that the insertions made.
+These rules hold from the files' cells and the options, once those are read, up to what the picture or
+the table should show. That the SVG and the CSV then show it correctly is only tested.
+
+- **The input.** Each strategy has the name and the style in its row. Each pair gets the greatest score
+  that the file gives it, and no other that it gives is more than 0.000001 lower. Scores that the
+  diagonal shows to be distances are always refused. Any other file with the right columns and no
+  mistake in its rows is accepted.
+- **The mesh.** Every strategy is in it once. With n strategies, four or more, it has exactly 3n - 6
+  different links: those among the first four, and those that the insertions made.
 - **The insertions.** Each one has the greatest total similarity of any remaining strategy in any
   triangle, and a tie goes to the strategy that's listed first. It links the strategy to all three
   corners, and splits that triangle in three. How close the first four are is only tested.
 - **No crossings.** The drawing has just the mesh's links, and a point for every strategy. No two of
   its links meet, except at a strategy that they share.
-- **The names.** Each dot gets its own strategy's name, or a short form of it, and no two get the same.
-  How a name is shortened is only tested.
-- **What's omitted.** It's exactly the strong similarities that aren't links of that drawing. They go
-  by the scores that were read, and by the threshold that `--strong` was read as.
+- **The names.** Each dot gets its own strategy's name, or a short form of it, and no two get the same
+  text. Two can still look the same, as when one only has an extra space. How a name is shortened is
+  only tested.
+- **What's omitted.** The omitted pairs are exactly those that score at least `--strong` and aren't
+  links in the drawing.
 - **The ideas.** Every strategy is in exactly one. Each member but the lead is strongly like its lead,
   and no more like another lead. No two leads are strongly alike. The leads, who joins them and the
   order of ideas and members all follow the rules, ties included. The picture and the table are
   written from the same ideas, and each dot is given its own idea's number, unless it's alone.
 - **Named leads.** Each strategy that's named leads an idea, and every other lead is chosen by the rules
-  from the strategies left. The names are refused just if one isn't listed, or two are strongly alike.
-  They have no say in the mesh's links, or in which strong similarities are linked and which omitted.
-  What a refusal says, and that a mistake in a file comes first, are only tested.
-- **An idea's style, best and lowest score** are as described above. The numbers for `--best` are those
-  in its column, which is refused just if it's missing or repeated, or has a bad cell. Who's marked as
-  odd is only tested.
-- **There's always a picture, or a table.** Reading the files' text, grouping the ideas, growing the
-  mesh, laying it out and making the SVG or the CSV all come to an end, and none of them can crash.
-  That supposes enough memory, at most 250 million strategies, and that Stet's libraries do what they say.
-
-The proofs about what's shown stop at the `Report` in src/report.stet, from which the SVG is written,
-and at the ideas from which the table is written.
+  from the strategies left. The names are refused if one isn't listed or two are strongly alike, and
+  for no other reason. Naming leads never changes the mesh's links, or which strong similarities are
+  omitted.
+- **An idea's style, best and lowest score** are worked out as described above. Who's marked as odd is
+  only tested.
+- **The column for `--best`.** Each strategy gets the number in its row. The column is refused if it's
+  missing or repeated, or has a bad cell, and for no other reason. That the picture and the table then
+  use the column that you asked for is only tested.
+- **No crash, and no endless loop,** in reading the files' text, grouping the ideas, growing the mesh,
+  laying it out, or making the SVG or the CSV. That supposes enough memory, at most 250 million
+  strategies, and that Stet's libraries do what they say.
 
 ## What's checked on every run
 Spreading uses floats, and isn't itself proved to avoid crossings. Its result goes through an exact
@@ -110,14 +112,17 @@ a plain grid instead, which is proved to pass that check, and the picture says s
 spreading to succeed on all their samples, and have to force the grid.
 
 ## What's only tested
-- That the SVG shows its report: each dot, name, color, link, tooltip and row, with the lists in
-  order, free of repeats and all in view, and that rounding never makes a weak score look strong.
+- Splitting a CSV file into cells, and reading a cell as a number.
+- What a refusal says, its exit code, and which mistake is reported first.
+- That the SVG shows what was worked out: each dot, name, color, link, tooltip and row, with the lists
+  in order, free of repeats and all in view, and that rounding never makes a weak score look strong.
 - That the table's rows and quoting are right, and that the picture's list of ideas, numbers and rings
   say what the table does.
 - That a number fits inside its dot, in a color that can be read there.
 - That dots and names keep clear of each other, and that dots keep clear of links. The room for a
   name is tested against a browser's widths for Latin, Greek and Cyrillic letters, in one font.
-- The command line, opening the files and saving the picture.
+- Reading the command line, including that no `--lead` is dropped, opening the files, and saving the
+  picture or the table.
 
 test/run.sh checks the built program's pictures and tables against the input files with separate code,
 in Python, which also grows each mesh and groups the ideas again. test/large_table.sh runs `--ideas`
