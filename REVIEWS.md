@@ -44,3 +44,52 @@ Each of these was seen in the built program. None is clearly against its rules, 
   There was no font for Japanese or Tamil, so the room for those wasn't judged.
 - Odd numbers and command lines, files that were cut short or given twice over, pipes, the table fed back
   in, `--out` through links and onto an input, six saves at once, and a full disk on standard output.
+
+## 2027-01-09, a second review, at 80d5384
+**No bug was found.** This one looked where the first didn't: mostly at the picture as a browser draws
+it, at files as other programs export them, and at saving.
+
+### For the owner to decide
+These are besides the eight above. Each was seen in the built program, and none breaks a rule in
+SPEC.md, README.md or NOTES.md. The "twenty samples" are `test/sample.py 100 1` to `100 20`.
+
+1. **Near copies can be in different ideas, and "alone" doesn't mean unlike the rest,** even without
+   `--lead`. In 16 of the twenty samples, a lone strategy has a strong similarity: in the first,
+   revert-us-99 is alone, but scores 0.736 with revert-jp-91. With a hundred mixes of two factors, two that
+   score 0.999999 went to different leads. That follows the rules, but the table gives no hint of it, so
+   keeping one strategy from each idea can keep the same one twice.
+2. **Strategies that are strongly alike are often drawn furthest apart.** In 8 of the twenty samples, the
+   mesh's three outer corners are all strongly alike (0.894 to 0.926 in the eleventh). That triangle is
+   never shaded, though the key says "A triangle is shaded if all three of its links are strong". With
+   w, x and y at 0.9 to each other and 0.1 to z, they get the corners, z is in the middle, and nothing
+   is shaded. The links and the lists are right, and the key does warn that a strong link can be long.
+3. **A name can be nearer to another strategy's dot than to its own.** Nothing overlaps, but it can be read
+   as that dot's. It happened in 14 of 44 pictures of a hundred, mostly with long names, and to 7 names at
+   worst. It didn't happen in the twenty samples. Pointing at a dot gives the right name.
+4. **Scores on another scale get no warning.** Percentages of 90, 10 and 2, with 100 on the diagonal and no
+   `--strong`, make one idea. And the tolerance of 0.000001 doesn't shrink with the scores: halves that
+   give one pair 9e-7 and -1e-7 are accepted, as are distances that small.
+5. **One row of zeros lets distances through,** as when a flat strategy's missing values were filled with
+   0. `,w,x,y` / `w,0,.9,0` / `x,.9,0,0` / `y,0,0,0` makes w and x one idea. It's like the first review's
+   gap 3, but here the diagonal is complete.
+6. **The table doesn't guard against formulas.** A strategy named `=1+1` is written as it is, which the
+   ticket's quoting asks for, and a spreadsheet may run it.
+
+### What was tried
+- 74 pictures were measured in Chromium, with eleven shapes of scores, six kinds of names and up to 30
+  styles. No text or dot overlapped another, or left its card or the page. With DejaVu Sans in place of
+  Arial's widths, a few did overlap in both pictures that were tried.
+- 400 inputs of 3 to 60 strategies, with `--strong` at one of their scores. Every inner triangle's shading
+  was right, and every dot cleared the links that pass it. A matrix and its shuffled pairs gave the same
+  bytes. Rescaling the scores and `--strong` together, or adding `--best`, left the mesh as it was.
+- 20,000 scores of up to 40 places, many near a half, rounded just as Python's decimals do.
+- About 80 odd files and options: byte-order marks, UTF-16, Windows-1252, CR line ends, semicolons, stray
+  quotes, and matrices as R and pandas write them. Apart from the gaps above, each was read rightly or
+  refused, but for a matrix with no names down its side, whose scores of 0 and 1 were also strategies' names.
+- Saving over a private file, through hard, dangling and looping links, and past a limit on file size, an
+  interrupt during the work, and inputs emptied during it. Nothing was lost. A missing folder for `--out`
+  is only noticed after all the work.
+- Eight more pictures of 2,500 strategies took 40 to 80 s, four at a time, and about 415 MB each. A table
+  from 1.1 GB of pairs took 8 s and 3.3 GB.
+- No input reached the fallback grid, even with names of over a million letters. So it was forced in a
+  scratch copy, where five pictures passed the same checks of overlaps and shading.
