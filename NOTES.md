@@ -1,11 +1,7 @@
 # Notes
 
 ## Open questions
-- **What should `--lead` do with two strategies that are strongly alike?** The ticket makes every named
-  strategy a lead, but rule 10 says that no two leads are strongly alike, and the ticket doesn't lift it.
-  So such a command line is refused, with exit code 2 and a message that gives both names and their
-  score. Either both could lead, if rule 10 is only for leads that the program chooses, or one could
-  give way and become a member, if you say which.
+None.
 
 ## Rules that must always hold
 1. Every strategy is in the mesh, once.
@@ -22,9 +18,10 @@
    itself that's more than 0.000001 below its score with some other. Of repeats, the greatest counts.
 9. Every strategy is in exactly one idea. Each member but the lead is strongly like its lead, and no
    more like another lead.
-10. No two leads are strongly alike, whether they're named or chosen.
+10. No two leads are strongly alike, whether they're named or chosen. Naming two that are is refused.
 11. The picture and the table give the same ideas, and `--best` never changes them.
 12. `--lead` never changes the mesh's links or the two lists of strong similarities.
+13. A row's `also_like` is blank just when that strategy is strongly like none in another idea.
 
 ## Other rules
 - Scores are taken as given, so -0.9 is very unlike. A team that sees a strategy and its inverse as
@@ -74,6 +71,8 @@
 - `--best` names a column as the other headings are matched, whatever the case of A to Z. Its cells are
   read as scores are, or are blank. An idea's best has its highest number, and if all are blank it has
   none. A missing or repeated column, or a bad cell, is refused before the scores are read.
+- Of the strategies in other ideas that a row's is strongly like, `also_like` is the one with which it
+  scores highest, and `also_similarity` is that score. A tie goes to the one listed first.
 - In the table, a score is in full without trailing zeros, and styles are spelled as in the legend. Only
   a cell with a comma, a quote, a CR or an LF is quoted, and lines end in LF.
 - The picture counts the ideas, and those of one strategy alone. Above its two lists, it shows each idea
