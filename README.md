@@ -35,10 +35,15 @@ In the mesh, the dots of an idea of two or more hold its number, and its lead ha
 are listed below the mesh. `--ideas` gives this table in place of the picture, with a last column for
 `--best` if you ask for that. It takes about a second for 2,500 strategies.
 
-    idea,strategy,style,lead,similarity,idea_style,odd
-    1,mid,Trend,mid,,Trend,no
-    1,slow,Trend,mid,0.91,Trend,no
-    1,cheap,Value,mid,0.7,Trend,yes
+    idea,strategy,style,lead,similarity,idea_style,odd,also_like,also_similarity
+    1,mid,Trend,mid,,Trend,no,,
+    1,slow,Trend,mid,0.91,Trend,no,tail,0.736
+    1,cheap,Value,mid,0.7,Trend,yes,,
+    2,tail,Trend,tail,,Trend,no,slow,0.736
+
+Strategies in different ideas can still be strongly alike, so **look at `also_like` before you keep one
+from each.** Of the strategies in other ideas that a row's is strongly like, it names the one with which
+it scores highest, and `also_similarity` is that score. Both are blank if there's none.
 
 ### Naming the leads
 To see which candidates repeat the strategies that you already trade, give `--lead NAME` once for each,
@@ -46,7 +51,8 @@ with the picture or the table. Those become leads first, and are set aside with 
 like any of them. More leads are then chosen from the rest.
 
 - A named lead gets no other preference or mark. Every other strategy still joins the lead with which
-  it scores highest, so a named lead may end up alone, even if some are strongly like it.
+  it scores highest, so a named lead may end up alone, even if some are strongly like it. Its
+  `also_like` then names the closest of them.
 - A name has to match one in the strategies file exactly, and one that's given twice counts once.
 - No two leads are ever strongly alike, so **naming two that are is refused,** with their score. Name
   just one of them, or raise `--strong` above that score.
@@ -96,6 +102,9 @@ the table should show. That the SVG and the CSV then show it correctly is only t
   from the strategies left. The names are refused if one isn't listed or two are strongly alike, and
   for no other reason. Naming leads never changes the mesh's links, or which strong similarities are
   omitted.
+- **Repeats in other ideas.** A strategy has no `also_like` just when it's strongly like none in another
+  idea. Otherwise it gets the one there with which it scores highest, and a tie goes to the one listed
+  first. That its row then has that name and their score is only tested.
 - **An idea's style, best and lowest score** are worked out as described above. Who's marked as odd is
   only tested.
 - **The column for `--best`.** Each strategy gets the number in its row. The column is refused if it's

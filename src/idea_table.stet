@@ -1,20 +1,31 @@
 // Writes the ideas as CSV, with a row for each strategy.
 import ./ideas { Idea, is_odd, is_partition }
 import ./input { Ratings, Roster }
-import ./scores { Scores, plain }
+import ./scores { Score, Scores, plain }
 
-pub fn csv(roster: Roster, scores: Scores, ideas: [Idea], ratings: Ratings?) -> Text {
+const headings: List<Text> = [
+  "idea", "strategy", "style", "lead", "similarity", "idea_style", "odd",
+  "also_like", "also_similarity",
+]
+
+pub fn csv(
+  roster: Roster,
+  scores: Scores,
+  strong: Score,
+  ideas: [Idea],
+  ratings: Ratings?,
+) -> Text {
   proved require scores.count() == roster.strategies.size, is_partition(ideas, scores.count())
   proved require if ratings is some(given) { given.numbers.size == scores.count() }
   claim never panics
   claim terminates
 
-  headings: List<Text> = ["idea", "strategy", "style", "lead", "similarity", "idea_style", "odd"]
   var text = line(if ratings is none { headings } else { headings + ["best"] })
   for at, idea in ideas {
     style = idea.style(roster)
     best = if ratings is some(given) { idea.best(given) } else { none }
-    for member in idea.members() {
+    repeats = idea.also_like(scores, strong)
+    for rank, member in idea.members() {
       entry = roster.strategies[member]
       var cells: List<Text> = [
         "{at + 1}",
@@ -24,6 +35,8 @@ pub fn csv(roster: Roster, scores: Scores, ideas: [Idea], ratings: Ratings?) -> 
         if member == idea.lead { "" } else { plain(scores.between(member, idea.lead)) },
         if style is some(shared) { roster.styles[shared] } else { "" },
         if is_odd(entry.style, style) { "yes" } else { "no" },
+        if repeats[rank] is some(other) { roster.strategies[other].name } else { "" },
+        if repeats[rank] is some(other) { plain(scores.between(member, other)) } else { "" },
       ]
       if ratings is not none {
         cells.push(if best is some(kept) { roster.strategies[kept].name } else { "" })

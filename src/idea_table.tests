@@ -1,4 +1,5 @@
 import csv as csv_reader
+import ./samples { Shape, SmallCount, sample_leads, sample_scores }
 
 test quoted {
   ""           => ""
@@ -14,4 +15,32 @@ test quoted {
 test "any cells read back as they were" (first: Text, second: Text) {
   cells: List<Text> = ["1", first, second]
   expect csv_reader.rows(line(cells), ',') == [cells]
+}
+
+test "also_like is the most alike of the rows in other ideas, if any is strongly alike" (
+  shape: Shape,
+  extra: SmallCount,
+  seed: u64,
+  wanted: List<u8>,
+) {
+  scores = sample_scores(shape, 1 + extra, seed)
+  listing = List.filled_by(scores.count(), at => "{at},Trend\n").join("")
+  roster = input.read_roster("strategy,style\n{listing}")
+  for strong in [Score(-0.2), 0, 0.35, 0.7, 0.97, 1_000_000] {
+    grouped = ideas.group(scores, strong, sample_leads(wanted, scores, strong))
+    table_rows = csv_reader.rows(csv(roster, scores, strong, grouped, none), ',')
+    rows = table_rows[1..].sorted_by(cells => cells[1].to_int() else panic("a name is a number"))
+    for strategy, cells in rows {
+      var expected: List<Text> = ["", ""], highest: Score? = none
+      for other, others_cells in rows {
+        if others_cells[0] == cells[0] { continue }
+        score = scores.between(strategy, other)
+        if score < strong or (highest is some(earlier) and earlier >= score) { continue }
+        expected = ["{other}", plain(score)]
+        highest = score
+      }
+
+      expect cells[7..] == expected
+    }
+  }
 }

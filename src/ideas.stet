@@ -205,6 +205,39 @@ pub fn Idea.lowest(self, scores: Scores) -> Score? {
   lowest
 }
 
+// For each member, the strategy outside the idea that it's most like, if it's strongly like any. A
+// tie goes to the one listed first.
+pub fn Idea.also_like(self, scores: Scores, strong: Score) -> List<Strategy?> {
+  proved require @is_within(scores.count())
+  claim never panics
+  claim result.size == @members().size
+  claim every at, member in @members() {
+    (result[at] is none) == every other in 0..scores.count() {
+      @has(other) or not scores.is_strong(member, other, strong)
+    }
+  }
+
+  claim every at, member in @members() {
+    if result[at] is some(repeat) { is_nearest_outsider(repeat, member, self, scores) }
+  }
+
+  members = @members()
+  everyone: List<Strategy> = List.filled_by(scores.count(), strategy => strategy)
+  outsiders = everyone.filter(strategy => not members.has(strategy))
+  members.map(member => {
+    alike = outsiders.filter(other => scores.are_alike(member, other, strong))
+    alike.max_by(other => (scores.between(member, other).units, -other))
+  })
+}
+
+spec fn is_nearest_outsider(repeat: Int, member: Int, idea: Idea, scores: Scores) -> Bool {
+  repeat < scores.count() and not idea.has(repeat) and every other in 0..scores.count() {
+    idea.has(other)
+      or scores.units(member, repeat) > scores.units(member, other)
+      or (scores.units(member, repeat) == scores.units(member, other) and repeat <= other)
+  }
+}
+
 // The style that more than half of its members claim, if any.
 pub fn Idea.style(self, roster: Roster) -> Style? {
   proved require @is_within(roster.strategies.size)

@@ -47,8 +47,9 @@ fn run(options: Options) {
   }
 
   // So is the table, and its ideas are those that a Report would have.
-  claim before idea_table.csv(roster, shown, listed, _) {
+  claim before idea_table.csv(roster, shown, strong, listed, _) {
     input.read_scores returned shown
+      and strong == options.strong
       and named_leads.find(options.lead_names(), roster, shown, options.strong) returns named
       and listed == ideas.group(shown, options.strong, named)
   }
@@ -77,7 +78,8 @@ fn run(options: Options) {
   }
 
   text = if options.ideas {
-    idea_table.csv(roster, scores, ideas.group(scores, options.strong, named), ratings)
+    grouped = ideas.group(scores, options.strong, named)
+    idea_table.csv(roster, scores, options.strong, grouped, ratings)
   } else {
     picture.svg(Report.of(roster, scores, options.strong, ratings, named))
   }

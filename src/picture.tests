@@ -199,7 +199,7 @@ fn expect_list(report: Report, picture: Str, id: Str, pairs: [Pair]) {
 // Reads the ideas back from the picture, and expects what the table says of each strategy.
 fn expect_ideas_as_in_table(report: Report, picture: Str, named_leads: [Strategy]) {
   Report { roster, scores, ratings, .. } = report
-  written = idea_table.csv(roster, scores, ideas.group(scores, 0.7, named_leads), ratings)
+  written = idea_table.csv(roster, scores, 0.7, ideas.group(scores, 0.7, named_leads), ratings)
   rows = csv.rows(written, ',') catch e { panic("{e}") }
   groups = rows[1..].chunks_by(cells => cells[0]).map(chunk => copy chunk)
   lone = groups.filter(group => group.size == 1).map(group => group[0][1])
@@ -286,7 +286,7 @@ fn expect_card(report: Report, picture: Str, drawn: Str, group: [List<Text>]) {
     }
 
     expect texts.has("odd") == (cells[6] == "yes")
-      and texts.has("best") == (cells.get(7) == cells[1])
+      and texts.has("best") == (cells.get(9) == cells[1])
   }
 
   (low, size) = (position(frame, "x", "y"), position(frame, "width", "height"))

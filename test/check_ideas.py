@@ -48,14 +48,22 @@ def style_of(members):
     return next((style for style in claimed if 2 * claimed.count(style) > len(claimed)), "")
 
 
+def also_like(name, members):
+    alike = [other for other in names if other not in members and score[name, other] >= STRONG]
+    if not alike:
+        return ","
+    other = max(alike, key=lambda other: score[name, other])
+    return f"{other},{score[name, other].normalize():f}"
+
+
 def check_table():
-    lines = ["idea,strategy,style,lead,similarity,idea_style,odd"]
+    lines = ["idea,strategy,style,lead,similarity,idea_style,odd,also_like,also_similarity"]
     for number, members in enumerate(ideas, 1):
         lead, style = members[0], style_of(members)
         for name in members:
             similarity = "" if name == lead else f"{score[name, lead].normalize():f}"
             odd = "no" if styles[name] == style else "yes"
-            lines.append(f"{number},{name},{styles[name]},{lead},{similarity},{style},{odd}")
+            lines.append(f"{number},{name},{styles[name]},{lead},{similarity},{style},{odd},{also_like(name, members)}")
     assert open(table, newline="").read() == "\n".join(lines) + "\n"
 
 

@@ -18,10 +18,10 @@ check() {
   test "$(tail -n 1 ideas.csv)" = "$2"
 }
 
-check 0.1 1,s2499,Trend,s0,0.1,Trend,no
-check 0.7 500,s2499,Trend,s2495,0.8,Trend,no
-check 0.9 2500,s2499,Trend,s2499,,Trend,no
+check 0.1 1,s2499,Trend,s0,0.1,Trend,no,,
+check 0.7 500,s2499,Trend,s2495,0.8,Trend,no,,
+check 0.9 2500,s2499,Trend,s2499,,Trend,no,,
 
 # The last of each five is named, and then every strategy.
-check 0.7 500,s2498,Trend,s2499,0.8,Trend,no "$(seq -f '--lead s%g' 4 5 2499)"
-check 0.9 2500,s2499,Trend,s2499,,Trend,no "$(seq -f '--lead s%g' 0 2499)"
+check 0.7 500,s2498,Trend,s2499,0.8,Trend,no,, "$(seq -f '--lead s%g' 4 5 2499)"
+check 0.9 2500,s2499,Trend,s2499,,Trend,no,, "$(seq -f '--lead s%g' 0 2499)"
