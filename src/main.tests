@@ -819,3 +819,11 @@ test "a named lead that's alone shows its repeat, and a tie goes to the one list
       == CommandResult { stdout: "{expected}\n" }
   })
 }
+
+test "an empty --best doesn't pick a column with no heading" with scenarios {
+  with_tool(() => {
+    styles = ",strategy,style,Sharpe\n0,w,Trend,1.4\n1,x,Trend,0.2\n"
+    refusal = run_on(styles, ",w,x\nw,1,0.9\nx,0.9,1\n", "--ideas --best ''")
+    expect refusal.exit_code == 2 and refusal.stdout == "" and refusal.stderr.contains("--best")
+  })
+}
