@@ -421,7 +421,9 @@ fn read_rows(text: Str) -> List<Row> {
 
 fn Row.has_column(self, name: Str) -> Bool { @cells.any(cell => cell.equals_no_case_ascii(name)) }
 
+// An empty name would find a column with no heading, such as a spreadsheet's row numbers.
 fn Row.column(self, name: Str) -> Size {
+  proved require not name.is_empty()
   claim succeeds == has_once(self, name)
   claim if succeeds { result == column_of(self, name) }
 
