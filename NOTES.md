@@ -70,7 +70,8 @@ None.
   that style, so in an idea with no style, all are odd.
 - `--best` names a column as the other headings are matched, whatever the case of A to Z. Its cells are
   read as scores are, or are blank. An idea's best has its highest number, and if all are blank it has
-  none. A missing or repeated column, or a bad cell, is refused before the scores are read.
+  none. A missing or repeated column, or a bad cell, is refused before the scores are read. An empty
+  `--best` is a bad command line, and is refused before either file is read.
 - Of the strategies in other ideas that a row's is strongly like, `also_like` is the one with which it
   scores highest, and `also_similarity` is that score. A tie goes to the one listed first.
 - In the table, a score is in full without trailing zeros, and styles are spelled as in the legend. Only

@@ -72,7 +72,8 @@ strategy has a score with itself, and it's more than 0.000001 below its score wi
 yours are similarities with 0 on the diagonal, leave it blank.
 
 The exit code is 1 for a mistake in a file, and 2 for a bad command line or a file that can't be
-read or written. A `--lead` that's refused gives 2, but a mistake in either file is reported first.
+read or written. An empty `--best` gives 2, whatever the files hold. A `--lead` that's refused gives 2,
+but a mistake in either file is reported first.
 
 ## What's proved
 These rules hold from the files' cells and the options, once those are read, up to what the picture or

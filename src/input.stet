@@ -106,7 +106,9 @@ spec fn column_of(header: Row, heading: Str) -> Int? {
 // A column of the strategies file, such as Sharpe, with a number or a blank for each strategy.
 pub data Ratings { heading: Text, numbers: List<Score?> }
 
-pub fn read_ratings(text: Str, heading: Str) -> Ratings {
+pub type Heading = Text where not it.is_empty(), "can't be empty"
+
+pub fn read_ratings(text: Str, heading: Heading) -> Ratings {
   claim never panics
   claim terminates
   claim if succeeds {

@@ -4,7 +4,7 @@ import io
 import system
 import ./idea_table
 import ./ideas
-import ./input { BadInput }
+import ./input { BadInput, Heading }
 import ./named_leads { BadLead }
 import ./picture
 import ./report { Report }
@@ -17,7 +17,7 @@ data Options {
   out: cli.File?,            // save the picture or the table here, in place of printing it
   strong: Score = 0.7,       // the least score that counts as strong
   ideas: Bool,               // give the ideas as a CSV table, in place of the picture
-  best: Text?,               // name each idea's best, by this column of STRATEGIES
+  best: Heading?,            // name each idea's best, by this column of STRATEGIES
   leads: List<cli.AnyText>,  // make this strategy a lead, before the rest are chosen
 }
 

@@ -827,3 +827,14 @@ test "an empty --best doesn't pick a column with no heading" with scenarios {
     expect refusal.exit_code == 2 and refusal.stdout == "" and refusal.stderr.contains("--best")
   })
 }
+
+test "an empty --best is a bad command line, whatever the files hold" with scenarios {
+  with_tool(() => {
+    write_file("numbered", ",strategy,style\n0,v,A\n1,w,A\n2,x,A\n3,y,A\n4,z,A\n")
+    files = each("numbered pairs", "styles pairs", "pairs styles", "absent absent")
+    options = "{each("--best ''", "--best=")} {each("--ideas", "")} {each("--out saved", "")}"
+    expect run_command("{files} {options}")
+      == CommandResult { exit_code: 2, stderr: "mesh: --best: can't be empty (see --help)\n" }
+    expect read_file("saved") is none
+  })
+}
