@@ -838,3 +838,32 @@ test "an empty --best is a bad command line, whatever the files hold" with scena
     expect read_file("saved") is none
   })
 }
+
+test "a style is the same however it's spaced, in the table and the picture" with scenarios {
+  with_tool(() => {
+    styles = "strategy,style\nv,Mean reversion\nw,Mean\u{a0}reversion\nx,mean  reversion\n"
+      + "y,Mean \tReversion\nz,Meanreversion\n"
+    scores = """
+      ,v,w,x,y,z
+      v,1,0.9,0.85,0.8,0.1
+      w,0.9,1,0.75,0.1,0.1
+      x,0.85,0.75,1,0.1,0.1
+      y,0.8,0.1,0.1,1,0.1
+      z,0.1,0.1,0.1,0.1,1
+      """
+    rows = """
+      1,v,Mean reversion,v,,Mean reversion,no,,
+      1,w,Mean reversion,v,0.9,Mean reversion,no,,
+      1,x,Mean reversion,v,0.85,Mean reversion,no,,
+      1,y,Mean reversion,v,0.8,Mean reversion,no,,
+      2,z,Meanreversion,z,,Meanreversion,no,,
+      """
+    expect run_on(styles, scores, "--ideas") == table_of(rows)
+
+    expect run_on(styles, scores, "--out mesh.svg") == CommandResult {}
+    svg = saved_picture()
+    legend = svg.lines().first_where(line => line.starts_with("<circle")) else panic("it's there")
+    expect texts_by_line(legend.cut_text("<line").0) == ["Mean reversion (4) Meanreversion (1)"]
+    expect links(svg, "mixed") == [] and not svg.contains(">odd<")
+  })
+}
