@@ -43,7 +43,8 @@ None.
 - If the scores' first row has two or more cells, no column of pairs and no listed strategy after its
   first cell, the message quotes its second cell as unlisted, and names the columns that pairs need.
 - Cells are trimmed, and blank rows are skipped. Extra columns are ignored, except in a matrix.
-- A strategy's name has to match exactly in both files. Styles match whatever their case.
+- A strategy's name has to match exactly in both files. Styles match whatever their case, and any run of
+  Unicode white space in one counts as one space. The first spelling is the one shown.
 - In the mesh, a name of over 40 letters loses its middle, unless it would then read the same as
   another. It's counted and cut in letters as a reader sees them. Lists and tooltips have all of it.
 - The lists are never cut short, and run strongest first. They show three decimal places, or as many

@@ -66,6 +66,11 @@ as in example/scores.csv, or a row for each pair:
     a,b,similarity
     trend-us-7,trend-oil-2,0.83
 
+Strategies' names have to match exactly. Styles match whatever their case, any run of Unicode white space
+counts as one space, and the first spelling is the one shown. Case follows Unicode's default, so Turkish
+`ı` and `I` differ. An invisible character that isn't white space, such as a zero-width space or a soft
+hyphen, still makes a new style.
+
 Distances, such as one minus the correlations, are refused. They're recognized by the diagonal: every
 strategy has a score with itself, and it's more than 0.000001 below its score with some other. So
 **distances with no diagonal can't be recognized,** and are drawn as if they were similarities. If
@@ -122,7 +127,7 @@ a plain grid instead, which is proved to pass that check, and the picture says s
 spreading to succeed on all their samples, and have to force the grid.
 
 ## What's only tested
-- Splitting a CSV file into cells, and reading a cell as a number.
+- Splitting a CSV file into cells, reading a cell as a number, and which spellings are one style.
 - What a refusal says, its exit code, and which mistake is reported first.
 - That the SVG shows what was worked out: each dot, name, color, link, tooltip and row, with the lists
   in order, free of repeats and all in view, and that rounding never makes a weak score look strong.

@@ -26,7 +26,7 @@ pub fn read_roster(text: Str) -> Roster {
   claim never panics
   claim terminates
   claim if succeeds { read_rows(text) returns rows and lists(rows, result) }
-  claim if succeeds { result.styles.all_distinct(style => unicode.name_key(style)) }
+  claim if succeeds { result.styles.all_distinct(style => style_key(style)) }
   claim if read_rows(text) returns rows and is_roster(rows) { succeeds }
 
   var strategies = List<Entry>(), styles = List<Text>()
@@ -42,9 +42,9 @@ pub fn read_roster(text: Str) -> Roster {
       any entry in strategies { entry.name == name }
     }
 
-    invariant every at, style in styles { style_by_key.get(unicode.name_key(style)) == at }
+    invariant every at, style in styles { style_by_key.get(style_key(style)) == at }
     invariant every key, style in style_by_key {
-      style < styles.size and unicode.name_key(styles[style]) == key
+      style < styles.size and style_key(styles[style]) == key
     }
 
     invariant every at, entry in strategies { describes(header, rows[at + 1], entry, styles) }
@@ -56,8 +56,7 @@ pub fn read_roster(text: Str) -> Roster {
     if names.has(name) { fail bad_line(row.line, "\"{name}\" is listed twice") }
     names.add(name)
 
-    // "Carry" and "carry" must be one style, or their strategies would be exposed as different.
-    style = style_by_key.get_or_insert(unicode.name_key(style_name), styles.size)
+    style = style_by_key.get_or_insert(style_key(style_name), styles.size)
     if style == styles.size { styles.push(style_name) }
     strategies.push(Entry { name, style })
   }
@@ -65,6 +64,10 @@ pub fn read_roster(text: Str) -> Roster {
   if strategies.is_empty() { fail BadInput { message: "it lists no strategies" } }
   Roster { strategies, styles }
 }
+
+// Styles that differ only in case or spacing must be one, or their strategies would be exposed as
+// different.
+fn style_key(style: Str) -> Text { unicode.name_key(unicode.words(style).join(" ")) }
 
 // Whether there's a row below the header, and each has a style and a name of its own.
 spec fn is_roster(rows: [Row]) -> Bool {
@@ -91,7 +94,7 @@ spec fn lists(rows: [Row], roster: Roster) -> Bool {
 spec fn describes(header: Row, row: Row, entry: Entry, styles: [Text]) -> Bool {
   entry.name == cell_under(header, row, "strategy")
     and entry.style < styles.size
-    and unicode.name_key(styles[entry.style]) == unicode.name_key(cell_under(header, row, "style"))
+    and style_key(styles[entry.style]) == style_key(cell_under(header, row, "style"))
 }
 
 spec fn cell_under(header: Row, row: Row, heading: Str) -> Str {
