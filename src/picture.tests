@@ -398,3 +398,66 @@ test "numbers of two digits fit too, whether the mesh is spread or on the grid" 
   expect report.ideas.size == 13
   expect_faithful(report)
 }
+
+// From the edge of a text to the edge of a circle, if the text is drawn this wide.
+fn distance_from(text: Str, width: F64, circle: Rectangle) -> F64 {
+  reach = match attribute(text, "text-anchor") {
+    "start" => width / 2.0
+    "end" => -width / 2.0
+    else => 0.0
+  }
+
+  // A browser's box for the text runs from 13 pixels above the baseline to 3 below.
+  center = position(text, "x", "y") + vec2(reach, -5.0)
+  outside = (circle.center - center).abs() - vec2(width / 2.0, 8.0)
+  outside.max(vec2(0.0, 0.0)).length() - circle.half.x
+}
+
+// This holds however much narrower than its estimate a name is drawn, and whether or not a ring is
+// taken as part of its dot.
+fn expect_names_nearest(report: Report, picture: Str) {
+  drawn = between(picture, "<g class='mesh'", "</g>")
+  (circles, texts) = (elements(drawn, "circle"), of_class(drawn, "text", "name"))
+  areas = circles.map(circle => extent(circle))
+  for strategy, entry in report.roster.strategies {
+    name = texts.first_where(text => content(text) == report.captions[strategy])
+      else panic("it has a name")
+    at = circles.find_where(item => item.contains("<title>{entry.name} ("))
+      else panic("it has a dot")
+    (own, width) = (distance_from(name, 0.0, areas[at]), text_width(content(name)))
+    for other in areas.filter(area => area.center != areas[at].center) {
+      expect own < distance_from(name, width, other)
+    }
+  }
+}
+
+// How each name starts, its style, and its scores with those above it, in hundredths.
+const sixteen = [
+  ("value_us_0", "Value", ""),
+  ("carry_eu_1", "Carry", "30"),
+  ("event_us_2", "Event", "26 26"),
+  ("trend_us_3", "Trend", "26 12 77"),
+  ("mean_eu_4", "Mean reversion", "23 13 20 17"),
+  ("mean_eu_5", "Mean reversion", "18 22 32 27 63"),
+  ("carry_fx_6", "Carry", "24 84 28 15 12 15"),
+  ("carry_oil_7", "Carry", "22 79 23 13 11 16 76"),
+  ("carry_us_8", "Carry", "29 82 24 13 17 23 78 76"),
+  ("carry_oil_9", "Carry", "20 61 19 07 12 05 63 60 57"),
+  ("carry_us_10", "Carry", "25 11 28 34 71 64 09 11 09 11"),
+  ("carry_fx_11", "Carry", "19 77 29 16 15 14 74 75 73 58 10"),
+  ("value_oil_12", "Value", "74 31 24 28 22 15 29 25 30 12 27 14"),
+  ("trend_us_13", "Trend", "22 22 83 63 10 26 22 17 20 11 15 23 15"),
+  ("mean_oil_14", "Mean reversion", "18 22 86 68 20 30 25 19 25 20 28 24 19 72"),
+  ("volatility_oil_15", "Volatility", "61 24 22 25 29 19 23 24 25 13 33 16 68 18 17"),
+]
+
+test "each of sixteen long names is nearest to its own dot" {
+  rows = sixteen.map(((start, style, _)) => "{start}_equities_ema_20_100_daily,{style}\n")
+  scores = Scores.of(16, pair => {
+    hundredths = sixteen[pair.high].2.words().list()[pair.low]
+    input.parse_score("0.{hundredths}") else panic("it's a number")
+  })
+
+  report = Report.of(input.read_roster("strategy,style\n{rows.join("")}"), scores, 0.7)
+  expect_names_nearest(report, svg(report))
+}
