@@ -126,6 +126,38 @@ fn expect_dots_and_names(report: Report, picture: Str) {
   }
 }
 
+// From the edge of a text to the edge of a circle, if the text is drawn this wide.
+fn distance_from(text: Str, width: F64, circle: Rectangle) -> F64 {
+  reach = match attribute(text, "text-anchor") {
+    "start" => width / 2.0
+    "end" => -width / 2.0
+    else => 0.0
+  }
+
+  // A browser's box for the text runs from 13 pixels above the baseline to 3 below.
+  center = position(text, "x", "y") + vec2(reach, -5.0)
+  outside = (circle.center - center).abs() - vec2(width / 2.0, 8.0)
+  outside.max(vec2(0.0, 0.0)).length() - circle.half.x
+}
+
+// This holds however much narrower than its estimate a name is drawn, and whether or not a ring is
+// taken as part of its dot.
+fn expect_names_nearest(report: Report, picture: Str) {
+  drawn = between(picture, "<g class='mesh'", "</g>")
+  (circles, texts) = (elements(drawn, "circle"), of_class(drawn, "text", "name"))
+  areas = circles.map(circle => extent(circle))
+  for strategy, entry in report.roster.strategies {
+    name = texts.first_where(text => content(text) == report.captions[strategy])
+      else panic("it has a name")
+    at = circles.find_where(item => item.contains("<title>{entry.name} ("))
+      else panic("it has a dot")
+    (own, width) = (distance_from(name, 0.0, areas[at]), text_width(content(name)))
+    for other in areas.filter(area => area.center != areas[at].center) {
+      expect own < distance_from(name, width, other)
+    }
+  }
+}
+
 fn expect_links_and_shading(report: Report, picture: Str) {
   Report { roster, scores, mesh, layout, .. } = report
   spots = layout.drawing.points.map(point => spot_at(point))
@@ -333,6 +365,7 @@ fn expect_all_in_view(report: Report, picture: Str) {
 fn expect_faithful(report: Report, named_leads: [Strategy] = []) {
   picture = svg(report)
   expect_dots_and_names(report, picture)
+  expect_names_nearest(report, picture)
   expect_links_and_shading(report, picture)
   expect_list(report, picture, "omitted", report.findings.omitted)
   expect_list(
@@ -399,38 +432,6 @@ test "numbers of two digits fit too, whether the mesh is spread or on the grid" 
   expect_faithful(report)
 }
 
-// From the edge of a text to the edge of a circle, if the text is drawn this wide.
-fn distance_from(text: Str, width: F64, circle: Rectangle) -> F64 {
-  reach = match attribute(text, "text-anchor") {
-    "start" => width / 2.0
-    "end" => -width / 2.0
-    else => 0.0
-  }
-
-  // A browser's box for the text runs from 13 pixels above the baseline to 3 below.
-  center = position(text, "x", "y") + vec2(reach, -5.0)
-  outside = (circle.center - center).abs() - vec2(width / 2.0, 8.0)
-  outside.max(vec2(0.0, 0.0)).length() - circle.half.x
-}
-
-// This holds however much narrower than its estimate a name is drawn, and whether or not a ring is
-// taken as part of its dot.
-fn expect_names_nearest(report: Report, picture: Str) {
-  drawn = between(picture, "<g class='mesh'", "</g>")
-  (circles, texts) = (elements(drawn, "circle"), of_class(drawn, "text", "name"))
-  areas = circles.map(circle => extent(circle))
-  for strategy, entry in report.roster.strategies {
-    name = texts.first_where(text => content(text) == report.captions[strategy])
-      else panic("it has a name")
-    at = circles.find_where(item => item.contains("<title>{entry.name} ("))
-      else panic("it has a dot")
-    (own, width) = (distance_from(name, 0.0, areas[at]), text_width(content(name)))
-    for other in areas.filter(area => area.center != areas[at].center) {
-      expect own < distance_from(name, width, other)
-    }
-  }
-}
-
 // How each name starts, its style, and its scores with those above it, in hundredths.
 const sixteen = [
   ("value_us_0", "Value", ""),
@@ -459,5 +460,11 @@ test "each of sixteen long names is nearest to its own dot" {
   })
 
   report = Report.of(input.read_roster("strategy,style\n{rows.join("")}"), scores, 0.7)
+  expect_names_nearest(report, svg(report))
+}
+
+test "among sixty names, each is nearest to its own dot, whether the mesh is spread or not" {
+  sample = sample_report(each(Shape.all), 60, 3)
+  report = Report.of(sample.roster, sample.scores, 0.7, reach: each(100, geometry.max_coordinate))
   expect_names_nearest(report, svg(report))
 }

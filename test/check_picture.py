@@ -13,6 +13,11 @@ from xml.etree import ElementTree
 
 STRONG = Decimal("0.7")
 
+# Arial's widths for the letters in the samples' names, in thousandths of the font's size.
+ARIAL = {letter: width for width, letters in [
+    (222, "ijl"), (278, "ft"), (333, "r-"), (500, "cksvxyz"), (556, "abdeghnopqu0123456789_"),
+    (722, "w"), (833, "m")] for letter in letters}
+
 
 def read_scores(path):
     header, *rows = csv.reader(open(path))
@@ -95,6 +100,24 @@ def check_labels():
         assert math.hypot(right, down) < farthest + 1, f"{label.text} isn't beside its own dot"
         away = "start" if right > 1 else "end" if right < -1 else "middle"
         assert label.get("text-anchor") == away, f"{label.text} runs over its dot"
+
+
+def distance(label, dot, radius):
+    """From the edge of a name, as a browser draws it, to the edge of a dot."""
+    width = sum(ARIAL[letter] for letter in label.text) * 14 / 1000
+    left = float(label.get("x")) - width * {"start": 0, "middle": 0.5, "end": 1}[label.get("text-anchor")]
+    top = float(label.get("y")) - 13
+    x, y = float(dot.get("cx")), float(dot.get("cy"))
+    return math.hypot(max(left - x, 0, x - left - width), max(top - y, 0, y - top - 16)) - radius
+
+
+def check_nearest():
+    radii = {dot: outer_radius(dot) for dot in dots}
+    for label in group("mesh").findall("{*}text[@class='name']"):
+        own = dot_of[label.text]
+        nearest_other = min(distance(label, dot, radii[dot]) for dot in dots if dot is not own)
+        assert distance(label, own, float(own.get("r"))) < nearest_other, \
+            f"{label.text} is nearer to another dot"
 
 
 def check_links():
@@ -183,6 +206,7 @@ def check_lists():
 
 check_dots()
 check_labels()
+check_nearest()
 check_links()
 check_crossings()
 check_growth()

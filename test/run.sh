@@ -19,6 +19,13 @@ check strategies.csv scores.csv
 python3 "$here/sample.py" 100 17 6
 check strategies.csv scores.csv
 
+# Names of about 27 letters reach past other dots.
+python3 "$here/sample.py" 100 15
+for file in strategies scores; do
+  sed -E 's/(-[0-9]+),/\1_ema_20_100_day,/g' "$file.csv" > "long_$file.csv"
+done
+check long_strategies.csv long_scores.csv
+
 for count in 4 5 100 400; do
   python3 "$here/sample.py" "$count"
   check strategies.csv scores.csv
