@@ -22,6 +22,8 @@ None.
 11. The picture and the table give the same ideas, and `--best` never changes them.
 12. `--lead` never changes the mesh's links or the two lists of strong similarities.
 13. A row's `also_like` is blank just when that strategy is strongly like none in another idea.
+14. Each name in the mesh is nearer to its own dot than to any other, from the edge of its text to the
+    edge of the dot, as a browser draws it with Arial's widths. Only a squeezed grid is excused.
 
 ## Other rules
 - Scores are taken as given, so -0.9 is very unlike. A team that sees a strategy and its inverse as
@@ -49,11 +51,12 @@ None.
   another. It's counted and cut in letters as a reader sees them. Lists and tooltips have all of it.
 - The lists are never cut short, and run strongest first. They show three decimal places, or as many
   as `--strong` has. So do tooltips, with more for a weak score that would round up to a strong one.
-- The picture grows until no dot touches another dot or a passing link, and no names overlap, going
-  by an estimate of their widths that's generous for Arial. A name may lie over a link.
+- The picture grows until no dot touches another dot or a passing link, no names overlap, and each name
+  is nearest to its own dot, with or without a lead's ring. That goes by an estimate of their widths
+  that's generous for Arial. A name may lie over a link.
 - If spreading fails, or would take the mesh past ten million pixels, the mesh is drawn on a plain
   grid, and the picture says so. If even that is too large, it's squeezed, and names may overlap
-  each other, or dots and their numbers.
+  each other, or dots and their numbers, or be nearer to another dot.
 - Ideas go by every score, linked or omitted. The strategies that `--lead` names become leads first, and
   are set aside with those strongly like any of them. Of the strategies left, the one with the most
   strong similarities to others left becomes a lead, and is set aside with those, until none is left.

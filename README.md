@@ -10,7 +10,8 @@ groups the strategies into ideas, which it shows in the picture or gives as a ta
     tmp/mesh example/strategies.csv example/scores.csv --ideas > tmp/ideas.csv
     tmp/mesh example/strategies.csv example/scores.csv --ideas --lead trend-oil-2 --lead carry-em-9
 
-Each dot is a strategy, colored by its claimed style. **Look for pink:** it marks a strong link
+Each dot is a strategy, colored by its claimed style, and each name belongs to the dot that it's
+nearest. **Look for pink:** it marks a strong link
 between different styles. Those links are listed below the mesh, and so is every strong similarity
 that the mesh had to omit. In a browser, point at a link to see its score. Twenty styles have
 hand-picked colors. Styles past twenty get their own too, but may look alike, so point at a dot to
@@ -134,8 +135,9 @@ spreading to succeed on all their samples, and have to force the grid.
 - That the table's rows and quoting are right, and that the picture's list of ideas, numbers and rings
   say what the table does.
 - That a number fits inside its dot, in a color that can be read there.
-- That dots and names keep clear of each other, and that dots keep clear of links. The room for a
-  name is tested against a browser's widths for Latin, Greek and Cyrillic letters, in one font.
+- That dots and names keep clear of each other, that each name is nearest to its own dot, and that dots
+  keep clear of links. The room for a name is tested against a browser's widths for Latin, Greek and
+  Cyrillic letters, in one font.
 - Reading the command line, including that no `--lead` is dropped, opening the files, and saving the
   picture or the table.
 

@@ -68,13 +68,18 @@ pub fn Rectangle.overlaps(self, other: Rectangle) -> Bool {
   gap.x < 0.0 and gap.y < 0.0
 }
 
+// To the edge of the dot that fills this square.
+fn Rectangle.distance_to(self, dot: Rectangle) -> F64 {
+  ((@center - dot.center).abs() - @half).max(vec2(0.0, 0.0)).length() - dot.half.x
+}
+
 fn Rectangle.is_crossed_by(self, from: Spot, to: Spot) -> Bool {
   along = to - from
   @overlaps(Rectangle { center: from.mix(to, 0.5), half: along.abs().scale(0.5) })
     and along.cross(@center - from).abs() < along.perpendicular().abs().dot(@half)
 }
 
-// A place for a label, and how much it would get in the way of the links and other dots.
+// A place for a label, and how much it would get in the way of the links.
 data Choice { area: Rectangle, clutter: Int }
 
 // Right, left, above, below, and then the diagonals.
@@ -89,12 +94,14 @@ const directions = [
   (-1.0, 1.0),
 ]
 
-// A label this near to the edge of another dot could be taken for that dot's.
-const confusing_distance = 13.0
-const links_per_confusing_dot = 6
+// A label has to be this much nearer to its own dot than to any other. That allows for a lead's
+// ring, which a reader may not count as its dot, and for letters that don't fill the label's
+// height.
+const own_dot_margin = 10.0
 const passes = 4
 
-// Returns none if it finds no way to keep every label off the other labels and the dots.
+// Returns none if it finds no way to keep every label off the other labels and the dots, and
+// nearest to its own dot.
 pub fn arrange(spots: [Spot], radii: [F64], links: [Pair], widths: [F64]) -> List<Rectangle>? {
   proved require radii.size == spots.size, widths.size == spots.size, are_within(links, spots.size)
   claim never panics
@@ -121,7 +128,8 @@ fn collisions(area: Rectangle, owner: Size, labels: [Rectangle]) -> Int {
     + labels[owner + 1..].count(label => label.overlaps(area))
 }
 
-// The places around a dot that cover no dot, least cluttered first.
+// The places around a dot that cover no dot and couldn't be taken for another's, least cluttered
+// first.
 fn choices_for(owner: Size, width: F64, dots: [Rectangle], links: [Pair]) -> List<Choice> {
   proved require owner < dots.size, are_within(links, dots.size)
   claim never panics
@@ -131,10 +139,13 @@ fn choices_for(owner: Size, width: F64, dots: [Rectangle], links: [Pair]) -> Lis
     area = beside(dots[owner], width, x, y)
     if dots.any(dot => area.overlaps(dot)) { continue }
 
-    near_dots =
-      dots.count(dot => area.overlaps(square(dot.center, dot.half.x + confusing_distance)))
+    too_near = area.distance_to(dots[owner]) + own_dot_margin
+    if any other in 0..dots.size { other != owner and area.distance_to(dots[other]) < too_near } {
+      continue
+    }
+
     covered = links.count(link => area.is_crossed_by(dots[link.low].center, dots[link.high].center))
-    choices.push(Choice { area, clutter: covered + links_per_confusing_dot * near_dots })
+    choices.push(Choice { area, clutter: covered })
   }
 
   choices.sorted_by(choice => choice.clutter)

@@ -82,7 +82,8 @@ fn spread_out(
   none
 }
 
-// Each cell has room for the largest dot, and the widest label to its right.
+// Each cell has room for the largest dot, and the widest label to its right. What's left of the gap
+// between dots keeps each label nearest to its own.
 fn on_grid(mesh: Mesh, radii: [F64], label_widths: [F64]) -> Layout {
   proved require mesh.is_numbered(), mesh.members.size <= grid.max_strategies
   proved require radii.size == mesh.members.size, label_widths.size == mesh.members.size
