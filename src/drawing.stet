@@ -1,5 +1,6 @@
 // Where each strategy is drawn. A Drawing with links that cross can't be made.
-import ./geometry { Fractions, Point, are_disjoint, diverge, meet }
+import ./geometry { Fractions, Point, are_disjoint, diverge, meet, surround }
+import ./mesh { Triangle }
 import ./scores { Pair, Strategy }
 
 pub type Drawing { pub readonly links: List<Pair>, pub readonly points: List<Point> }
@@ -34,6 +35,13 @@ pub fn are_apart(one: Pair, other: Pair, points: [Point]) -> Bool {
   if one.high == other.low { return diverge(b, a, d) }
   if one.high == other.high { return diverge(b, a, c) }
   are_disjoint(a, b, c, d)
+}
+
+// Whether all the other points lie inside this triangle. It then turns the other way from the rest.
+pub fn is_border(triangle: Triangle, points: [Point]) -> Bool {
+  if max(triangle.a, max(triangle.b, triangle.c)) >= points.size { return false }
+  (a, b, c) = (points[triangle.a], points[triangle.b], points[triangle.c])
+  every at, point in points { triangle.corners().has(at) or surround(a, b, c, point) }
 }
 
 // Whether going part/whole of the way along the link reaches this one of its ends.

@@ -38,3 +38,12 @@ test "links from one strategy can be drawn just when they share no other place" 
     expect can_draw([(hub, a), (hub, b)], places) == (common.size == 1)
   }
 }
+
+test "a border has every other point inside it, and turns the other way" {
+  corners = [Point { x: 0, y: 9 }, Point { x: 9, y: 0 }, Point { x: 0, y: 0 }]
+  (point, is_inside) =
+    each(((1, 1), true), ((0, 1), false), ((1, 0), false), ((4, 5), false), ((9, 9), false))
+  points = corners[..] + [Point { x: point.0, y: point.1 }]
+  expect is_border(Triangle { a: 0, b: 1, c: 2 }, points) == is_inside
+  expect not is_border(Triangle { a: 0, b: 2, c: 1 }, points)
+}

@@ -13,6 +13,11 @@ pub fn turn(a: Point, b: Point, c: Point) -> Int {
   (b.x - a.x) * (c.y - a.y) - (b.y - a.y) * (c.x - a.x)
 }
 
+// Whether the point is inside the triangle abc, whose own `turn` is then negative.
+pub fn surround(a: Point, b: Point, c: Point, point: Point) -> Bool {
+  turn(a, b, point) < 0 and turn(b, c, point) < 0 and turn(c, a, point) < 0
+}
+
 // Whether the segments ab and cd have no point in common.
 pub fn are_disjoint(a: Point, b: Point, c: Point, d: Point) -> Bool {
   max(a.x, b.x) < min(c.x, d.x)

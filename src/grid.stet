@@ -5,9 +5,10 @@
 // out a crossing. To keep it so, each triangle reserves room for all that will be inserted into it.
 part proofs/grid, proofs/levels
 
-import ./drawing { Drawing, is_uncrossed }
-import ./geometry { Point, are_disjoint, diverge, max_coordinate, turn }
+import ./drawing { Drawing, is_border, is_uncrossed }
+import ./geometry { Point, are_disjoint, diverge, max_coordinate, surround, turn }
 import ./mesh { Insertion, Mesh, Stage, Triangle, can_take, fully_linked, inserted, pair_of }
+import ./regrowth { regrow }
 import ./scores { Pair, Strategy }
 
 // The most cells that the grid needs on each axis, for each strategy.
@@ -17,15 +18,23 @@ const cells_per_strategy = 4
 pub const max_strategies = max_coordinate / cells_per_strategy
 
 // Gives each strategy a cell of its own. The cells are made smaller if the grid wouldn't fit.
-pub fn draw(mesh: Mesh, cell_width: Size, cell_height: Size) -> Drawing {
-  proved require mesh.is_numbered(), mesh.members.size <= max_strategies
+pub fn draw(mesh: Mesh, border: Triangle?, cell_width: Size, cell_height: Size) -> Drawing {
+  proved require mesh.is_numbered(),
+    mesh.members.size <= max_strategies,
+    mesh.can_have_border(border)
   proved require cell_width > 0, cell_height > 0
   claim never panics
   claim terminates
   claim result.links == mesh.links and result.points.size == mesh.members.size
+  claim if border is some(outer) { is_border(outer, result.points) }
 
   count = mesh.members.size
-  cells = if count < 3 { List.filled_by(count, at => Point { x: at, y: 0 }) } else { place(mesh) }
+  cells = if border is some(outer) {
+    place(regrow(mesh, outer))
+  } else {
+    List.filled_by(count, at => Point { x: at, y: 0 })
+  }
+
   largest = max_strategies / max(count, 1)
   (width, height) = (min(cell_width, largest), min(cell_height, largest))
 
@@ -35,6 +44,10 @@ pub fn draw(mesh: Mesh, cell_width: Size, cell_height: Size) -> Drawing {
   }
 
   proof stretching_crosses_nothing(mesh.links, cells, points, width, height)
+  prove if border is some(outer) { is_border(outer, points) } by {
+    if border is some(outer) { stretching_keeps_border(outer, cells, points, width, height) }
+  }
+
   Drawing.of(mesh.links, points) else panic("the grid has no crossings")
 }
 
@@ -46,6 +59,7 @@ fn place(mesh: Mesh) -> List<Point> {
   claim terminates
   claim result.size == mesh.members.size and keeps_clear(mesh.members, mesh.links, result)
   claim every point in result { point.x + point.y <= cells_per_strategy * mesh.members.size }
+  claim is_border(mesh.triangles[0], result)
 
   var so_far = Mesh.of_base(mesh.base), rooms = rooms_needed(mesh.insertions)
   var points = List.filled(mesh.members.size, Point { x: 0, y: 0 })
@@ -80,6 +94,8 @@ fn place(mesh: Mesh) -> List<Point> {
     so_far.insert(insertion)
   }
 
+  proof pigeonhole_in_range(mesh.members, member => member, 0, mesh.members.size)
+  proof frame_is_border(so_far.stage(), points, side)
   points
 }
 

@@ -2,13 +2,19 @@ import ./mesh { build }
 import ./samples { Shape, SmallCount, sample_scores }
 
 // The picture tells the outer triangle from the others by the way that it turns.
-fn expect_laid_flat(mesh: Mesh) {
-  points = draw(mesh, 7, 3).points
+fn expect_flat_within(mesh: Mesh, border: Triangle?) {
+  points = draw(mesh, border, 7, 3).points
   expect Set.of(points).size == mesh.members.size
   expect points.all(point => point.x % 7 == 0 and point.y % 3 == 0)
-  for at, Triangle { a, b, c } in mesh.triangles {
-    expect turn(points[a], points[b], points[c]).sign() == if at == 0 { -1 } else { 1 }
+  for triangle in mesh.triangles {
+    Triangle { a, b, c } = triangle
+    expect turn(points[a], points[b], points[c]).sign() == if triangle == border { -1 } else { 1 }
   }
+}
+
+fn expect_laid_flat(mesh: Mesh) {
+  if mesh.triangles.is_empty() { expect_flat_within(mesh, none) }
+  for border in mesh.triangles { expect_flat_within(mesh, border) }
 }
 
 test "a mesh of any shape lies flat on the grid" (shape: Shape, count: SmallCount, seed: u64) {
@@ -29,6 +35,7 @@ test "every way to insert four strategies lies flat on the grid" {
 }
 
 test "cells shrink until the grid fits" {
-  points = draw(build(sample_scores(:chain, 10)), 1 << 40, 1 << 40).points
+  mesh = build(sample_scores(:chain, 10))
+  points = draw(mesh, mesh.triangles[0], 1 << 40, 1 << 40).points
   expect Set.of(points).size == 10
 }

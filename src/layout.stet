@@ -92,7 +92,7 @@ fn on_grid(mesh: Mesh, radii: [F64], label_widths: [F64]) -> Layout {
 
   cell_height = 2.0 * (radii.max() else 0.0) + dot_gap
   cell_width = cell_height + (label_widths.max() else 0.0)
-  drawing = grid.draw(mesh, cell_size(cell_width), cell_size(cell_height))
+  drawing = grid.draw(mesh, mesh.triangles.first(), cell_size(cell_width), cell_size(cell_height))
   areas = List.filled_by(
     drawing.points.size,
     at => labels.to_the_right(

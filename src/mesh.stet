@@ -50,6 +50,15 @@ pub spec fn Mesh.is_numbered(self) -> Bool {
   every member in @members { member < @members.size }
 }
 
+// Whether it's one of the triangles, or is none because there are too few strategies for one.
+pub spec fn Mesh.can_have_border(self, border: Triangle?) -> Bool {
+  if border is some(triangle) {
+    @members.size >= 3 and @triangles.has(triangle)
+  } else {
+    @members.size < 3
+  }
+}
+
 // Whether the mesh has every strategy, and all the links that it should, and was grown greedily.
 pub spec fn is_built_from(mesh: Mesh, scores: Scores) -> Bool {
   count = scores.count()

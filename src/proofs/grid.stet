@@ -384,3 +384,23 @@ proof fn outer_stays_sound(
   claim have_rooms(after, points, rooms_after(stage, insertion.at, rooms))
   claim is_framed(after, points, side)
 }
+
+proof fn frame_is_border(stage: Stage, points: [Point], side: Int) {
+  require is_wired(stage, points.size), is_framed(stage, points, side)
+  require every at in 0..points.size { stage.members.has(at) }
+  claim is_border(stage.triangles[0], points)
+
+  Triangle { a, b, c } = stage.triangles[0]
+  prove every at, point in points {
+    is_corner(at, stage.triangles[0]) or surround(points[a], points[b], points[c], point)
+  } by {
+    lies_in_frame(points[a], points[b], points[c], point, side)
+  }
+}
+
+proof fn lies_in_frame(a: Point, b: Point, apex: Point, point: Point, side: Int) {
+  require a.x == 0, a.y == side, b.x == side, b.y == 0
+  claim if point.x > apex.x and point.y > apex.y and point.x + point.y < side {
+    surround(a, b, apex, point)
+  }
+}
