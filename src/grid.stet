@@ -8,7 +8,7 @@ part proofs/grid, proofs/levels
 import ./drawing { Drawing, is_border, is_uncrossed }
 import ./geometry { Point, are_disjoint, diverge, max_coordinate, surround, turn }
 import ./mesh { Insertion, Mesh, Stage, Triangle, can_take, fully_linked, inserted, pair_of }
-import ./regrowth { regrow }
+import ./regrowth { is_grown_inside, regrow }
 import ./scores { Pair, Strategy }
 
 // The most cells that the grid needs on each axis, for each strategy.
@@ -51,10 +51,10 @@ pub fn draw(mesh: Mesh, border: Triangle?, cell_width: Size, cell_height: Size) 
   Drawing.of(mesh.links, points) else panic("the grid has no crossings")
 }
 
-// The first triangle is the outer one. Two of its corners never change, and they lie on the axes.
+// The first triangle is the outer one, and two of its corners lie on the axes.
 fn place(mesh: Mesh) -> List<Point> {
   proved require 3 <= mesh.members.size <= max_strategies
-  proved require mesh.is_numbered()
+  proved require mesh.is_numbered(), is_grown_inside(mesh, mesh.triangles[0])
   claim never panics
   claim terminates
   claim result.size == mesh.members.size and keeps_clear(mesh.members, mesh.links, result)
@@ -84,11 +84,7 @@ fn place(mesh: Mesh) -> List<Point> {
     spec before = points
     spec rooms_before = rooms
     rooms[at] -= facing_a + facing_b
-    points[strategy] = if at == 0 {
-      Point { x: c.x - facing_b, y: c.y - facing_a }
-    } else {
-      inside(a, b, c, facing_a, facing_b, rooms[at])
-    }
+    points[strategy] = inside(a, b, c, facing_a, facing_b, rooms[at])
 
     proof stays_sound(so_far.stage(), insertion, points[strategy], before, rooms_before, side)
     so_far.insert(insertion)

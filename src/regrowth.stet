@@ -7,14 +7,18 @@ import ./scores { Strategy }
 // An insertion, with the triangle itself in place of its position.
 data Step { hub: Strategy, host: Triangle }
 
-// Returns a mesh with the same links, whose first triangle is `border`.
+// Whether it's the mesh's first triangle, and nothing was ever inserted there.
+pub spec fn is_grown_inside(mesh: Mesh, border: Triangle) -> Bool {
+  mesh.triangles.first() == border and every insertion in mesh.insertions { insertion.at > 0 }
+}
+
 pub fn regrow(mesh: Mesh, border: Triangle) -> Mesh {
   proved require mesh.members.size >= 3, mesh.triangles.has(border)
   claim never panics
   claim terminates
   claim is_permutation(result.members, mesh.members)
   claim every link in mesh.links { result.links.has(link) }
-  claim result.triangles.first() == border
+  claim is_grown_inside(result, border)
 
   steps = steps_of(mesh)
   var regrown = reach_base(mesh.base, steps, border)

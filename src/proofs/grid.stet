@@ -155,12 +155,10 @@ spec fn has_room_in(t: Triangle, points: [Point], room: Int) -> Bool {
 
 spec fn have_rooms(stage: Stage, points: [Point], rooms: [Int]) -> Bool {
   0 < stage.triangles.size <= rooms.size
-    and point_of(points, stage.triangles[0].c).x >= rooms[0]
-    and point_of(points, stage.triangles[0].c).y >= rooms[0]
     and every at in 1..stage.triangles.size { has_room_in(stage.triangles[at], points, rooms[at]) }
 }
 
-// All else lies beyond the outer triangle's apex, so a new apex can go behind it.
+// All else lies beyond the outer triangle's apex, and so inside that triangle.
 spec fn is_framed(stage: Stage, points: [Point], side: Int) -> Bool {
   outer = stage.triangles.first() else return false
   apex = point_of(points, outer.c)
@@ -267,15 +265,7 @@ spec fn is_hub_of(stage: Stage, at: Size, hub: Point, points: [Point], rooms: [I
   (a, b, c) = (point_of(points, host.a), point_of(points, host.b), point_of(points, host.c))
   (facing_a, facing_b) = (rooms[count], rooms[count + 1])
   facing_c = rooms[at] - facing_a - facing_b
-  if at == 0 {
-    facing_a >= 1
-      and facing_b >= 1
-      and facing_c >= 1
-      and hub.x == c.x - facing_b
-      and hub.y == c.y - facing_a
-  } else {
-    shares_room(a, b, c, hub, facing_a, facing_b, facing_c)
-  }
+  at > 0 and shares_room(a, b, c, hub, facing_a, facing_b, facing_c)
 }
 
 spec fn rooms_after(stage: Stage, at: Size, rooms: [Int]) -> [Int] {
@@ -306,11 +296,7 @@ proof fn stays_sound(
 
   moved = points.with_item_at(insertion.strategy, hub)
   ignores_outsiders(stage, insertion.strategy, hub, points, rooms, side)
-  if insertion.at == 0 {
-    outer_stays_sound(stage, insertion, moved, rooms, side)
-  } else {
-    inner_stays_sound(stage, insertion, moved, rooms, side)
-  }
+  inner_stays_sound(stage, insertion, moved, rooms, side)
 }
 
 proof fn ignores_outsiders(
@@ -361,28 +347,6 @@ proof fn inner_stays_sound(
     rooms[count + 1],
     rooms[insertion.at] - rooms[count] - rooms[count + 1],
   )
-}
-
-proof fn outer_stays_sound(
-  stage: Stage,
-  insertion: Insertion,
-  points: [Point],
-  rooms: [Int],
-  side: Int,
-) {
-  require is_sound(stage, points, rooms, side),
-    can_take(stage, insertion),
-    insertion.strategy < points.size
-  require insertion.at == 0, is_hub_of(stage, 0, points[insertion.strategy], points, rooms)
-
-  spec after = inserted(stage, insertion)
-  claim is_wired(after, points.size)
-  claim keeps_clear(after.members, after.links, points)
-  claim rooms_clear_links(after, points)
-  claim rooms_clear_triangles(after, points)
-  claim triangles_are_empty(after, points)
-  claim have_rooms(after, points, rooms_after(stage, insertion.at, rooms))
-  claim is_framed(after, points, side)
 }
 
 proof fn frame_is_border(stage: Stage, points: [Point], side: Int) {

@@ -78,7 +78,8 @@ spec fn is_inserted(after: Mesh, before: Mesh, hub: Strategy, host: Triangle) ->
     and (every link in before.links { after.links.has(link) })
     and has_links(after, hub, host)
     and after.triangles.size > before.triangles.size > 0
-    and after.triangles[0] == before.triangles[0]
+    and (not is_grown_inside(before, before.triangles[0])
+      or is_grown_inside(after, before.triangles[0]))
     and (every at in 1..before.triangles.size {
       after.triangles[at] == before.triangles[at] or are_same(before.triangles[at], host)
     })
@@ -120,7 +121,7 @@ spec fn has_reached(
   border: Triangle,
 ) -> Bool {
   0 <= count <= steps.size
-    and mesh.triangles.first() == border
+    and is_grown_inside(mesh, border)
     and is_made(reached, base, steps, count)
     and has_inner(mesh, reached.b, reached.a, reached.c)
     and (reached == border
@@ -136,7 +137,7 @@ spec fn has_reached(
 // Whether the mesh has the base, and all that comes with each hub that it has.
 spec fn is_partly_grown(mesh: Mesh, base: [Strategy], steps: [Step], border: Triangle) -> Bool {
   [a, b, c] = base else return false
-  mesh.triangles.first() == border
+  is_grown_inside(mesh, border)
     and is_linked(mesh, a, b)
     and is_linked(mesh, b, c)
     and is_linked(mesh, c, a)
