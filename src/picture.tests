@@ -468,3 +468,59 @@ test "among sixty names, each is nearest to its own dot, whether the mesh is spr
   report = Report.of(sample.roster, sample.scores, 0.7, reach: each(100, geometry.max_coordinate))
   expect_names_nearest(report, svg(report))
 }
+
+// The strategies at the corners of the drawn triangle that holds all the rest, as they're listed.
+fn drawn_border(report: Report) -> List<Strategy> {
+  points = report.layout.drawing.points
+  border = report.mesh.triangles.first_where(triangle => {
+    (a, b, c) = (points[triangle.a], points[triangle.b], points[triangle.c])
+    points.all(point => {
+      turn(a, b, point).abs() + turn(b, c, point).abs() + turn(c, a, point).abs()
+        == turn(a, b, c).abs()
+    })
+  }) else panic("one triangle holds the rest")
+
+  border.corners().sorted()
+}
+
+// Each shaded triangle's class, and the strategies at its corners.
+fn drawn_shading(report: Report) -> List<(Text, List<Int>)> {
+  places = report.layout.drawing.points.map(point => "{exact(point.x)},{exact(point.y)}")
+  elements(svg(report), "polygon").map(item => {
+    corners = attribute(item, "points").words().filter_map(place => places.find(place))
+    (attribute(item, "class"), corners.sorted())
+  })
+}
+
+fn report_on(listing: Str, matrix: Str, strong: Score) -> Report {
+  roster = input.read_roster(listing) catch e { panic("{e.message}") }
+  scores = input.read_scores(matrix, roster) catch e { panic("{e.message}") }
+  Report.of(roster, scores, strong, reach: each(geometry.max_coordinate, 100))
+}
+
+test "three that are alike are shaded, and the unlike one is an outer corner" {
+  matrix = """
+    ,w,x,y,z
+    w,1,0.9,0.9,0.1
+    x,0.9,1,0.9,0.1
+    y,0.9,0.9,1,0.1
+    z,0.1,0.1,0.1,1
+    """
+  report = report_on("strategy,style\nw,Trend\nx,Trend\ny,Trend\nz,Value\n", matrix, 0.7)
+  expect drawn_border(report).has(3)
+  expect drawn_shading(report) == [("strong", [0, 1, 2])]
+}
+
+test "the border has the fewest strong links, going by the threshold" {
+  matrix = """
+    ,v,w,x,y,z
+    v,100,90,85,30,20
+    w,90,100,70,30,20
+    x,85,70,100,30,10
+    y,30,30,30,100,50
+    z,20,20,10,50,100
+    """
+  report = report_on("strategy,style\nv,Trend\nw,Trend\nx,Carry\ny,Value\nz,Event\n", matrix, 70)
+  expect drawn_border(report) is [0 | 1, 3, 4]
+  expect drawn_shading(report) == [("mixed", [0, 1, 2])]
+}
