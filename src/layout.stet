@@ -1,12 +1,12 @@
 // Turns a mesh into a Drawing, whose points are exactly the ones that the picture shows.
 import vectors { vec2 }
-import ./drawing { Drawing }
+import ./drawing { Drawing, is_border }
 import ./geometry { Coordinate, Point, max_coordinate }
 import ./grid
 import ./labels { Rectangle }
 import ./mesh { Mesh }
 import ./placement { Spot }
-import ./scores { Scores }
+import ./scores { Score, Scores }
 import ./spread
 
 // A Point counts in hundredths of a pixel.
@@ -33,6 +33,13 @@ pub spec fn shows(layout: Layout, mesh: Mesh) -> Bool {
     and layout.drawing.points.size == mesh.members.size
     and layout.radii.size == mesh.members.size
     and layout.labels.size == mesh.members.size
+}
+
+// Whether the triangle that's drawn around all the rest is one with the fewest strong links.
+pub spec fn has_weakest_border(layout: Layout, mesh: Mesh, scores: Scores, strong: Score) -> Bool {
+  mesh.members.size < 3 or any border in mesh.triangles {
+    is_border(border, layout.drawing.points) and mesh.is_weakest(border, scores, strong)
+  }
 }
 
 // Spreading uses floats, and is only kept if it passes the exact check for crossings and has no

@@ -188,6 +188,32 @@ fn expect_links_and_shading(report: Report, picture: Str) {
   expect shaded == expected
 }
 
+// The strategies at the corners of the drawn triangle that holds all the rest, as they're listed.
+fn drawn_border(report: Report) -> List<Strategy> {
+  points = report.layout.drawing.points
+  border = report.mesh.triangles.first_where(triangle => {
+    (a, b, c) = (points[triangle.a], points[triangle.b], points[triangle.c])
+    points.all(point => {
+      turn(a, b, point).abs() + turn(b, c, point).abs() + turn(c, a, point).abs()
+        == turn(a, b, c).abs()
+    })
+  }) else panic("one triangle holds the rest")
+
+  border.corners().sorted()
+}
+
+// The border is the only triangle that's turned over, and so the only one let off from shading.
+fn expect_weakest_border(report: Report) {
+  Report { scores, mesh, layout, .. } = report
+  if mesh.members.size < 3 { return }
+  points = layout.drawing.points
+  [border] = mesh.triangles.filter(each => turn(points[each.a], points[each.b], points[each.c]) < 0)
+    else panic("just one is turned over")
+  expect border.corners().sorted() == drawn_border(report)
+  counts = mesh.triangles.map(each => each.sides().count(side => scores.of_pair(side) >= 0.7))
+  expect counts.min() == border.sides().count(side => scores.of_pair(side) >= 0.7)
+}
+
 // What comes later is painted over what comes earlier.
 fn expect_layers(picture: Str) {
   layers = [
@@ -367,6 +393,7 @@ fn expect_faithful(report: Report, named_leads: [Strategy] = []) {
   expect_dots_and_names(report, picture)
   expect_names_nearest(report, picture)
   expect_links_and_shading(report, picture)
+  expect_weakest_border(report)
   expect_list(report, picture, "omitted", report.findings.omitted)
   expect_list(
     report,
@@ -467,20 +494,6 @@ test "among sixty names, each is nearest to its own dot, whether the mesh is spr
   sample = sample_report(each(Shape.all), 60, 3)
   report = Report.of(sample.roster, sample.scores, 0.7, reach: each(100, geometry.max_coordinate))
   expect_names_nearest(report, svg(report))
-}
-
-// The strategies at the corners of the drawn triangle that holds all the rest, as they're listed.
-fn drawn_border(report: Report) -> List<Strategy> {
-  points = report.layout.drawing.points
-  border = report.mesh.triangles.first_where(triangle => {
-    (a, b, c) = (points[triangle.a], points[triangle.b], points[triangle.c])
-    points.all(point => {
-      turn(a, b, point).abs() + turn(b, c, point).abs() + turn(c, a, point).abs()
-        == turn(a, b, c).abs()
-    })
-  }) else panic("one triangle holds the rest")
-
-  border.corners().sorted()
 }
 
 // Each shaded triangle's class, and the strategies at its corners.

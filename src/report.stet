@@ -6,7 +6,7 @@ import ./grid
 import ./ideas { Idea, are_sound }
 import ./input { Ratings, Roster }
 import ./labels
-import ./layout { Layout, shows }
+import ./layout { Layout, has_weakest_border, shows }
 import ./leads { are_apart }
 import ./mesh { Mesh, is_built_from }
 import ./scores { Score, Scores, Strategy }
@@ -25,6 +25,7 @@ pub type Report {
   claim @scores.count() == @roster.strategies.size <= grid.max_strategies
   claim is_built_from(@mesh, @scores)
   claim shows(@layout, @mesh)
+  claim has_weakest_border(@layout, @mesh, @scores, @findings.threshold)
 
   // Each dot has its own strategy's name, and no other dot's reads the same.
   claim @captions.size == @roster.strategies.size and @captions.all_distinct(caption => caption)

@@ -158,7 +158,7 @@ def first_four():
 
 
 def check_growth():
-    """Grows the mesh again, and expects the drawn links of each strategy as it joins."""
+    """Grows the mesh again, and expects the drawn links of each strategy as it joins. Returns its triangles."""
     joined = set(first_four())
     assert all(frozenset(pair) in links for pair in itertools.combinations(joined, 2))
     faces = {frozenset(corners) for corners in itertools.combinations(joined, 3)}
@@ -180,6 +180,26 @@ def check_growth():
         faces.remove(host)
         faces.update(host - {corner} | {name} for corner in host)
         joined.add(name)
+    return faces
+
+
+def check_border_and_shading(faces):
+    place = {name: at for at, name in name_at.items()}
+
+    def strong_links(face):
+        return sum(scores[frozenset(pair)] >= STRONG for pair in itertools.combinations(face, 2))
+
+    # The border holds all the other triangles, so it's the largest.
+    border = max(faces, key=lambda face: abs(turn(*(place[name] for name in face))))
+    assert strong_links(border) == min(map(strong_links, faces)), "the border isn't a weakest triangle"
+
+    shaded = {}
+    for polygon in group("mesh").findall("{*}polygon"):
+        corners = (corner.split(",") for corner in polygon.get("points").split())
+        face = frozenset(name_at[int(Decimal(x) * 100), int(Decimal(y) * 100)] for x, y in corners)
+        shaded[face] = polygon.get("class")
+    assert shaded == {face: "strong" if len({styles[name] for name in face}) == 1 else "mixed"
+                      for face in faces - {border} if strong_links(face) == 3}
 
 
 def listed(list_class):
@@ -209,5 +229,5 @@ check_labels()
 check_nearest()
 check_links()
 check_crossings()
-check_growth()
+check_border_and_shading(check_growth())
 check_lists()
