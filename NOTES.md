@@ -24,6 +24,8 @@ None.
 13. A row's `also_like` is blank just when that strategy is strongly like none in another idea.
 14. Each name in the mesh is nearer to its own dot than to any other, from the edge of its text to the
     edge of the dot, as a browser draws it with Arial's widths. Only a squeezed grid is excused.
+15. No triangle of the mesh has fewer strong links than the border, even on the grid. Every other
+    triangle is shaded just when its three links are strong.
 
 ## Other rules
 - Scores are taken as given, so -0.9 is very unlike. A team that sees a strategy and its inverse as
@@ -34,6 +36,8 @@ None.
 - A tie goes to the strategy that's listed first, and the same files always give the same picture.
 - Any triangle may take an insertion, including the one that ends up as the picture's border. Of
   triangles that tie, the first that's found wins, so exact copies all hang from the same two.
+- Of the triangles with the fewest strong links, the border is the one that leaves the strategies least
+  deeply nested. It's never shaded, even if every link in the mesh is strong.
 - A score is from -1,000,000 to 1,000,000 and is rounded to 12 decimal places, so that sums are exact.
   Halves round to the even digit, there and in the picture.
 - A pair may be given more than once if no two of its scores differ by more than 0.000001, and the

@@ -17,6 +17,9 @@ that the mesh had to omit. In a browser, point at a link to see its score. Twent
 hand-picked colors. Styles past twenty get their own too, but may look alike, so point at a dot to
 see its style.
 
+The mesh's border is one of its triangles with the fewest strong links, since its corners are drawn
+furthest apart. Every other triangle is shaded if its three links are strong.
+
 A score is strong from 0.7 up, unless you set `--strong`. A hundred strategies take under a tenth of
 a second, a thousand about five seconds, and 2,500 about a minute.
 
@@ -96,6 +99,9 @@ the table should show. That the SVG and the CSV then show it correctly is only t
   corners, and splits that triangle in three. How close the first four are is only tested.
 - **No crossings.** The drawing has just the mesh's links, and a point for every strategy. No two of
   its links meet, except at a strategy that they share.
+- **The border.** With three or more strategies, one of the mesh's triangles has all the other points
+  inside it, and no triangle has fewer strong links. Which of the equally weak ones it is, and which
+  triangles are shaded, are only tested.
 - **The names.** Each dot gets its own strategy's name, or a short form of it, and no two get the same
   text. Two can still look the same, as when one only has an extra space. How a name is shortened is
   only tested.
@@ -122,10 +128,10 @@ the table should show. That the SVG and the CSV then show it correctly is only t
   strategies, and that Stet's libraries do what they say.
 
 ## What's checked on every run
-Spreading uses floats, and isn't itself proved to avoid crossings. Its result goes through an exact
-check, at the very coordinates that the SVG holds. If it fails, or is too large, the mesh is drawn on
-a plain grid instead, which is proved to pass that check, and the picture says so. The tests expect
-spreading to succeed on all their samples, and have to force the grid.
+Spreading uses floats, and isn't itself proved to avoid crossings or to stay inside the border. Its
+result goes through an exact check of both, at the very coordinates that the SVG holds. If it fails, or
+is too large, the mesh is drawn on a plain grid instead, which is proved to pass that check, and the
+picture says so. The tests expect spreading to succeed on all their samples, and have to force the grid.
 
 ## What's only tested
 - Splitting a CSV file into cells, reading a cell as a number, and which spellings are one style.

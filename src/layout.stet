@@ -4,7 +4,7 @@ import ./drawing { Drawing, is_border }
 import ./geometry { Coordinate, Point, max_coordinate }
 import ./grid
 import ./labels { Rectangle }
-import ./mesh { Mesh }
+import ./mesh { Mesh, Triangle }
 import ./placement { Spot }
 import ./scores { Score, Scores }
 import ./spread
@@ -42,11 +42,13 @@ pub spec fn has_weakest_border(layout: Layout, mesh: Mesh, scores: Scores, stron
   }
 }
 
-// Spreading uses floats, and is only kept if it passes the exact check for crossings and has no
-// coordinate above `reach`. Otherwise the mesh goes on the grid, which is ungainly but can't fail.
+// Spreading uses floats, and is only kept if it passes the exact checks of crossings and the
+// border, and has no coordinate above `reach`. Otherwise the mesh goes on the grid, which is
+// ungainly but can't fail.
 pub fn lay_out(
   mesh: Mesh,
   scores: Scores,
+  strong: Score,
   radii: [F64],
   label_widths: [F64],
   reach: Coordinate = max_coordinate,
@@ -56,30 +58,38 @@ pub fn lay_out(
   proved require radii.size == mesh.members.size, label_widths.size == mesh.members.size
   claim never panics
   claim terminates
-  claim shows(result, mesh)
+  claim shows(result, mesh) and has_weakest_border(result, mesh, scores, strong)
 
-  spread_out(mesh, scores, radii, label_widths, reach) else on_grid(mesh, radii, label_widths)
+  border = placement.outer_triangle(mesh, scores, strong)
+  spread_out(mesh, scores, border, radii, label_widths, reach)
+    else on_grid(mesh, border, radii, label_widths)
+}
+
+spec fn has_border(layout: Layout, border: Triangle?) -> Bool {
+  if border is some(outer) { is_border(outer, layout.drawing.points) } else { true }
 }
 
 fn spread_out(
   mesh: Mesh,
   scores: Scores,
+  border: Triangle?,
   radii: [F64],
   label_widths: [F64],
   reach: Coordinate,
 ) -> Layout? {
   proved require mesh.is_numbered(), mesh.members.size <= grid.max_strategies
-  proved require scores.count() == mesh.members.size
+  proved require scores.count() == mesh.members.size, mesh.can_have_border(border)
   proved require radii.size == mesh.members.size, label_widths.size == mesh.members.size
   claim never panics
-  claim if result is some(layout) { shows(layout, mesh) }
+  claim if result is some(layout) { shows(layout, mesh) and has_border(layout, border) }
 
-  var spots = enlarged(mesh, try spread_in_frame(mesh, scores), radii)
+  var spots = enlarged(mesh, try spread_in_frame(mesh, scores, border), radii)
 
   // Labels stay the same size as the mesh grows, so in the end they all fit.
   for _ in 0..max_zooms {
     if labels.arrange(spots, radii, mesh.links, label_widths) is some(areas) {
       drawing = try Drawing.of(mesh.links, try points_at(spots, reach))
+      if border is some(outer) and not is_border(outer, drawing.points) { return none }
       return Layout { drawing, radii, labels: areas, is_spread: true }
     }
 
@@ -91,15 +101,16 @@ fn spread_out(
 
 // Each cell has room for the largest dot, and the widest label to its right. What's left of the gap
 // between dots keeps each label nearest to its own.
-fn on_grid(mesh: Mesh, radii: [F64], label_widths: [F64]) -> Layout {
+fn on_grid(mesh: Mesh, border: Triangle?, radii: [F64], label_widths: [F64]) -> Layout {
   proved require mesh.is_numbered(), mesh.members.size <= grid.max_strategies
+  proved require mesh.can_have_border(border)
   proved require radii.size == mesh.members.size, label_widths.size == mesh.members.size
   claim never panics
-  claim shows(result, mesh)
+  claim shows(result, mesh) and has_border(result, border)
 
   cell_height = 2.0 * (radii.max() else 0.0) + dot_gap
   cell_width = cell_height + (label_widths.max() else 0.0)
-  drawing = grid.draw(mesh, mesh.triangles.first(), cell_size(cell_width), cell_size(cell_height))
+  drawing = grid.draw(mesh, border, cell_size(cell_width), cell_size(cell_height))
   areas = List.filled_by(
     drawing.points.size,
     at => labels.to_the_right(
@@ -112,22 +123,19 @@ fn on_grid(mesh: Mesh, radii: [F64], label_widths: [F64]) -> Layout {
 
 fn cell_size(pixels: F64) -> Size { (pixels * 100.0).to_int_clamped(1, max_coordinate) }
 
-fn spread_in_frame(mesh: Mesh, scores: Scores) -> List<Spot>? {
+fn spread_in_frame(mesh: Mesh, scores: Scores, border: Triangle?) -> List<Spot>? {
   proved require mesh.is_numbered(),
     mesh.members.size <= grid.max_strategies,
-    scores.count() == mesh.members.size
+    scores.count() == mesh.members.size,
+    mesh.can_have_border(border)
   claim never panics
   claim if result is some(spots) { spots.size == mesh.members.size }
 
   count = mesh.members.size
   side = side_per_root_strategy * F64(count).sqrt()
-  if count < 3 {
-    return List.filled_by(count, at => vec2(F64(at) * side, 0.0))
-  }
-
+  outer = border else return List.filled_by(count, at => vec2(F64(at) * side, 0.0))
   height = side * frame_aspect
   frame = [vec2(side / 2.0, 0.0), vec2(0.0, height), vec2(side, height)]
-  outer = placement.outer_triangle(mesh)
   spread.spread(mesh, scores, outer, placement.place(mesh, outer, frame))
 }
 

@@ -9,7 +9,7 @@ fn sample_radii(count: Size) -> List<F64> {
 
 fn sample_layout(shape: Shape, count: Size, seed: u64 = 1, label_width: F64 = 90.0) -> Layout {
   scores = sample_scores(shape, count, seed)
-  layout = lay_out(build(scores), scores, sample_radii(count), List.filled(count, label_width))
+  layout = lay_out(build(scores), scores, 0.7, sample_radii(count), List.filled(count, label_width))
 
   // The grid would hide a fault in the spreading.
   expect layout.is_spread
@@ -58,7 +58,7 @@ test "with a hundred strategies, no dot or label covers another, and links clear
 test "a mesh that can't be spread is still legible" (shape: Shape, extra: SmallCount, seed: u64) {
   scores = sample_scores(shape, 2 + extra, seed)
   widths = List.filled_by(scores.count(), at => F64(at * 137 % 500))
-  layout = lay_out(build(scores), scores, sample_radii(scores.count()), widths, reach: 100)
+  layout = lay_out(build(scores), scores, 0.7, sample_radii(scores.count()), widths, reach: 100)
   expect not layout.is_spread and layout.drawing.points.size == scores.count()
   expect layout.labels.map(area => 2.0 * area.half.x) == widths
   expect_legible(layout)

@@ -2,20 +2,25 @@
 import vectors { Vec2, vec2 }
 import ./grid { max_strategies }
 import ./mesh { Mesh, Triangle }
-import ./scores { Pair, Strategy }
+import ./scores { Pair, Score, Scores, Strategy }
 
 // A position in pixels.
 pub type Spot = Vec2<F64>
 
-// Any triangle can be opened out to hold the rest. Those that lie deep inside many others come out
-// thin, so this picks the one that leaves the strategies least deeply nested.
-pub fn outer_triangle(mesh: Mesh) -> Triangle {
-  require mesh.members.size >= 3
+// Any triangle can be opened out to hold the rest. Its corners are drawn furthest apart, so this
+// picks one with the fewest strong links. Triangles that lie deep inside many others come out thin,
+// so of those, it picks the one that leaves the strategies least deeply nested.
+pub fn outer_triangle(mesh: Mesh, scores: Scores, strong: Score) -> Triangle? {
   proved require mesh.is_numbered(), mesh.members.size <= max_strategies
+  proved require scores.count() == mesh.members.size
   claim never panics
-  claim mesh.triangles.has(result)
+  claim mesh.can_have_border(result)
+  claim if result is some(outer) { mesh.is_weakest(outer, scores, strong) }
 
-  mesh.triangles.min_by(outer => total_depth(mesh, outer)) else panic("a mesh has triangles")
+  mesh.triangles.min_by(outer => {
+    strong_links = outer.sides().count(side => scores.are_alike(side.low, side.high, strong))
+    (strong_links, total_depth(mesh, outer))
+  })
 }
 
 fn total_depth(mesh: Mesh, outer: Triangle) -> Int {

@@ -67,7 +67,7 @@ pub fn Report.of(
   widths = captions.map(caption => labels.text_width(caption))
   marked = dots.of_ideas(grouped, scores.count())
   radii = marked.map(dot => dot.outer_radius())
-  laid_out = layout.lay_out(built, scores, radii, widths, reach)
+  laid_out = layout.lay_out(built, scores, strong, radii, widths, reach)
   found = findings.find(scores, built.links, strong)
   Report {
     roster,
