@@ -73,6 +73,8 @@ fn place(mesh: Mesh) -> List<Point> {
     invariant so_far.base == mesh.base and so_far.insertions == mesh.insertions[..step]
     invariant so_far.members == mesh.members[..step + 3]
     invariant rooms == rooms_at(mesh.insertions, step)
+
+    // This limits the size of the grid.
     invariant points.size == mesh.members.size
       and every point in points { point.x + point.y <= side }
     invariant is_sound(so_far.stage(), points, rooms, side)

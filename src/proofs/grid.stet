@@ -295,6 +295,8 @@ proof fn stays_sound(
   claim hub.x + hub.y <= side
 
   moved = points.with_item_at(insertion.strategy, hub)
+
+  // The hub isn't a member yet, so giving it a point changes nothing that's known.
   ignores_outsiders(stage, insertion.strategy, hub, points, rooms, side)
   inner_stays_sound(stage, insertion, moved, rooms, side)
 }

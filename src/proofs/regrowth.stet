@@ -217,7 +217,6 @@ proof fn reaches_host(
   sides_are_linked(before, back.a, back.b, back.c)
   prove is_kept(after, steps, border, reached.a, reached.b, reached.c)
   prove has_links(after, steps[at].hub, steps[at].host)
-  prove is_taken(steps[at], after, steps, border)
   prove every later in at + 1..steps.size {
     not after.members.has(steps[later].hub) or is_taken(steps[later], after, steps, border)
   } by {
@@ -236,8 +235,6 @@ proof fn base_is_reached(
   claim is_partly_grown(mesh, base, steps, border)
 
   sides_are_linked(mesh, reached.b, reached.a, reached.c)
-  prove is_kept(mesh, steps, border, reached.a, reached.b, reached.c)
-  prove is_kept(mesh, steps, border, reached.b, reached.a, reached.c)
 }
 
 proof fn host_is_there(mesh: Mesh, at: Size, base: [Strategy], steps: [Step], border: Triangle) {
