@@ -11,11 +11,10 @@ groups the strategies into ideas, which it shows in the picture or gives as a ta
     tmp/mesh example/strategies.csv example/scores.csv --ideas --lead trend-oil-2 --lead carry-em-9
 
 Each dot is a strategy, colored by its claimed style, and each name belongs to the dot that it's
-nearest. **Look for pink:** it marks a strong link
-between different styles. Those links are listed below the mesh, and so is every strong similarity
-that the mesh had to omit. In a browser, point at a link to see its score. Twenty styles have
-hand-picked colors. Styles past twenty get their own too, but may look alike, so point at a dot to
-see its style.
+nearest. **Look for pink:** it marks a strong link between different styles. Those links are listed
+below the mesh, and so is every strong similarity that the mesh had to omit. In a browser, point at a
+link to see its score. Twenty styles have hand-picked colors. Styles past twenty get their own too, but
+may look alike, so point at a dot to see its style.
 
 The mesh's border is one of its triangles with the fewest strong links, since its corners are drawn
 furthest apart. Every other triangle is shaded if its three links are strong.
