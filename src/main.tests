@@ -1,10 +1,10 @@
 // These tests run the real main on a simulated machine.
 import server/scenarios { CommandResult, read_file, run_command, write_file }
 
-const strategies = "strategy,style\nv,Trend\nw,Trend\nx,Carry\ny,Carry\nz,Value\n"
+const five = "strategy,style\nv,Trend\nw,Trend\nx,Carry\ny,Carry\nz,Value\n"
 
 // Five strategies have room for nine of their ten pairs, and y and z are the pair left out.
-const pairs = """
+const five_scores = """
   a,b,similarity
   v,w,0.95
   v,x,0.9
@@ -18,8 +18,23 @@ const pairs = """
   y,z,0.7
   """
 
-fn with_tool(scene: fn()) {
-  scenarios.run(main, autostart: false, files: [("styles", strategies), ("pairs", pairs)], scene)
+fn with_tool(scene: fn()) { scenarios.run(main, autostart: false, scene) }
+
+fn write_inputs(styles: Str, scores: Str) {
+  write_file("styles", styles)
+  write_file("scores", scores)
+}
+
+// Runs the command on two files with these contents, which are called "styles" and "scores".
+fn run_on(styles: Str, scores: Str, options: Str = "") -> CommandResult {
+  write_inputs(styles, scores)
+  run_command("styles scores {options}")
+}
+
+// Expects the command to save a picture and print nothing, and returns that picture.
+fn saved_picture(styles: Str, scores: Str, options: Str = "") -> Text {
+  expect run_on(styles, scores, "--out mesh.svg {options}") == CommandResult {}
+  read_file("mesh.svg") else panic("the picture was saved")
 }
 
 fn mesh_part(svg: Str) -> Str {
@@ -29,34 +44,35 @@ fn mesh_part(svg: Str) -> Str {
 
 test "the picture is printed, or saved" with scenarios {
   with_tool(() => {
-    svg = run_command("styles pairs").stdout
+    svg = run_on(five, five_scores).stdout
     expect svg.starts_with("<svg ") and svg.ends_with("</svg>\n")
     expect mesh_part(svg).count("<line ") == 9
     expect svg.contains("Carry (2)") and svg.contains(">z</text>")
-    expect run_command("styles pairs -o out.svg") == CommandResult {}
+    expect run_on(five, five_scores, "-o out.svg") == CommandResult {}
     expect read_file("out.svg") == svg
   })
 }
 
 test "names can't add markup" with scenarios {
   with_tool(() => {
-    write_file("styles", "strategy,style\n<script>,R&D\n")
-    write_file("pairs", "a,b,similarity\n")
-    svg = run_command("styles pairs").stdout
+    svg = run_on("strategy,style\n<script>,R&D\n", "a,b,similarity\n").stdout
     expect svg.contains("&lt;script&gt; (R&amp;D)") and not svg.contains("<script>")
   })
 }
 
 test "bad input is named, and nothing is saved" with scenarios {
   with_tool(() => {
-    write_file("few", "a,b,similarity\nv,w,1\n")
-    expect run_command("styles few -o out.svg")
-      == CommandResult { exit_code: 1, stderr: "mesh: few: there's no score for \"v\" and \"x\"\n" }
-    expect run_command("pairs pairs -o out.svg") == CommandResult {
+    expect run_on(five, "a,b,similarity\nv,w,1\n", "-o out.svg") == CommandResult {
       exit_code: 1,
-      stderr: "mesh: pairs: line 1: no column is called \"strategy\"\n",
+      stderr: "mesh: scores: there's no score for \"v\" and \"x\"\n",
     }
 
+    expect run_on(five_scores, five_scores, "-o out.svg") == CommandResult {
+      exit_code: 1,
+      stderr: "mesh: styles: line 1: no column is called \"strategy\"\n",
+    }
+
+    write_inputs(five, five_scores)
     expect run_command("styles absent -o out.svg")
       == CommandResult { exit_code: 2, stderr: "mesh: \"absent\": no such file or folder\n" }
     expect read_file("out.svg") is none
@@ -65,9 +81,9 @@ test "bad input is named, and nothing is saved" with scenarios {
 
 test "an input is never overwritten" with scenarios {
   with_tool(() => {
-    expect run_command("styles pairs -o {each("styles", "./pairs")}")
+    expect run_on(five, five_scores, "-o {each("styles", "./scores")}")
       == CommandResult { exit_code: 2, stderr: "mesh: --out names one of the input files\n" }
-    expect read_file("styles") == strategies and read_file("pairs") == pairs
+    expect read_file("styles") == five and read_file("scores") == five_scores
   })
 }
 
@@ -89,37 +105,35 @@ fn texts_by_line(rest: Str) -> List<Text> {
 
 test "strong similarities are listed if they're omitted, or link different styles" with scenarios {
   with_tool(() => {
-    svg = run_command("styles pairs").stdout
+    svg = run_on(five, five_scores).stdout
     expect svg.contains(
       "5 strategies and 9 links. Strong similarities, of 0.7 or more: 9 linked, 1 omitted."
     )
     expect listed(svg, "omitted") == ["0.700 y z"]
 
-    stricter = run_command("styles pairs --strong 0.85").stdout
+    stricter = run_on(five, five_scores, "--strong 0.85").stdout
     expect listed(stricter, "omitted") == []
     expect listed(stricter, "mixed") == ["0.900 v x", "0.900 w x", "0.850 v y", "0.850 w y"]
-    expect run_command("styles pairs --strong high").exit_code == 2
+    expect run_on(five, five_scores, "--strong high").exit_code == 2
   })
 }
 
 test "strong links and triangles stand out, most of all between styles" with scenarios {
   with_tool(() => {
-    strict = Text(mesh_part(run_command("styles pairs --strong 0.85").stdout))
+    strict = Text(mesh_part(run_on(five, five_scores, "--strong 0.85").stdout))
     expect ["weak", "strong", "mixed"].map(class => strict.count("<line class='{class}'"))
       == [4, 1, 4]
 
     // Every link is strong, so all six triangles are shaded but the outer one.
-    expect run_command("styles pairs").stdout.count("<polygon class='mixed'") == 5
-    expect run_command("styles pairs --strong 0.9").stdout.count("<polygon") == 0
+    expect run_on(five, five_scores).stdout.count("<polygon class='mixed'") == 5
+    expect run_on(five, five_scores, "--strong 0.9").stdout.count("<polygon") == 0
   })
 }
 
 test "the page widens for a long style" with scenarios {
   with_tool(() => {
-    write_file("styles", "strategy,style\nx,{"n".repeat(200)}\n")
-    write_file("pairs", "a,b,similarity\n")
-    (_, some(rest)) =
-      run_command("styles pairs").stdout.cut_text("width=\"") else panic("it has a width")
+    svg = run_on("strategy,style\nx,{"n".repeat(200)}\n", "a,b,similarity\n").stdout
+    (_, some(rest)) = svg.cut_text("width=\"") else panic("it has a width")
     expect rest.cut('"').0.to_int() is some(width) and width > 200 * 8
   })
 }
@@ -128,31 +142,21 @@ test "strategies whose long names differ only in the middle can be told apart" w
   with_tool(() => {
     fast = "equity_momentum_global_lookback020_voltarget10_monthly"
     slow = "equity_momentum_global_lookback250_voltarget10_monthly"
-    write_file("styles", "strategy,style\n{fast},Trend\n{slow},Trend\n")
-    write_file("pairs", "a,b,similarity\n{fast},{slow},0.5\n")
-    drawn = Text(mesh_part(run_command("styles pairs").stdout))
+    styles = "strategy,style\n{fast},Trend\n{slow},Trend\n"
+    drawn = Text(mesh_part(run_on(styles, "a,b,similarity\n{fast},{slow},0.5\n").stdout))
     expect drawn.contains(">{fast}</text>") and drawn.contains(">{slow}</text>")
   })
 }
 
 test "a weak link's score doesn't look strong" with scenarios {
   with_tool(() => {
-    write_file("pairs", pairs.replace("x,z,0.72", "x,z,0.6996").replace("y,z,0.7", "y,z,0.1"))
-    svg = run_command("styles pairs").stdout
+    scores = five_scores.replace("x,z,0.72", "x,z,0.6996").replace("y,z,0.7", "y,z,0.1")
+    svg = run_on(five, scores).stdout
     expect svg.contains("of 0.7 or more: 8 linked") and svg.contains("x and z: 0.6996<")
   })
 }
 
 const four = "strategy,style\nw,Trend\nx,Carry\ny,Value\nz,Value\n"
-
-// Runs the command on scores for w, x, y and z, and has it save mesh.svg.
-fn run_on_four(scores: Str, options: Str = "") -> CommandResult {
-  write_file("styles", four)
-  write_file("scores", scores)
-  run_command("styles scores --out mesh.svg {options}")
-}
-
-fn saved_picture() -> Text { read_file("mesh.svg") else panic("the picture was saved") }
 
 // Returns the tooltips of one class of link.
 fn links(svg: Str, class: Str) -> List<Text> {
@@ -171,8 +175,7 @@ test "a matrix whose halves differ by rounding is drawn, with the greater scores
       y,0.2,0.3,1,0.7
       z,0.1,0.2,0.699999,1
       """
-    expect run_on_four(matrix) == CommandResult {}
-    svg = saved_picture()
+    svg = saved_picture(four, matrix)
     expect links(svg, "mixed") == ["w and x: 0.831"] and links(svg, "strong") == ["y and z: 0.700"]
     expect links(svg, "weak").size == 4
   })
@@ -182,11 +185,12 @@ test "a real conflict is refused, with the least and the greatest score" with sc
   with_tool(() => {
     repeats = "w,x,0.8300005\nx,w,0.83\nw,x,0.8300011"
     others = "w,y,0.2\nw,z,0.1\nx,y,0.3\nx,z,0.2\ny,z,0.8"
-    expect run_on_four("a,b,similarity\n{repeats}\n{others}\n") == CommandResult {
-      exit_code: 1,
-      stderr: "mesh: scores: line 4: \"w\" and \"x\" already have a different score: "
-        + "theirs run from 0.83 to 0.8300011\n",
-    }
+    expect run_on(four, "a,b,similarity\n{repeats}\n{others}\n", "--out mesh.svg")
+      == CommandResult {
+        exit_code: 1,
+        stderr: "mesh: scores: line 4: \"w\" and \"x\" already have a different score: "
+          + "theirs run from 0.83 to 0.8300011\n",
+      }
 
     expect read_file("mesh.svg") is none
   })
@@ -216,7 +220,7 @@ const distance_pairs = """
 
 test "distances are refused, in either format" with scenarios {
   with_tool(() => {
-    expect run_on_four(each(distance_matrix, distance_pairs)) == CommandResult {
+    expect run_on(four, each(distance_matrix, distance_pairs), "--out mesh.svg") == CommandResult {
       exit_code: 1,
       stderr: "mesh: scores: these look like distances, since every strategy scores higher with "
         + "another than with itself. If they're similarities, leave the diagonal blank\n",
@@ -235,8 +239,7 @@ test "a low diagonal is drawn if one strategy is as like itself as any other" wi
       y,0.2,0.3,0,0.8
       z,0.1,0.2,0.8,0.799999
       """
-    expect run_on_four(matrix) == CommandResult {}
-    svg = saved_picture()
+    svg = saved_picture(four, matrix)
     expect links(svg, "mixed") == ["w and x: 0.900"] and links(svg, "strong") == ["y and z: 0.800"]
     expect links(svg, "weak").size == 4
   })
@@ -251,7 +254,7 @@ test "a matrix with the wrong names is told so" with scenarios {
       y_ret,0.2,0.3,1,0.8
       z_ret,0.1,0.2,0.8,1
       """
-    expect run_on_four(matrix) == CommandResult {
+    expect run_on(four, matrix, "--out mesh.svg") == CommandResult {
       exit_code: 1,
       stderr: "mesh: scores: line 1: \"w_ret\" isn't in the list of strategies, "
         + "and a file of pairs needs the columns a, b and similarity\n",
@@ -264,8 +267,7 @@ test "a matrix with the wrong names is told so" with scenarios {
 test "scores in percent take a threshold in percent" with scenarios {
   with_tool(() => {
     matrix = ",w,x,y,z\nw,100,90,20,10\nx,90,100,69,20\ny,20,69,100,70\nz,10,20,70,100\n"
-    expect run_on_four(matrix, "--strong 70") == CommandResult {}
-    expect saved_picture().contains("of 70 or more: 2 linked, 0 omitted")
+    expect saved_picture(four, matrix, "--strong 70").contains("of 70 or more: 2 linked, 0 omitted")
   })
 }
 
@@ -274,9 +276,8 @@ fn expect_threshold(strong: Score) {
   with_tool(() => {
     weak = Score.of(strong - 0.000000000001) else strong
     matrix = ",x,y,z\nw,{strong},{weak},{weak}\nx,,{weak},{weak}\ny,,,{weak}\n"
-    expect run_on_four(matrix, "--strong={strong}") == CommandResult {}
     linked = if weak < strong { 1 } else { 6 }
-    expect saved_picture()
+    expect saved_picture(four, matrix, "--strong={strong}")
       .contains("of {strong.text().without_trailing_zeros()} or more: {linked} linked, 0 omitted")
   })
 }
@@ -292,17 +293,9 @@ test "--strong is the threshold at the ends of its range, and to its last place"
 test "a name of thirty accented letters is shown whole" with scenarios {
   with_tool(() => {
     name = "e\u{301}".repeat(30)
-    write_file("styles", "strategy,style\n{name},Trend\nx,Carry\n")
-    write_file("pairs", "a,b,similarity\n{name},x,0.5\n")
-    expect run_command("styles pairs --out mesh.svg") == CommandResult {}
-    expect mesh_part(saved_picture()).contains(">{name}</text>")
+    svg = saved_picture("strategy,style\n{name},Trend\nx,Carry\n", "a,b,similarity\n{name},x,0.5\n")
+    expect mesh_part(svg).contains(">{name}</text>")
   })
-}
-
-fn run_on(styles: Str, scores: Str, options: Str) -> CommandResult {
-  write_file("styles", styles)
-  write_file("scores", scores)
-  run_command("styles scores {options}")
 }
 
 fn table_of(rows: Str) -> CommandResult {
@@ -491,8 +484,7 @@ fn cards(svg: Str) -> List<List<Text>> {
 
 test "the picture lists the ideas, with the lead, the best and the odd marked" with scenarios {
   with_tool(() => {
-    expect run_on(seven_rated, seven_scores, "--best Sharpe --out mesh.svg") == CommandResult {}
-    svg = saved_picture()
+    svg = saved_picture(seven_rated, seven_scores, "--best Sharpe")
     expect svg.contains(">3 ideas, of which 1 is one strategy alone.<")
     expect svg.contains("member with the highest Sharpe.<")
     expect cards(svg) == [
@@ -513,13 +505,13 @@ test "the picture lists the ideas, with the lead, the best and the odd marked" w
     numbers = mesh_part(svg).lines().filter(line => line.starts_with("<text class='number"))
     expect texts_by_line(numbers.join("\n")) == ["2", "2", "1", "1", "1", "1"]
     expect mesh_part(svg).count("class='ring'") == 2 and svg.contains(">Lead of that idea<")
-    expect not run_on(seven_rated, seven_scores, "").stdout.replace(".best", "").contains("best")
+    expect not run_on(seven_rated, seven_scores).stdout.replace(".best", "").contains("best")
   })
 }
 
 test "a card shows a lack of style, and a weak lowest score doesn't look strong" with scenarios {
   with_tool(() => {
-    svg = run_on("strategy,style\nw,A\nx,B\ny,C\n", ",x,y\nw,0.8,0.9\nx,,0.6996\n", "").stdout
+    svg = run_on("strategy,style\nw,A\nx,B\ny,C\n", ",x,y\nw,0.8,0.9\nx,,0.6996\n").stdout
     expect svg.contains(">1 idea, of which 0 are one strategy alone.<")
     expect cards(svg) == [
       [
@@ -718,9 +710,7 @@ test "a mistake in either file is reported before a bad --lead" with scenarios {
 
 test "the picture has the named leads' ideas, with the same links and lists" with scenarios {
   with_tool(() => {
-    expect run_on(traded, traded_scores, "--out mesh.svg --lead slow --lead bond")
-      == CommandResult {}
-    svg = saved_picture()
+    svg = saved_picture(traded, traded_scores, "--lead slow --lead bond")
     expect svg.contains(">4 ideas, of which 2 are one strategy alone.<")
     expect cards(svg) == [
       [
@@ -739,7 +729,7 @@ test "the picture has the named leads' ideas, with the same links and lists" wit
     expect texts_by_line(numbers.join("\n")) == ["1", "1", "1", "2", "2"]
     expect mesh_part(svg).count("class='ring'") == 2
 
-    unnamed = run_on(traded, traded_scores, "").stdout
+    unnamed = run_on(traded, traded_scores).stdout
     for class in ["weak", "strong", "mixed"] { expect links(svg, class) == links(unnamed, class) }
     for list in ["mixed", "omitted"] { expect listed(svg, list) == listed(unnamed, list) }
   })
@@ -830,8 +820,8 @@ test "an empty --best doesn't pick a column with no heading" with scenarios {
 
 test "an empty --best is a bad command line, whatever the files hold" with scenarios {
   with_tool(() => {
-    write_file("numbered", ",strategy,style\n0,v,A\n1,w,A\n2,x,A\n3,y,A\n4,z,A\n")
-    files = each("numbered pairs", "styles pairs", "pairs styles", "absent absent")
+    write_inputs(each(five, ",strategy,style\n0,v,A\n1,w,A\n2,x,A\n3,y,A\n4,z,A\n"), five_scores)
+    files = each("styles scores", "scores styles", "absent absent")
     options = "{each("--best ''", "--best=")} {each("--ideas", "")} {each("--out saved", "")}"
     expect run_command("{files} {options}")
       == CommandResult { exit_code: 2, stderr: "mesh: --best: can't be empty (see --help)\n" }
@@ -860,8 +850,7 @@ test "a style is the same however it's spaced, in the table and the picture" wit
       """
     expect run_on(styles, scores, "--ideas") == table_of(rows)
 
-    expect run_on(styles, scores, "--out mesh.svg") == CommandResult {}
-    svg = saved_picture()
+    svg = saved_picture(styles, scores)
     legend = svg.lines().first_where(line => line.starts_with("<circle")) else panic("it's there")
     expect texts_by_line(legend.cut_text("<line").0) == ["Mean reversion (4) Meanreversion (1)"]
     expect links(svg, "mixed") == [] and not svg.contains(">odd<")
