@@ -1,5 +1,8 @@
 // These tests run the real main on a simulated machine.
 import server/scenarios { CommandResult, read_file, run_command, write_file }
+import ./svg_reader {
+  card_texts, dot_numbers, legend_texts, link_tooltips, list_texts, mesh_part, page_size,
+}
 
 const five = "strategy,style\nv,Trend\nw,Trend\nx,Carry\ny,Carry\nz,Value\n"
 
@@ -35,11 +38,6 @@ fn run_on(styles: Str, scores: Str, options: Str = "") -> CommandResult {
 fn saved_picture(styles: Str, scores: Str, options: Str = "") -> Text {
   expect run_on(styles, scores, "--out mesh.svg {options}") == CommandResult {}
   read_file("mesh.svg") else panic("the picture was saved")
-}
-
-fn mesh_part(svg: Str) -> Str {
-  (_, some(rest)) = svg.cut_text("<g class='mesh'") else panic("the mesh is there")
-  rest.cut_text("</g>").0
 }
 
 test "the picture is printed, or saved" with scenarios {
@@ -87,40 +85,24 @@ test "an input is never overwritten" with scenarios {
   })
 }
 
-// Returns the texts in each row of one of the picture's lists.
-fn listed(svg: Str, list: Str) -> List<Text> {
-  (_, some(rest)) = svg.cut_text("{list}-list'>") else panic("the list is there")
-  texts_by_line(rest)
-}
-
-// Reads as far as the end of the group.
-fn texts_by_line(rest: Str) -> List<Text> {
-  (body, _) = rest.cut_text("\n</g>")
-  body.trim().lines().map(row => {
-    row.split('<')
-      .filter_map(part => if part.starts_with("text ") { part.cut('>').1 } else { none })
-      .join(" ")
-  })
-}
-
 test "strong similarities are listed if they're omitted, or link different styles" with scenarios {
   with_tool(() => {
     svg = run_on(five, five_scores).stdout
     expect svg.contains(
       "5 strategies and 9 links. Strong similarities, of 0.7 or more: 9 linked, 1 omitted."
     )
-    expect listed(svg, "omitted") == ["0.700 y z"]
+    expect list_texts(svg, "omitted") == ["0.700 y z"]
 
     stricter = run_on(five, five_scores, "--strong 0.85").stdout
-    expect listed(stricter, "omitted") == []
-    expect listed(stricter, "mixed") == ["0.900 v x", "0.900 w x", "0.850 v y", "0.850 w y"]
+    expect list_texts(stricter, "omitted") == []
+    expect list_texts(stricter, "mixed") == ["0.900 v x", "0.900 w x", "0.850 v y", "0.850 w y"]
     expect run_on(five, five_scores, "--strong high").exit_code == 2
   })
 }
 
 test "strong links and triangles stand out, most of all between styles" with scenarios {
   with_tool(() => {
-    strict = Text(mesh_part(run_on(five, five_scores, "--strong 0.85").stdout))
+    strict = mesh_part(run_on(five, five_scores, "--strong 0.85").stdout)
     expect ["weak", "strong", "mixed"].map(class => strict.count("<line class='{class}'"))
       == [4, 1, 4]
 
@@ -133,8 +115,7 @@ test "strong links and triangles stand out, most of all between styles" with sce
 test "the page widens for a long style" with scenarios {
   with_tool(() => {
     svg = run_on("strategy,style\nx,{"n".repeat(200)}\n", "a,b,similarity\n").stdout
-    (_, some(rest)) = svg.cut_text("width=\"") else panic("it has a width")
-    expect rest.cut('"').0.to_int() is some(width) and width > 200 * 8
+    expect page_size(svg).x > 200.0 * 8.0
   })
 }
 
@@ -143,7 +124,7 @@ test "strategies whose long names differ only in the middle can be told apart" w
     fast = "equity_momentum_global_lookback020_voltarget10_monthly"
     slow = "equity_momentum_global_lookback250_voltarget10_monthly"
     styles = "strategy,style\n{fast},Trend\n{slow},Trend\n"
-    drawn = Text(mesh_part(run_on(styles, "a,b,similarity\n{fast},{slow},0.5\n").stdout))
+    drawn = mesh_part(run_on(styles, "a,b,similarity\n{fast},{slow},0.5\n").stdout)
     expect drawn.contains(">{fast}</text>") and drawn.contains(">{slow}</text>")
   })
 }
@@ -158,14 +139,6 @@ test "a weak link's score doesn't look strong" with scenarios {
 
 const four = "strategy,style\nw,Trend\nx,Carry\ny,Value\nz,Value\n"
 
-// Returns the tooltips of one class of link.
-fn links(svg: Str, class: Str) -> List<Text> {
-  mesh_part(svg).lines().filter(line => line.starts_with("<line class='{class}'")).map(line => {
-    (_, some(rest)) = line.cut_text("<title>") else panic("a link has a tooltip")
-    Text(rest.cut('<').0)
-  })
-}
-
 test "a matrix whose halves differ by rounding is drawn, with the greater scores" with scenarios {
   with_tool(() => {
     matrix = """
@@ -176,8 +149,9 @@ test "a matrix whose halves differ by rounding is drawn, with the greater scores
       z,0.1,0.2,0.699999,1
       """
     svg = saved_picture(four, matrix)
-    expect links(svg, "mixed") == ["w and x: 0.831"] and links(svg, "strong") == ["y and z: 0.700"]
-    expect links(svg, "weak").size == 4
+    expect link_tooltips(svg, "mixed") == ["w and x: 0.831"]
+      and link_tooltips(svg, "strong") == ["y and z: 0.700"]
+    expect link_tooltips(svg, "weak").size == 4
   })
 }
 
@@ -240,8 +214,9 @@ test "a low diagonal is drawn if one strategy is as like itself as any other" wi
       z,0.1,0.2,0.8,0.799999
       """
     svg = saved_picture(four, matrix)
-    expect links(svg, "mixed") == ["w and x: 0.900"] and links(svg, "strong") == ["y and z: 0.800"]
-    expect links(svg, "weak").size == 4
+    expect link_tooltips(svg, "mixed") == ["w and x: 0.900"]
+      and link_tooltips(svg, "strong") == ["y and z: 0.800"]
+    expect link_tooltips(svg, "weak").size == 4
   })
 }
 
@@ -475,19 +450,12 @@ test "a bad column for --best is refused, and only if it's asked for" with scena
   })
 }
 
-// Returns the texts on each line of each idea's card.
-fn cards(svg: Str) -> List<List<Text>> {
-  svg.split_text("<g class='idea'>")
-    .list()[1..]
-    .map(rest => texts_by_line(rest.cut('\n').1 else ""))
-}
-
 test "the picture lists the ideas, with the lead, the best and the odd marked" with scenarios {
   with_tool(() => {
     svg = saved_picture(seven_rated, seven_scores, "--best Sharpe")
     expect svg.contains(">3 ideas, of which 1 is one strategy alone.<")
     expect svg.contains("member with the highest Sharpe.<")
-    expect cards(svg) == [
+    expect card_texts(svg) == [
       [
         "Idea 1: 4 strategies",
         "Style: Trend",
@@ -499,11 +467,10 @@ test "the picture lists the ideas, with the lead, the best and the odd marked" w
       ],
       ["Idea 2: 2 strategies", "Style: Carry", "Lowest score: 0.750", "lead fx best", "0.750 bond"],
     ]
-    expect listed(svg, "lone") == ["gap"]
+    expect list_texts(svg, "lone") == ["gap"]
 
     // The numbers come in the order of the strategies, and gap has none.
-    numbers = mesh_part(svg).lines().filter(line => line.starts_with("<text class='number"))
-    expect texts_by_line(numbers.join("\n")) == ["2", "2", "1", "1", "1", "1"]
+    expect dot_numbers(svg) == ["2", "2", "1", "1", "1", "1"]
     expect mesh_part(svg).count("class='ring'") == 2 and svg.contains(">Lead of that idea<")
     expect not run_on(seven_rated, seven_scores).stdout.replace(".best", "").contains("best")
   })
@@ -513,7 +480,7 @@ test "a card shows a lack of style, and a weak lowest score doesn't look strong"
   with_tool(() => {
     svg = run_on("strategy,style\nw,A\nx,B\ny,C\n", ",x,y\nw,0.8,0.9\nx,,0.6996\n").stdout
     expect svg.contains(">1 idea, of which 0 are one strategy alone.<")
-    expect cards(svg) == [
+    expect card_texts(svg) == [
       [
         "Idea 1: 3 strategies",
         "No majority style",
@@ -523,7 +490,7 @@ test "a card shows a lack of style, and a weak lowest score doesn't look strong"
         "0.800 x odd",
       ],
     ]
-    expect listed(svg, "lone") == []
+    expect list_texts(svg, "lone") == []
   })
 }
 
@@ -712,7 +679,7 @@ test "the picture has the named leads' ideas, with the same links and lists" wit
   with_tool(() => {
     svg = saved_picture(traded, traded_scores, "--lead slow --lead bond")
     expect svg.contains(">4 ideas, of which 2 are one strategy alone.<")
-    expect cards(svg) == [
+    expect card_texts(svg) == [
       [
         "Idea 1: 3 strategies",
         "Style: Trend",
@@ -723,15 +690,17 @@ test "the picture has the named leads' ideas, with the same links and lists" wit
       ],
       ["Idea 2: 2 strategies", "Style: Carry", "Lowest score: 0.750", "lead bond", "0.750 fx"],
     ]
-    expect listed(svg, "lone") == ["cheap", "gap"]
+    expect list_texts(svg, "lone") == ["cheap", "gap"]
 
-    numbers = mesh_part(svg).lines().filter(line => line.starts_with("<text class='number"))
-    expect texts_by_line(numbers.join("\n")) == ["1", "1", "1", "2", "2"]
+    expect dot_numbers(svg) == ["1", "1", "1", "2", "2"]
     expect mesh_part(svg).count("class='ring'") == 2
 
     unnamed = run_on(traded, traded_scores).stdout
-    for class in ["weak", "strong", "mixed"] { expect links(svg, class) == links(unnamed, class) }
-    for list in ["mixed", "omitted"] { expect listed(svg, list) == listed(unnamed, list) }
+    for class in ["weak", "strong", "mixed"] {
+      expect link_tooltips(svg, class) == link_tooltips(unnamed, class)
+    }
+
+    for list in ["mixed", "omitted"] { expect list_texts(svg, list) == list_texts(unnamed, list) }
   })
 }
 
@@ -851,8 +820,7 @@ test "a style is the same however it's spaced, in the table and the picture" wit
     expect run_on(styles, scores, "--ideas") == table_of(rows)
 
     svg = saved_picture(styles, scores)
-    legend = svg.lines().first_where(line => line.starts_with("<circle")) else panic("it's there")
-    expect texts_by_line(legend.cut_text("<line").0) == ["Mean reversion (4) Meanreversion (1)"]
-    expect links(svg, "mixed") == [] and not svg.contains(">odd<")
+    expect legend_texts(svg) == ["Mean reversion (4)", "Meanreversion (1)"]
+    expect link_tooltips(svg, "mixed") == [] and not svg.contains(">odd<")
   })
 }

@@ -1,8 +1,10 @@
 import csv
-import vectors { Vec2, vec2 }
+import vectors { vec2 }
 import ./idea_table
 import ./samples { Shape, SmallCount, sample_leads, sample_scores }
 import ./scores { Scores }
+import ./svg_reader { attribute, between, card_parts, content, elements, list_rows, mesh_part }
+import ./svg_reader { of_class, page_size, position, texts_in }
 
 test "no two styles share a color" {
   expect Set.of(List.filled_by(1000, style => color(style))).size == 1000
@@ -69,30 +71,6 @@ fn sample_report(shape: Shape, count: Size, style_count: Size, seed: u64 = 1) ->
   Report.of(roster, sample_scores(shape, count, seed), 0.7, ratings)
 }
 
-fn between(text: Str, start: Str, end: Str) -> Text {
-  (_, some(rest)) = text.cut_text(start) else panic("the start is there")
-  rest.cut_text(end).0
-}
-
-// Each element with this tag, up to the next one.
-fn elements(text: Str, tag_name: Str) -> List<Text> {
-  text.split_text("<{tag_name} ").map(part => Text(" {part}"))[1..]
-}
-
-fn of_class(text: Str, tag_name: Str, class: Str) -> List<Text> {
-  elements(text, tag_name).filter(item => item.starts_with(" class='{class}"))
-}
-
-fn attribute(element: Str, name: Str) -> Text { between(element, " {name}='", "'") }
-
-fn content(element: Str) -> Text { between(element, ">", "<") }
-
-fn position(element: Str, x: Str, y: Str) -> Vec2<F64> {
-  [across, down] =
-    [x, y].filter_map(name => attribute(element, name).to_float()) else panic("they're numbers")
-  vec2(across, down)
-}
-
 // The color that the legend gives to a strategy's style.
 fn legend_color(picture: Str, roster: Roster, strategy: Size) -> Text {
   style = roster.strategies[strategy].style
@@ -103,7 +81,7 @@ fn legend_color(picture: Str, roster: Roster, strategy: Size) -> Text {
 }
 
 fn expect_dots_and_names(report: Report, picture: Str) {
-  drawn = between(picture, "<g class='mesh'", "</g>")
+  drawn = mesh_part(picture)
   (circles, texts) = (
     elements(drawn, "circle").filter(item => not item.starts_with(" class='ring'")),
     of_class(drawn, "text", "name"),
@@ -143,7 +121,7 @@ fn distance_from(text: Str, width: F64, circle: Rectangle) -> F64 {
 // This holds however much narrower than its estimate a name is drawn, and whether or not a ring is
 // taken as part of its dot.
 fn expect_names_nearest(report: Report, picture: Str) {
-  drawn = between(picture, "<g class='mesh'", "</g>")
+  drawn = mesh_part(picture)
   (circles, texts) = (elements(drawn, "circle"), of_class(drawn, "text", "name"))
   areas = circles.map(circle => extent(circle))
   for strategy, entry in report.roster.strategies {
@@ -161,7 +139,7 @@ fn expect_names_nearest(report: Report, picture: Str) {
 fn expect_links_and_shading(report: Report, picture: Str) {
   Report { roster, scores, mesh, layout, .. } = report
   spots = layout.drawing.points.map(point => spot_at(point))
-  drawn = between(picture, "<g class='mesh'", "</g>")
+  drawn = mesh_part(picture)
   segments = elements(drawn, "line")
   expect segments.size == mesh.links.size
   for link in mesh.links {
@@ -224,7 +202,7 @@ fn expect_layers(picture: Str) {
     "<circle",
     "<text",
   ]
-  drawn = between(picture, "<g class='mesh'", "</g>")
+  drawn = mesh_part(picture)
   expect drawn.lines()
     .filter_map(row => layers.find_where(start => row.starts_with(start)))
     .is_sorted()
@@ -241,7 +219,7 @@ fn loudness(report: Report, pairs: [Pair]) -> Text {
 }
 
 fn expect_list(report: Report, picture: Str, id: Str, pairs: [Pair]) {
-  rows = between(picture, "<g class='{id}-list'>", "\n</g>").trim().lines()
+  rows = list_rows(picture, id)
   expect rows.size == pairs.size
   for at, pair in pairs {
     [score, first, second] = elements(rows[at], "text") else panic("a row has three texts")
@@ -262,14 +240,12 @@ fn expect_ideas_as_in_table(report: Report, picture: Str, named_leads: [Strategy
   groups = rows[1..].chunks_by(cells => cells[0]).map(chunk => copy chunk)
   lone = groups.filter(group => group.size == 1).map(group => group[0][1])
   expect picture.contains(">{groups.size} idea") and picture.contains(", of which {lone.size} ")
-  lone_rows = between(picture, "<g class='lone-list'>", "\n</g>").trim().lines()
+  lone_rows = list_rows(picture, "lone")
   expect lone_rows.map(row => expect_tag(report, picture, row)) == lone
 
-  drawn = picture.split_text("<g class='idea'>").list()[1..]
+  drawn = card_parts(picture)
   expect drawn.size == groups.size - lone.size
-  for at, rest in drawn {
-    expect_card(report, picture, rest.cut_text("\n</g>").0, groups[at])
-  }
+  for at, part in drawn { expect_card(report, picture, part, groups[at]) }
 
   expect_marks(report, picture, groups[..drawn.size])
 }
@@ -283,7 +259,7 @@ fn extent(circle: Str) -> Rectangle {
 
 // Each member's dot holds its idea's number, each lead's has a ring, and there are no others.
 fn expect_marks(report: Report, picture: Str, groups: [List<List<Text>>]) {
-  drawn = between(picture, "<g class='mesh'", "</g>")
+  drawn = mesh_part(picture)
   (texts, circles) = (of_class(drawn, "text", "number"), elements(drawn, "circle"))
   rings = of_class(drawn, "circle", "ring").map(item => extent(item))
   expect rings.size == groups.size and texts.size == groups.sum(group => group.size)
@@ -336,7 +312,7 @@ fn expect_card(report: Report, picture: Str, drawn: Str, group: [List<Text>]) {
   expect rows.size == group.size
   for at, cells in group {
     expect expect_tag(report, picture, rows[at]) == cells[1]
-    texts = elements(rows[at], "text").map(text => content(text))
+    texts = texts_in(rows[at])
     expect if cells[1] == cells[3] {
       texts[0] == "lead"
     } else {
@@ -358,10 +334,8 @@ fn expect_card(report: Report, picture: Str, drawn: Str, group: [List<Text>]) {
 
 // A row that's off the page, or under another, is as good as left out.
 fn expect_all_in_view(report: Report, picture: Str) {
-  [width, height] = ["width", "height"].filter_map(
-    name => between(picture, " {name}=\"", "\"").to_float()
-  ) else panic("it has a size")
-  drawn = between(picture, "<g class='mesh'", "</g>")
+  size = page_size(picture)
+  drawn = mesh_part(picture)
   [left, top] = between(drawn, "translate(", ")").words().filter_map(word => word.to_float())
     else panic("it's moved")
   dots = elements(drawn, "circle").map(dot => extent(dot))
@@ -379,7 +353,7 @@ fn expect_all_in_view(report: Report, picture: Str) {
 
   for area in in_mesh + texts {
     (low, high) = (area.center - area.half, area.center + area.half)
-    expect low.x >= 0.0 and low.y >= 0.0 and high.x <= width and high.y <= height
+    expect low.x >= 0.0 and low.y >= 0.0 and high.x <= size.x and high.y <= size.y
   }
 
   for at, text in texts {
