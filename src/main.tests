@@ -1,41 +1,27 @@
 // These tests run the real main on a simulated machine.
 import server/scenarios { CommandResult, read_file, run_command, write_file }
+import ./end_to_end/inputs {
+  five, five_scores, four, seven, seven_rated, seven_scores, traded, traded_scores,
+}
 import ./svg_reader {
   card_texts, dot_numbers, legend_texts, link_tooltips, list_texts, mesh_part, page_size,
 }
 
-const five = "strategy,style\nv,Trend\nw,Trend\nx,Carry\ny,Carry\nz,Value\n"
+pub fn with_tool(scene: fn()) { scenarios.run(main, autostart: false, scene) }
 
-// Five strategies have room for nine of their ten pairs, and y and z are the pair left out.
-const five_scores = """
-  a,b,similarity
-  v,w,0.95
-  v,x,0.9
-  v,y,0.85
-  w,x,0.9
-  w,y,0.85
-  x,y,0.8
-  v,z,0.8
-  w,z,0.75
-  x,z,0.72
-  y,z,0.7
-  """
-
-fn with_tool(scene: fn()) { scenarios.run(main, autostart: false, scene) }
-
-fn write_inputs(styles: Str, scores: Str) {
+pub fn write_inputs(styles: Str, scores: Str) {
   write_file("styles", styles)
   write_file("scores", scores)
 }
 
 // Runs the command on two files with these contents, which are called "styles" and "scores".
-fn run_on(styles: Str, scores: Str, options: Str = "") -> CommandResult {
+pub fn run_on(styles: Str, scores: Str, options: Str = "") -> CommandResult {
   write_inputs(styles, scores)
   run_command("styles scores {options}")
 }
 
 // Expects the command to save a picture and print nothing, and returns that picture.
-fn saved_picture(styles: Str, scores: Str, options: Str = "") -> Text {
+pub fn saved_picture(styles: Str, scores: Str, options: Str = "") -> Text {
   expect run_on(styles, scores, "--out mesh.svg {options}") == CommandResult {}
   read_file("mesh.svg") else panic("the picture was saved")
 }
@@ -55,33 +41,6 @@ test "names can't add markup" with scenarios {
   with_tool(() => {
     svg = run_on("strategy,style\n<script>,R&D\n", "a,b,similarity\n").stdout
     expect svg.contains("&lt;script&gt; (R&amp;D)") and not svg.contains("<script>")
-  })
-}
-
-test "bad input is named, and nothing is saved" with scenarios {
-  with_tool(() => {
-    expect run_on(five, "a,b,similarity\nv,w,1\n", "-o out.svg") == CommandResult {
-      exit_code: 1,
-      stderr: "mesh: scores: there's no score for \"v\" and \"x\"\n",
-    }
-
-    expect run_on(five_scores, five_scores, "-o out.svg") == CommandResult {
-      exit_code: 1,
-      stderr: "mesh: styles: line 1: no column is called \"strategy\"\n",
-    }
-
-    write_inputs(five, five_scores)
-    expect run_command("styles absent -o out.svg")
-      == CommandResult { exit_code: 2, stderr: "mesh: \"absent\": no such file or folder\n" }
-    expect read_file("out.svg") is none
-  })
-}
-
-test "an input is never overwritten" with scenarios {
-  with_tool(() => {
-    expect run_on(five, five_scores, "-o {each("styles", "./scores")}")
-      == CommandResult { exit_code: 2, stderr: "mesh: --out names one of the input files\n" }
-    expect read_file("styles") == five and read_file("scores") == five_scores
   })
 }
 
@@ -137,8 +96,6 @@ test "a weak link's score doesn't look strong" with scenarios {
   })
 }
 
-const four = "strategy,style\nw,Trend\nx,Carry\ny,Value\nz,Value\n"
-
 test "a matrix whose halves differ by rounding is drawn, with the greater scores" with scenarios {
   with_tool(() => {
     matrix = """
@@ -155,55 +112,6 @@ test "a matrix whose halves differ by rounding is drawn, with the greater scores
   })
 }
 
-test "a real conflict is refused, with the least and the greatest score" with scenarios {
-  with_tool(() => {
-    repeats = "w,x,0.8300005\nx,w,0.83\nw,x,0.8300011"
-    others = "w,y,0.2\nw,z,0.1\nx,y,0.3\nx,z,0.2\ny,z,0.8"
-    expect run_on(four, "a,b,similarity\n{repeats}\n{others}\n", "--out mesh.svg")
-      == CommandResult {
-        exit_code: 1,
-        stderr: "mesh: scores: line 4: \"w\" and \"x\" already have a different score: "
-          + "theirs run from 0.83 to 0.8300011\n",
-      }
-
-    expect read_file("mesh.svg") is none
-  })
-}
-
-const distance_matrix = """
-  ,w,x,y,z
-  w,0,0.1,0.8,0.9
-  x,0.1,0,0.7,0.8
-  y,0.8,0.7,0,0.2
-  z,0.9,0.8,0.2,0
-  """
-
-const distance_pairs = """
-  a,b,similarity
-  w,w,0
-  x,x,1.5e-08
-  y,y,0.0003
-  z,z,0
-  w,x,0.447
-  w,y,1.265
-  w,z,1.342
-  x,y,1.183
-  x,z,1.265
-  y,z,0.632
-  """
-
-test "distances are refused, in either format" with scenarios {
-  with_tool(() => {
-    expect run_on(four, each(distance_matrix, distance_pairs), "--out mesh.svg") == CommandResult {
-      exit_code: 1,
-      stderr: "mesh: scores: these look like distances, since every strategy scores higher with "
-        + "another than with itself. If they're similarities, leave the diagonal blank\n",
-    }
-
-    expect read_file("mesh.svg") is none
-  })
-}
-
 test "a low diagonal is drawn if one strategy is as like itself as any other" with scenarios {
   with_tool(() => {
     matrix = """
@@ -217,25 +125,6 @@ test "a low diagonal is drawn if one strategy is as like itself as any other" wi
     expect link_tooltips(svg, "mixed") == ["w and x: 0.900"]
       and link_tooltips(svg, "strong") == ["y and z: 0.800"]
     expect link_tooltips(svg, "weak").size == 4
-  })
-}
-
-test "a matrix with the wrong names is told so" with scenarios {
-  with_tool(() => {
-    matrix = """
-      ,w_ret,x_ret,y_ret,z_ret
-      w_ret,1,0.9,0.2,0.1
-      x_ret,0.9,1,0.3,0.2
-      y_ret,0.2,0.3,1,0.8
-      z_ret,0.1,0.2,0.8,1
-      """
-    expect run_on(four, matrix, "--out mesh.svg") == CommandResult {
-      exit_code: 1,
-      stderr: "mesh: scores: line 1: \"w_ret\" isn't in the list of strategies, "
-        + "and a file of pairs needs the columns a, b and similarity\n",
-    }
-
-    expect read_file("mesh.svg") is none
   })
 }
 
@@ -277,19 +166,6 @@ fn table_of(rows: Str) -> CommandResult {
   header = "idea,strategy,style,lead,similarity,idea_style,odd,also_like,also_similarity"
   CommandResult { stdout: "{header}\n{rows}\n" }
 }
-
-const seven = "strategy,style\ngap,Event\nfx,Carry\nbond,Carry\nfast,Trend\nmid,Trend\nslow,trend\ncheap,Value\n"
-
-const seven_scores = """
-  ,gap,fx,bond,fast,mid,slow,cheap
-  gap,1,0.699999999999,0.1,0.1,0.1,0.1,0.1
-  fx,0.699999999999,1,0.75,0.1,0.1,0.1,0.1
-  bond,0.1,0.75,1,0.1,0.1,0.1,0.1
-  fast,0.1,0.1,0.1,1,0.88,0.62,0.55
-  mid,0.1,0.1,0.1,0.88,1,0.910,0.7
-  slow,0.1,0.1,0.1,0.62,0.910,1,0.73
-  cheap,0.1,0.1,0.1,0.55,0.7,0.73,1
-  """
 
 test "the table of ideas is printed, or saved" with scenarios {
   with_tool(() => {
@@ -387,32 +263,6 @@ test "the table has a score in full" with scenarios {
   })
 }
 
-test "the table is refused just as the picture is" with scenarios {
-  with_tool(() => {
-    styles = "strategy,style\nw,Trend\nx,Carry\ny,Value\n"
-    (scores, options, problem) = each(
-      (",w,x,y\nw,0,0.1,0.9\nx,0.1,0,0.9\ny,0.9,0.9,0\n", "", "distances"),
-      (",x,y\nw,0.1,0.9\n", "", "no score"),
-      (",x,y\nw,0.1,0.9\nx,,0.9\n", "--out scores", "one of the input files"),
-    )
-    refusal = run_on(styles, scores, "--ideas {options}")
-    expect refusal.stdout == "" and refusal.stderr.contains(problem)
-    expect refusal.exit_code == if options == "" { 1 } else { 2 }
-    expect refusal == run_on(styles, scores, options)
-  })
-}
-
-const seven_rated = """
-  strategy,style,Sharpe
-  gap,Event,
-  fx,Carry,0.9
-  bond,Carry,0.90
-  fast,Trend,-0.2
-  mid,Trend,0.8
-  slow,trend,
-  cheap,Value,1.4
-  """
-
 test "--best adds each idea's best to the table" with scenarios {
   with_tool(() => {
     expected = """
@@ -427,26 +277,6 @@ test "--best adds each idea's best to the table" with scenarios {
       """
     expect run_on(seven_rated, seven_scores, "--ideas --best sharpe")
       == CommandResult { stdout: "{expected}\n" }
-  })
-}
-
-test "a bad column for --best is refused, and only if it's asked for" with scenarios {
-  with_tool(() => {
-    styles = "strategy,style,Sharpe\nw,Trend,1.1\noil-7,Carry,n/a\n"
-    scores = ",w,oil-7\nw,1,0.8\noil-7,0.8,1\n"
-    output = each("--ideas", "")
-    expect run_on(styles, scores, "{output} --best Sharpe") == CommandResult {
-      exit_code: 1,
-      stderr: "mesh: styles: line 3: \"oil-7\" has \"n/a\" under \"Sharpe\", "
-        + "which isn't a number from -1000000 to 1000000\n",
-    }
-
-    expect run_on(styles, scores, "{output} --best Calmar") == CommandResult {
-      exit_code: 1,
-      stderr: "mesh: styles: line 1: no column is called \"Calmar\"\n",
-    }
-
-    expect run_on(styles, scores, output).exit_code == 0
   })
 }
 
@@ -493,28 +323,6 @@ test "a card shows a lack of style, and a weak lowest score doesn't look strong"
     expect list_texts(svg, "lone") == []
   })
 }
-
-const traded = """
-  strategy,style,Sharpe
-  fast,Trend,0.8
-  mid,Trend,1.1
-  slow,Trend,0.9
-  cheap,Value,1.4
-  fx,Carry,0.7
-  bond,Carry,0.5
-  gap,Event,
-  """
-
-const traded_scores = """
-  ,fast,mid,slow,cheap,fx,bond,gap
-  fast,1,0.85,0.72,0.55,0.1,0.1,0.1
-  mid,0.85,1,0.91,0.7,0.1,0.1,0.1
-  slow,0.72,0.91,1,0.6,0.1,0.1,0.1
-  cheap,0.55,0.7,0.6,1,0.1,0.1,0.1
-  fx,0.1,0.1,0.1,0.1,1,0.75,0.1
-  bond,0.1,0.1,0.1,0.1,0.75,1,0.1
-  gap,0.1,0.1,0.1,0.1,0.1,0.1,1
-  """
 
 test "a named strategy leads its idea, which keeps its place in the order" with scenarios {
   with_tool(() => {
@@ -644,37 +452,6 @@ test "a lead's name may start with a dash" with scenarios {
   })
 }
 
-test "a bad --lead is refused, and nothing is printed or saved" with scenarios {
-  with_tool(() => {
-    (leads, problem) = each(
-      ("--lead bond --lead Slow", "\"Slow\" isn't in the list of strategies"),
-      ("--lead ' slow'", "\" slow\" isn't in the list of strategies"),
-      ("--lead ''", "\"\" isn't in the list of strategies"),
-      (
-        "--lead slow --lead bond --lead fast",
-        "\"fast\" and \"slow\" can't both lead, since they're strongly alike, with a score of 0.72. "
-          + "Name just one of them, or raise --strong",
-      ),
-    )
-    expect run_on(traded, traded_scores, "{leads} {each("--ideas", "")} {each("--out saved", "")}")
-      == CommandResult { exit_code: 2, stderr: "mesh: --lead: {problem}\n" }
-    expect read_file("saved") is none
-  })
-}
-
-test "a mistake in either file is reported before a bad --lead" with scenarios {
-  with_tool(() => {
-    (styles, scores, options) = each(
-      ("strategy,style\nw,A\nw,A\n", ",w\n", ""),
-      (four, distance_matrix, "--best Sharpe"),
-      (four, "a,b,similarity\nw,x,0.9\n", ""),
-      (four, distance_matrix, ""),
-    )
-    refusal = run_on(styles, scores, "{options} --lead absent")
-    expect refusal.exit_code == 1 and refusal == run_on(styles, scores, options)
-  })
-}
-
 test "the picture has the named leads' ideas, with the same links and lists" with scenarios {
   with_tool(() => {
     svg = saved_picture(traded, traded_scores, "--lead slow --lead bond")
@@ -776,25 +553,6 @@ test "a named lead that's alone shows its repeat, and a tie goes to the one list
       """
     expect run_on(styles, scores, "--ideas --lead 'oil, live' --best Sharpe --strong 0.8")
       == CommandResult { stdout: "{expected}\n" }
-  })
-}
-
-test "an empty --best doesn't pick a column with no heading" with scenarios {
-  with_tool(() => {
-    styles = ",strategy,style,Sharpe\n0,w,Trend,1.4\n1,x,Trend,0.2\n"
-    refusal = run_on(styles, ",w,x\nw,1,0.9\nx,0.9,1\n", "--ideas --best ''")
-    expect refusal.exit_code == 2 and refusal.stdout == "" and refusal.stderr.contains("--best")
-  })
-}
-
-test "an empty --best is a bad command line, whatever the files hold" with scenarios {
-  with_tool(() => {
-    write_inputs(each(five, ",strategy,style\n0,v,A\n1,w,A\n2,x,A\n3,y,A\n4,z,A\n"), five_scores)
-    files = each("styles scores", "scores styles", "absent absent")
-    options = "{each("--best ''", "--best=")} {each("--ideas", "")} {each("--out saved", "")}"
-    expect run_command("{files} {options}")
-      == CommandResult { exit_code: 2, stderr: "mesh: --best: can't be empty (see --help)\n" }
-    expect read_file("saved") is none
   })
 }
 
