@@ -1,5 +1,14 @@
 // The files that several of the end-to-end tests share.
 
+pub const three = "strategy,style\nlong,Trend\nshort,Trend\nfx,Carry\n"
+
+pub const three_scores = """
+  ,long,short,fx
+  long,1,-0.9,-0.20
+  short,-0.9,1,-0.000
+  fx,-0.20,-0.000,1
+  """
+
 pub const four = "strategy,style\nw,Trend\nx,Carry\ny,Value\nz,Value\n"
 
 pub const five = "strategy,style\nv,Trend\nw,Trend\nx,Carry\ny,Carry\nz,Value\n"

@@ -1,7 +1,7 @@
 // What the command refuses: mistakes in the files, and then in the command line.
 import server/scenarios { CommandResult, read_file, run_command }
 import ../main { run_on, with_tool, write_inputs }
-import ./inputs { five, five_scores, four, traded, traded_scores }
+import ./inputs { five, five_scores, four, three, three_scores, traded, traded_scores }
 
 const distance_matrix = """
   ,w,x,y,z
@@ -133,6 +133,13 @@ test "an input is never overwritten" with scenarios {
   })
 }
 
+test "--out can't name the scores by another path" with scenarios {
+  with_tool(() => {
+    expect run_on(three, three_scores, "--out ./scores")
+      == CommandResult { exit_code: 2, stderr: "mesh: --out names one of the input files\n" }
+  })
+}
+
 test "an empty --best doesn't pick a column with no heading" with scenarios {
   with_tool(() => {
     styles = ",strategy,style,Sharpe\n0,w,Trend,1.4\n1,x,Trend,0.2\n"
@@ -170,6 +177,17 @@ test "a bad --lead is refused, and nothing is printed or saved" with scenarios {
   })
 }
 
+test "two named leads that score exactly --strong are refused, with that score" with scenarios {
+  with_tool(() => {
+    scores = ",short,fx\nlong,0.1,0.820\nshort,,0.1\n"
+    expect run_on(three, scores, "--ideas --lead fx --lead long --strong 0.82") == CommandResult {
+      exit_code: 2,
+      stderr: "mesh: --lead: \"long\" and \"fx\" can't both lead, since they're strongly alike, "
+        + "with a score of 0.82. Name just one of them, or raise --strong\n",
+    }
+  })
+}
+
 test "a mistake in either file is reported before a bad --lead" with scenarios {
   with_tool(() => {
     (styles, scores, options) = each(
@@ -180,5 +198,15 @@ test "a mistake in either file is reported before a bad --lead" with scenarios {
     )
     refusal = run_on(styles, scores, "{options} --lead absent")
     expect refusal.exit_code == 1 and refusal == run_on(styles, scores, options)
+  })
+}
+
+test "a missing score is named, even if a --lead isn't listed" with scenarios {
+  with_tool(() => {
+    expect run_on(three, "a,b,similarity\nlong,short,0.9\nlong,fx,0.1\n", "--lead absent")
+      == CommandResult {
+        exit_code: 1,
+        stderr: "mesh: scores: there's no score for \"short\" and \"fx\"\n",
+      }
   })
 }

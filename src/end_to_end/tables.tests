@@ -1,7 +1,7 @@
 // The table that --ideas gives: first by itself, and then with --best and with --lead.
 import server/scenarios { CommandResult, read_file }
 import ../main { run_on, table_of, with_tool }
-import ./inputs { seven, seven_rated, seven_scores, traded, traded_scores }
+import ./inputs { seven, seven_rated, seven_scores, three, three_scores, traded, traded_scores }
 
 test "the table of ideas is printed, or saved" with scenarios {
   with_tool(() => {
@@ -121,6 +121,82 @@ test "the table has a score in full" with scenarios {
     score = each("0.700000000001", "0", "-0.000000000001", "100", "-1000000")
     expect run_on("strategy,style\nw,A\nx,A\n", ",x\nw,{score}\n", "--ideas --strong=-1000000")
       == table_of("1,w,A,w,,A,no,,\n1,x,A,w,{score},A,no,,")
+  })
+}
+
+test "a spreadsheet's export and half a matrix in another order make a table" with scenarios {
+  with_tool(() => {
+    styles = "\u{feff}Desk,Style,STRATEGY\r\nquant, Trend ,fast\r\n,,\r\nquant,trend, slow \r\n"
+      + "macro,Carry,fx\r\nmacro,Value,cheap\r\n"
+    scores = "name,cheap,fx,slow,fast\r\ncheap,,,,\r\nfx,0.1,,,\r\nslow,0.72,0.2,,\r\n"
+      + "fast,0.3,0.1,8.5e-1,\r\n"
+    rows = """
+      1,slow,Trend,slow,,Trend,no,,
+      1,fast,Trend,slow,0.85,Trend,no,,
+      1,cheap,Value,slow,0.72,Trend,yes,,
+      2,fx,Carry,fx,,Carry,no,,
+      """
+    expect run_on(styles, scores, "--ideas") == table_of(rows)
+  })
+}
+
+test "a score is rounded to twelve places before it's judged strong" with scenarios {
+  with_tool(() => {
+    styles = "strategy,style\nw,Trend\nx,Trend\ny,Trend\nz,Trend\n"
+    scores = """
+      a,b,similarity
+      w,x,0.6999999999995
+      w,y,0.7000000000005
+      w,z,0.69999999999949
+      x,y,0.1
+      x,z,0.1
+      y,z,0.1
+      """
+    rows = """
+      1,w,Trend,w,,Trend,no,,
+      1,x,Trend,w,0.7,Trend,no,,
+      1,y,Trend,w,0.7,Trend,no,,
+      2,z,Trend,z,,Trend,no,,
+      """
+    expect run_on(styles, scores, "--ideas") == table_of(rows)
+  })
+}
+
+test "the greatest of a pair's repeated scores decides whether it's strong" with scenarios {
+  with_tool(() => {
+    scores = """
+      Similarity,days,B,A
+      0.699999,250,long,fx
+      0.7,250,fx,long
+      0.6999995,120,long,fx
+      0.1,250,short,long
+      0.1,250,short,fx
+      nan,250,fx,fx
+      """
+    rows = """
+      1,long,Trend,long,,,yes,,
+      1,fx,Carry,long,0.7,,yes,,
+      2,short,Trend,short,,Trend,no,,
+      """
+    expect run_on(three, scores, "--ideas") == table_of(rows)
+  })
+}
+
+test "a single strategy needs no scores, and is an idea" with scenarios {
+  with_tool(() => {
+    expect run_on("strategy,style\nonly,Event\n", "a,b,similarity\n", "--ideas")
+      == table_of("1,only,Event,only,,Event,no,,")
+  })
+}
+
+test "--strong may be negative, and a score of minus zero is written as 0" with scenarios {
+  with_tool(() => {
+    rows = """
+      1,fx,Carry,fx,,Trend,yes,,
+      1,short,Trend,fx,0,Trend,no,,
+      1,long,Trend,fx,-0.2,Trend,no,,
+      """
+    expect run_on(three, three_scores, "--ideas --strong=-0.2") == table_of(rows)
   })
 }
 
