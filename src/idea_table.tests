@@ -1,5 +1,5 @@
 import csv as csv_reader
-import ./samples { Shape, SmallCount, sample_leads, sample_scores }
+import ./samples { Shape, SmallCount, numbered_names, sample_leads, sample_roster, sample_scores }
 
 test quoted {
   ""           => ""
@@ -24,8 +24,7 @@ test "also_like is the most alike of the rows in other ideas, if any is strongly
   wanted: List<u8>,
 ) {
   scores = sample_scores(shape, 1 + extra, seed)
-  listing = List.filled_by(scores.count(), at => "{at},Trend\n").join("")
-  roster = input.read_roster("strategy,style\n{listing}")
+  roster = sample_roster(numbered_names(scores.count()))
   for strong in [Score(-0.2), 0, 0.35, 0.7, 0.97, 1_000_000] {
     grouped = ideas.group(scores, strong, sample_leads(wanted, scores, strong))
     table_rows = csv_reader.rows(csv(roster, scores, strong, grouped, none), ',')

@@ -1,4 +1,4 @@
-import ./samples { Shape, SmallCount, sample_leads, sample_scores }
+import ./samples { Shape, SmallCount, numbered_names, sample_leads, sample_roster, sample_scores }
 
 // The rules, step by step and with no thought for speed. Each idea is a list of its members.
 fn model(scores: Scores, strong: Score, named: [Strategy]) -> List<List<Strategy>> {
@@ -92,7 +92,7 @@ test "a tie between leads goes to the one listed first, not the one chosen first
 }
 
 test "an idea's style takes more than half of its members" {
-  roster = input.read_roster("strategy,style\np,Carry\nq,Trend\nr,trend\ns,Value\n")
+  roster = sample_roster(numbered_names(4), ["Carry", "Trend", "trend", "Value"])
   expect Idea { lead: 0, others: [] }.style(roster) == 0
   expect Idea { lead: 0, others: [1] }.style(roster) is none
   expect Idea { lead: 0, others: [1, 2] }.style(roster) == 1

@@ -1,4 +1,6 @@
-const three = "strategy,style\nx,Carry\ny,Trend\nz,carry\n"
+import ./samples { numbered_names, sample_roster }
+
+fn xyz() -> Roster { sample_roster(["x", "y", "z"]) }
 
 fn roster_problem(text: Str) -> Text {
   _ = read_roster(text) catch e { return e.message }
@@ -6,12 +8,12 @@ fn roster_problem(text: Str) -> Text {
 }
 
 fn scores_problem(text: Str) -> Text {
-  _ = read_scores(text, read_roster(three)) catch e { return e.message }
+  _ = read_scores(text, xyz()) catch e { return e.message }
   "none"
 }
 
 test "styles are matched whatever their case" {
-  expect read_roster(three) == Roster {
+  expect read_roster("strategy,style\nx,Carry\ny,Trend\nz,carry\n") == Roster {
     strategies: [
       Entry { name: "x", style: 0 },
       Entry { name: "y", style: 1 },
@@ -41,17 +43,13 @@ fn Spelling.reads_as(self, other: Spelling) -> Bool {
     and @second_gap.is_empty() == other.second_gap.is_empty()
 }
 
-fn roster_of(styles: [Text]) -> Roster {
-  rows = List.filled_by(styles.size, at => "{at},\"{styles[at]}\"\n")
-  read_roster("strategy,style\n{rows.join("")}") catch e { panic("{e.message}") }
-}
-
 test "styles that read alike are one, spelled as the first of them is" (
   first: Spelling,
   more: List<Spelling>,
 ) {
   spellings = [first] + more
-  roster = roster_of(spellings.map(spelling => spelling.typed()))
+  roster =
+    sample_roster(numbered_names(spellings.size), spellings.map(spelling => spelling.typed()))
   for at, entry in roster.strategies {
     earliest = spellings.find_where(other => other.reads_as(spellings[at])) else panic("it does")
     expect entry.style == roster.strategies[earliest].style
@@ -61,13 +59,13 @@ test "styles that read alike are one, spelled as the first of them is" (
 
 test "every kind of white space counts as a space in a style, but not in a name" {
   gap = "{each(white_space.char_list())}".repeat(each(1, 2))
-  expect roster_of(["a b", "a{gap}b"]).styles == ["a b"]
-  expect read_roster("strategy,style\na b,A\n\"a {gap}b\",A\n").strategies.size == 2
+  expect sample_roster(["x", "y"], ["a b", "a{gap}b"]).styles == ["a b"]
+  expect sample_roster(["a b", "a {gap}b"]).strategies.size == 2
 }
 
 test "a Turkish capital, or an invisible character that isn't white space, makes a new style" {
   (one, other) = each(("Yatırım", "YATIRIM"), ("a b", "a\u{200b}b"), ("a b", "a \u{ad}b"))
-  expect roster_of([one, other]).styles == [one, other]
+  expect sample_roster(["x", "y"], [one, other]).styles == [one, other]
 }
 
 test "a spreadsheet's export is read" {
@@ -94,7 +92,7 @@ test "a bad list of strategies is refused" {
 
 test "pairs come in any order, and may be repeated" {
   text = "a,b,similarity\nz,x,-0.25\nx,x,1\nx,y,0.5\ny,z,1e-2\ny,x,.50\n"
-  scores = read_scores(text, read_roster(three))
+  scores = read_scores(text, xyz())
   expect scores.between(0, 1) == 0.5
     and scores.between(0, 2) == -0.25
     and scores.between(1, 2) == 0.01
@@ -102,7 +100,7 @@ test "pairs come in any order, and may be repeated" {
 
 test "float noise isn't a disagreement" {
   text = "a,b,similarity\nx,y,0.1000000000004999\ny,x,0.1000000000005001\nx,z,0\ny,z,0\n"
-  expect read_scores(text, read_roster(three)).between(0, 1) == 0.100000000001
+  expect read_scores(text, xyz()).between(0, 1) == 0.100000000001
 }
 
 test "a score can't creep, a millionth at a time" {
@@ -124,7 +122,7 @@ test "repeats are judged together, whatever their order" {
   if greatest - least > 0.000001 {
     expect scores_problem(text).contains("already have a different score")
   } else {
-    expect read_scores(text, read_roster(three)).between(0, 1) == greatest
+    expect read_scores(text, xyz()).between(0, 1) == greatest
   }
 }
 
@@ -196,7 +194,7 @@ test "a matrix, or either half of one, is read by its names" {
     "name,z,x,y\ny,0.01,0.5,\nx,-0.25,,\nz,,,\n",
     ",x,y,z\nx,-,,\ny,0.5,-,\nz,-0.25,0.01,-\n",
   )
-  scores = read_scores(matrix, read_roster(three))
+  scores = read_scores(matrix, xyz())
   expect [scores.between(0, 1), scores.between(0, 2), scores.between(1, 2)] == [0.5, -0.25, 0.01]
 }
 
@@ -208,12 +206,12 @@ test "a matrix with a gap, a wrong name or halves that differ is refused" {
 }
 
 test "strategies can be named like the columns" {
-  roster = read_roster("strategy,style\na,Carry\nb,Carry\n")
+  roster = sample_roster(["a", "b"])
   expect read_scores(each("a,b,similarity\na,b,0.5", ",a,b\na,1,0.5"), roster).between(0, 1) == 0.5
 }
 
 test "pairs aren't taken for a matrix, whatever the order of their columns" {
-  roster = read_roster("strategy,style\na,Carry\nb,Carry\nc,Trend\n")
+  roster = sample_roster(["a", "b", "c"])
   scores = read_scores("similarity,a,b\n0.5,a,b\n0.6,a,c\n0.7,b,c\n", roster)
   expect [scores.between(0, 1), scores.between(0, 2), scores.between(1, 2)] == [0.5, 0.6, 0.7]
 }
@@ -226,20 +224,20 @@ test "a wrong guess at the format doesn't hide the real mistake" {
 }
 
 test "a matrix is read even if its header has all the columns of pairs" {
-  roster = read_roster("strategy,style\na,Carry\nb,Carry\n")
+  roster = sample_roster(["a", "b"])
   expect read_scores("similarity,a,b\na,1,0.5\nb,0.5,1\n", roster).between(0, 1) == 0.5
 }
 
 test "a file that's good in both formats is read as pairs, even if they differ by rounding" {
-  roster = read_roster("strategy,style\nb,Carry\nsimilarity,Carry\n1,Carry\n")
+  roster = sample_roster(["b", "similarity", "1"])
   rows = "b,similarity,1\nb,1,1\nsimilarity,1,0.5\nsimilarity,1,0.5000001\n1,1,0.3\n"
   text = "a,b,similarity\n{rows}"
   expect read_scores_as(read_rows(text), roster, in_matrix: true).scores.between(1, 2) == 0.3
   expect read_scores(text, roster).between(1, 2) == 0.5000001
 }
 
-fn is_taken_for_distances(text: Str, roster: Str = three) -> Bool {
-  _ = read_scores(text, read_roster(roster)) catch e {
+fn is_taken_for_distances(text: Str, names: [Text] = ["x", "y", "z"]) -> Bool {
+  _ = read_scores(text, sample_roster(names)) catch e {
     expect e.message.starts_with("these look like distances")
     return true
   }
@@ -288,7 +286,7 @@ fn as_matrix(pairs: Str) -> Text {
 }
 
 test "a lone strategy has no other to be more like" {
-  expect not is_taken_for_distances(",x\nx,-1\n", roster: "strategy,style\nx,Carry\n")
+  expect not is_taken_for_distances(",x\nx,-1\n", ["x"])
 }
 
 test "other mistakes are reported before distances" {
@@ -298,8 +296,7 @@ test "other mistakes are reported before distances" {
 }
 
 test "distances are named as such if the first guess at their format was wrong" {
-  roster = "strategy,style\na,Carry\nb,Carry\n"
-  expect is_taken_for_distances("similarity,a,b\na,0,0.5\nb,0.5,0\n", roster)
+  expect is_taken_for_distances("similarity,a,b\na,0,0.5\nb,0.5,0\n", ["a", "b"])
 }
 
 // A blank, a strategy, a wrong name, and each column of pairs.

@@ -1,11 +1,8 @@
-import ./input
+import ./samples { sample_roster }
 
 // Only p and r are alike, with a score of 0.7.
 fn find_among_four(names: [Text], strong: Score = 0.7) -> List<Strategy> {
-  roster = input.read_roster("strategy,style\np,A\nq,A\nr,A\ncafé,A\n") catch e {
-    panic("{e.message}")
-  }
-
+  roster = sample_roster(["p", "q", "r", "café"])
   scores = Scores.of(4, pair => if (pair.low, pair.high) == (0, 2) { 0.7 } else { 0.1 })
   find(names, roster, scores, strong)
 }

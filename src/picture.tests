@@ -1,7 +1,7 @@
 import csv
 import vectors { vec2 }
 import ./idea_table
-import ./samples { Shape, SmallCount, sample_leads, sample_scores }
+import ./samples { Shape, SmallCount, sample_leads, sample_roster, sample_scores }
 import ./scores { Scores }
 import ./svg_reader { attribute, between, card_parts, content, elements, list_rows, mesh_part }
 import ./svg_reader { of_class, page_size, position, texts_in }
@@ -58,8 +58,10 @@ type StyleCount = Size where 1 <= it <= 25
 
 // The names differ in width, and some are too long to show whole in the mesh.
 fn sample_report(shape: Shape, count: Size, style_count: Size, seed: u64 = 1) -> Report {
-  rows = List.filled_by(count, at => "{at}-{"n".repeat(at * 17 % 45)},style {at % style_count}\n")
-  roster = input.read_roster("strategy,style\n{rows.join("")}") catch e { panic("{e.message}") }
+  roster = sample_roster(
+    List.filled_by(count, at => "{at}-{"n".repeat(at * 17 % 45)}"),
+    List.filled_by(style_count, at => "style {at}"),
+  )
   numbers: List<Score?> =
     List.filled_by(count, at => if at % 3 == 0 { none } else { Score(at * 7 % 5) })
   ratings: input.Ratings? = if style_count % 2 == 1 {
@@ -419,10 +421,10 @@ test "a mesh on the grid is shown just as well" {
 
 test "the page widens for a lone strategy, a style or a column with a long name" {
   (name, style, heading) = each((300, 1, 1), (1, 300, 1), (1, 1, 300))
-  listing = "strategy,style\n{"n".repeat(name)},A\nx,{"s".repeat(style)}\ny,{"s".repeat(style)}\n"
+  roster = sample_roster(["n".repeat(name), "x", "y"], ["A", "s".repeat(style), "s".repeat(style)])
   scores = Scores.of(3, pair => if pair.low == 1 { 1 } else { 0 })
   ratings = input.Ratings { heading: "h".repeat(heading), numbers: [1, 1, 2] }
-  expect_faithful(Report.of(input.read_roster(listing), scores, 0.7, ratings))
+  expect_faithful(Report.of(roster, scores, 0.7, ratings))
 }
 
 test "numbers of two digits fit too, whether the mesh is spread or on the grid" {
@@ -454,13 +456,16 @@ const sixteen = [
 ]
 
 test "each of sixteen long names is nearest to its own dot" {
-  rows = sixteen.map(((start, style, _)) => "{start}_equities_ema_20_100_daily,{style}\n")
+  roster = sample_roster(
+    sixteen.map(((start, _, _)) => "{start}_equities_ema_20_100_daily"),
+    sixteen.map(((_, style, _)) => Text(style)),
+  )
   scores = Scores.of(16, pair => {
     hundredths = sixteen[pair.high].2.words().list()[pair.low]
     input.parse_score("0.{hundredths}") else panic("it's a number")
   })
 
-  report = Report.of(input.read_roster("strategy,style\n{rows.join("")}"), scores, 0.7)
+  report = Report.of(roster, scores, 0.7)
   expect_names_nearest(report, svg(report))
 }
 
@@ -479,8 +484,7 @@ fn drawn_shading(report: Report) -> List<(Text, List<Int>)> {
   })
 }
 
-fn report_on(listing: Str, matrix: Str, strong: Score) -> Report {
-  roster = input.read_roster(listing) catch e { panic("{e.message}") }
+fn report_on(roster: Roster, matrix: Str, strong: Score) -> Report {
   scores = input.read_scores(matrix, roster) catch e { panic("{e.message}") }
   Report.of(roster, scores, strong, reach: each(geometry.max_coordinate, 100))
 }
@@ -493,7 +497,8 @@ test "three that are alike are shaded, and the unlike one is an outer corner" {
     y,0.9,0.9,1,0.1
     z,0.1,0.1,0.1,1
     """
-  report = report_on("strategy,style\nw,Trend\nx,Trend\ny,Trend\nz,Value\n", matrix, 0.7)
+  roster = sample_roster(["w", "x", "y", "z"], ["Trend", "Trend", "Trend", "Value"])
+  report = report_on(roster, matrix, 0.7)
   expect drawn_border(report).has(3)
   expect drawn_shading(report) == [("strong", [0, 1, 2])]
 }
@@ -507,7 +512,8 @@ test "the border has the fewest strong links, going by the threshold" {
     y,30,30,30,100,50
     z,20,20,10,50,100
     """
-  report = report_on("strategy,style\nv,Trend\nw,Trend\nx,Carry\ny,Value\nz,Event\n", matrix, 70)
+  roster = sample_roster(["v", "w", "x", "y", "z"], ["Trend", "Trend", "Carry", "Value", "Event"])
+  report = report_on(roster, matrix, 70)
   expect drawn_border(report) is [0 | 1, 3, 4]
   expect drawn_shading(report) == [("mixed", [0, 1, 2])]
 }

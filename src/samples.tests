@@ -1,5 +1,6 @@
-// Scores for the other modules' tests.
+// Rosters, scores and leads for the other modules' tests.
 import random
+import ./input { Roster, read_roster }
 import ./scores { Score, Scores, Strategy }
 
 pub type SmallCount = Size where it <= 14
@@ -12,6 +13,15 @@ pub type Shape =
   | chain      // each strategy is like its neighbors in the list, so triangles nest deeply
   | hubs       // everything is like the first two strategies, so triangles are thin
   | families   // groups of eight that are alike
+
+// Strategies with these names, which claim the styles in turn.
+pub fn sample_roster(names: [Text], styles: [Text] = ["Trend"]) -> Roster {
+  rows = List.filled_by(names.size, at => "\"{names[at]}\",\"{styles[at % styles.size]}\"\n")
+  read_roster("strategy,style\n{rows.join("")}") catch e { panic("{e.message}") }
+}
+
+// The names "0", "1" and so on.
+pub fn numbered_names(count: Size) -> List<Text> { List.filled_by(count, at => "{at}") }
 
 pub fn sample_scores(shape: Shape, count: Size, seed: u64 = 1) -> Scores {
   var rng = random.new(seed)
