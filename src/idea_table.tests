@@ -1,5 +1,6 @@
 import csv as csv_reader
 import ./samples { Shape, SmallCount, numbered_names, sample_leads, sample_roster, sample_scores }
+import ./table_reader { read_table }
 
 test quoted {
   ""           => ""
@@ -27,19 +28,19 @@ test "also_like is the most alike of the rows in other ideas, if any is strongly
   roster = sample_roster(numbered_names(scores.count()))
   for strong in [Score(-0.2), 0, 0.35, 0.7, 0.97, 1_000_000] {
     grouped = ideas.group(scores, strong, sample_leads(wanted, scores, strong))
-    table_rows = csv_reader.rows(csv(roster, scores, strong, grouped, none), ',')
-    rows = table_rows[1..].sorted_by(cells => cells[1].to_int() else panic("a name is a number"))
-    for strategy, cells in rows {
+    table_rows = read_table(csv(roster, scores, strong, grouped, none))
+    rows = table_rows.sorted_by(row => row.strategy.to_int() else panic("a name is a number"))
+    for strategy, row in rows {
       var expected: List<Text> = ["", ""], highest: Score? = none
-      for other, others_cells in rows {
-        if others_cells[0] == cells[0] { continue }
+      for other, other_row in rows {
+        if other_row.idea == row.idea { continue }
         score = scores.between(strategy, other)
         if score < strong or (highest is some(earlier) and earlier >= score) { continue }
         expected = ["{other}", plain(score)]
         highest = score
       }
 
-      expect cells[7..] == expected
+      expect [row.also_like, row.also_similarity] == expected and row.best is none
     }
   }
 }

@@ -1,10 +1,10 @@
-import csv
 import vectors { vec2 }
 import ./idea_table
 import ./samples { Shape, SmallCount, sample_leads, sample_roster, sample_scores }
 import ./scores { Scores }
 import ./svg_reader { attribute, between, card_parts, content, elements, list_rows, mesh_part }
 import ./svg_reader { of_class, page_size, position, texts_in }
+import ./table_reader { TableRow, read_table }
 
 test "no two styles share a color" {
   expect Set.of(List.filled_by(1000, style => color(style))).size == 1000
@@ -238,9 +238,8 @@ fn expect_list(report: Report, picture: Str, id: Str, pairs: [Pair]) {
 fn expect_ideas_as_in_table(report: Report, picture: Str, named_leads: [Strategy]) {
   Report { roster, scores, ratings, .. } = report
   written = idea_table.csv(roster, scores, 0.7, ideas.group(scores, 0.7, named_leads), ratings)
-  rows = csv.rows(written, ',') catch e { panic("{e}") }
-  groups = rows[1..].chunks_by(cells => cells[0]).map(chunk => copy chunk)
-  lone = groups.filter(group => group.size == 1).map(group => group[0][1])
+  groups = read_table(written).chunks_by(row => row.idea).map(chunk => copy chunk)
+  lone = groups.filter(group => group.size == 1).map(group => group[0].strategy)
   expect picture.contains(">{groups.size} idea") and picture.contains(", of which {lone.size} ")
   lone_rows = list_rows(picture, "lone")
   expect lone_rows.map(row => expect_tag(report, picture, row)) == lone
@@ -260,24 +259,24 @@ fn extent(circle: Str) -> Rectangle {
 }
 
 // Each member's dot holds its idea's number, each lead's has a ring, and there are no others.
-fn expect_marks(report: Report, picture: Str, groups: [List<List<Text>>]) {
+fn expect_marks(report: Report, picture: Str, groups: [List<TableRow>]) {
   drawn = mesh_part(picture)
   (texts, circles) = (of_class(drawn, "text", "number"), elements(drawn, "circle"))
   rings = of_class(drawn, "circle", "ring").map(item => extent(item))
   expect rings.size == groups.size and texts.size == groups.sum(group => group.size)
   expect texts.size + report.captions.size == elements(drawn, "text").size
-  for cells in groups.flat_map(group => copy group) {
-    dot = circles.first_where(item => item.contains("<title>{cells[1]} ("))
+  for member in groups.flat_map(group => copy group) {
+    dot = circles.first_where(item => item.contains("<title>{member.strategy} ("))
       else panic("it has a dot")
     Rectangle { center, half } = extent(dot)
     baseline = center + vec2(0.0, 4.3)
     number = texts.first_where(text => (position(text, "x", "y") - baseline).length() < 0.1)
       else panic("it has a number")
-    expect content(number) == cells[0]
-    expect vec2(F64(cells[0].size) * 6.7, 8.6).length() / 2.0 < half.x
+    expect content(number) == member.idea
+    expect vec2(F64(member.idea.size) * 6.7, 8.6).length() / 2.0 < half.x
     expect attribute(number, "class") == "number {ink_on(attribute(dot, "fill"))}"
     has_ring = rings.any(area => area.center == center and area.half.x > half.x + 2.0)
-    expect has_ring == (cells[1] == cells[3])
+    expect has_ring == member.is_lead()
   }
 
   areas = circles.map(circle => extent(circle))
@@ -301,28 +300,28 @@ fn named(report: Report, name: Str) -> Strategy {
   report.roster.strategies.find_where(entry => entry.name == name) else panic("it's listed")
 }
 
-fn expect_card(report: Report, picture: Str, drawn: Str, group: [List<Text>]) {
+fn expect_card(report: Report, picture: Str, drawn: Str, group: [TableRow]) {
   [frame, title, style, lowest, ..] = drawn.lines() else panic("a card has a top")
-  expect content(title) == "Idea {group[0][0]}: {group.size} strategies"
+  expect content(title) == "Idea {group[0].idea}: {group.size} strategies"
   expect content(style)
-    == if group[0][5] == "" { "No majority style" } else { "Style: {group[0][5]}" }
-  members = group.map(cells => named(report, cells[1]))
+    == if group[0].idea_style == "" { "No majority style" } else { "Style: {group[0].idea_style}" }
+  members = group.map(member => named(report, member.strategy))
   among = members.flat_map(a => members.filter(b => b < a).map(b => report.scores.between(a, b)))
   expect Total.read(between(lowest, "Lowest score: ", "<")) == among.min()
 
   rows = drawn.lines()[4..]
   expect rows.size == group.size
-  for at, cells in group {
-    expect expect_tag(report, picture, rows[at]) == cells[1]
+  for at, member in group {
+    expect expect_tag(report, picture, rows[at]) == member.strategy
     texts = texts_in(rows[at])
-    expect if cells[1] == cells[3] {
+    expect if member.is_lead() {
       texts[0] == "lead"
     } else {
-      Total.read(texts[0]) == Total.read(cells[4])
+      Total.read(texts[0]) == Total.read(member.similarity)
     }
 
-    expect texts.has("odd") == (cells[6] == "yes")
-      and texts.has("best") == (cells.get(9) == cells[1])
+    expect texts.has("odd") == (member.odd == "yes")
+      and texts.has("best") == (member.best == member.strategy)
   }
 
   (low, size) = (position(frame, "x", "y"), position(frame, "width", "height"))
