@@ -58,11 +58,11 @@ test "the ideas are those of a plain model" (shape: Shape, count: SmallCount, se
   expect_as_modeled(sample_scores(shape, count, seed))
 }
 
-test "so are the ideas among sixty strategies" {
+test "the ideas among sixty strategies are those of a plain model" {
   expect_as_modeled(sample_scores(each(Shape.all), 60))
 }
 
-test "so are the ideas around named leads" (
+test "the ideas around named leads are those of a plain model" (
   shape: Shape,
   count: SmallCount,
   seed: u64,
@@ -71,7 +71,7 @@ test "so are the ideas around named leads" (
   expect_as_modeled(sample_scores(shape, count, seed), wanted)
 }
 
-test "so are the ideas around named leads, among sixty strategies" {
+test "the ideas around named leads, among sixty strategies, are those of a plain model" {
   expect_as_modeled(sample_scores(each(Shape.all), 60), [59, 7, 30, 12, 44])
 }
 
@@ -80,7 +80,7 @@ test "a named lead doesn't win a tie, and may end up alone" {
   expect group(scores, 1, [2]) == [Idea { lead: 0, others: [1] }, Idea { lead: 2, others: [] }]
 }
 
-// Rule 1 chooses 6 and then 0, and it's 6 that sets 2 aside.
+// 6 has the most strong similarities, so it's chosen before 0, and it's 6 that sets 2 aside.
 test "a tie between leads goes to the one listed first, not the one chosen first" {
   scores = Scores.of(7, pair => match (pair.low, pair.high) {
     (0, 1) | (0, 2) | (2..=5, 6) => 1

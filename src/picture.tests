@@ -394,7 +394,7 @@ test "the picture shows its report" (
   expect_faithful(sample_report(shape, 1 + extra, styles, seed))
 }
 
-test "so it does with named leads, which change neither the links nor the lists" (
+test "the picture shows named leads, which change neither its links nor its lists" (
   shape: Shape,
   extra: SmallCount,
   seed: u64,
@@ -411,7 +411,7 @@ test "long lists, and a legend of several lines, are all in view" {
   expect_faithful(sample_report(each(:tied, :families), 40, each(1, 3, 25)))
 }
 
-test "a mesh on the grid is shown just as well" {
+test "the picture shows its report when the mesh is on the grid" {
   spread = sample_report(:families, 12, 3)
   report = Report.of(spread.roster, spread.scores, 0.7, reach: 100)
   expect not report.layout.is_spread
@@ -426,7 +426,7 @@ test "the page widens for a lone strategy, a style or a column with a long name"
   expect_faithful(Report.of(roster, scores, 0.7, ratings))
 }
 
-test "numbers of two digits fit too, whether the mesh is spread or on the grid" {
+test "numbers of two digits fit their dots, whether the mesh is spread or on the grid" {
   roster = sample_report(:tied, 25, 25).roster
   scores = Scores.of(25, pair => if pair.low / 2 == pair.high / 2 { 0.9 } else { 0.1 })
   report = Report.of(roster, scores, 0.7, reach: each(100, geometry.max_coordinate))

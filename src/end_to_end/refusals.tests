@@ -71,7 +71,7 @@ test "distances are refused, in either format" with scenarios {
   })
 }
 
-test "a matrix with the wrong names is told so" with scenarios {
+test "a matrix with the wrong names is refused, with what each format needs" with scenarios {
   with_tool(() => {
     matrix = """
       ,w_ret,x_ret,y_ret,z_ret
