@@ -1,16 +1,9 @@
 // Reads the two CSV files: the strategies with their claimed styles, and their scores.
-import csv
-import decimal
 import unicode
+import ./input/csv_rows { BadInput, Row, bad_line, cell_under, column_of, has_once, read_rows }
+import ./input/numbers { parse_score, valid_number }
 import ./score_sheet { Mention, ScoreSheet, all_agree, are_distances, are_given, is_listed }
-import ./scores { Score, Scores, Total }
-
-// What's wrong with a file, in words for the person who made it.
-pub data BadInput { message: Text }
-
-pub fn bad_line(line: Int, message: Str) -> BadInput {
-  BadInput { message: "line {line}: {message}" }
-}
+import ./scores { Score, Scores }
 
 // A style is known by its position in a Roster's styles.
 pub type Style = Size
@@ -97,15 +90,6 @@ spec fn describes(header: Row, row: Row, entry: Entry, styles: [Text]) -> Bool {
     and style_key(styles[entry.style]) == style_key(cell_under(header, row, "style"))
 }
 
-spec fn cell_under(header: Row, row: Row, heading: Str) -> Str {
-  column = column_of(header, heading) else return ""
-  if column < row.cells.size { row.cells[column] } else { "" }
-}
-
-spec fn column_of(header: Row, heading: Str) -> Int? {
-  header.cells.find_where(cell => cell.equals_no_case_ascii(heading))
-}
-
 // A column of the strategies file, such as Sharpe, with a number or a blank for each strategy.
 pub data Ratings { heading: Text, numbers: List<Score?> }
 
@@ -130,8 +114,7 @@ pub fn read_ratings(text: Str, heading: Heading) -> Ratings {
     if number is none and not cell.is_empty() {
       fail bad_line(
         row.line,
-        "\"{name}\" has \"{cell}\" under \"{header.cells[column]}\", "
-          + "which isn't a number from -1000000 to 1000000",
+        "\"{name}\" has \"{cell}\" under \"{header.cells[column]}\", which isn't {valid_number}",
       )
     }
 
@@ -288,10 +271,6 @@ spec fn is_usable(header: Row, in_matrix: Bool, strategies: [Entry]) -> Bool {
   }
 }
 
-spec fn has_once(header: Row, heading: Str) -> Bool {
-  header.cells.count(cell => cell.equals_no_case_ascii(heading)) == 1
-}
-
 spec fn all_mentions(header: Row, rows: [Row], in_matrix: Bool) -> [Mention] {
   rows.flat_map(row => row_mentions(header, row, in_matrix))
 }
@@ -373,69 +352,4 @@ fn Format.mentions(self, header: Row, row: Row) -> List<Mention> {
   }
 
   mentions
-}
-
-// Rounds to a Score's places, since programs write floats with up to 17 digits.
-pub fn parse_score(text: Str) -> Score? {
-  claim never panics
-  claim terminates
-
-  Score.of(try (Total.read(text) else rounded(try decimal.split(text))))
-}
-
-// A tie goes to the even neighbor. This works on the digits, since a float holds too few of them.
-fn rounded(number: decimal.Written) -> Total? {
-  (digits, power) = number.significant()
-  kept_size = digits.size + power + Total.places
-  if digits.is_empty() or kept_size < 0 { return 0 }
-
-  var units = 0
-  for at in 0..kept_size {
-    digit = if digits.get(at) is some(byte) { try byte.to_digit(10) } else { 0 }
-    units = try (try units.checked_mul(10)).checked_add(digit)
-  }
-
-  // These end in a digit other than 0, so they compare as text as they would as a fraction.
-  dropped = digits.bytes.last_items(max(digits.size - kept_size, 0))
-  if dropped > "5" or (dropped == "5" and units % 2 == 1) { units = try units.checked_add(1) }
-  Total.units(if number.is_negative { -units } else { units })
-}
-
-data Row { line: Int, cells: List<Text> }
-
-// Returns rows that are all as long as the first, with their cells trimmed.
-fn read_rows(text: Str) -> List<Row> {
-  claim never panics
-  claim if succeeds {
-    every row in result { row.cells.size == result[0].cells.size > 0 }
-  }
-
-  var reader = csv.reader(text, ','), rows = List<Row>()
-  while reader.next() catch e { fail BadInput { message: "{e}" } } {
-    cells = reader.row.map(cell => Text(unicode.trim(cell)))
-    if cells.all(cell => cell.is_empty()) { continue }
-    if rows.first() is some(header) and header.cells.size != cells.size {
-      fail bad_line(reader.line, "expected {header.cells.size} cells, but found {cells.size}")
-    }
-
-    rows.push(Row { line: reader.line, cells })
-  }
-
-  rows
-}
-
-fn Row.has_column(self, name: Str) -> Bool { @cells.any(cell => cell.equals_no_case_ascii(name)) }
-
-// An empty name would find a column with no heading, such as a spreadsheet's row numbers.
-fn Row.column(self, name: Str) -> Size {
-  proved require not name.is_empty()
-  claim succeeds == has_once(self, name)
-  claim if succeeds { result == column_of(self, name) }
-
-  if @cells.count(cell => cell.equals_no_case_ascii(name)) > 1 {
-    fail bad_line(@line, "two columns are called \"{name}\"")
-  }
-
-  @cells.find_where(cell => cell.equals_no_case_ascii(name))
-    else fail bad_line(@line, "no column is called \"{name}\"")
 }

@@ -4,7 +4,8 @@ import io
 import system
 import ./idea_table
 import ./ideas
-import ./input { BadInput, Heading }
+import ./input { Heading }
+import ./input/csv_rows { BadInput }
 import ./named_leads { BadLead }
 import ./picture
 import ./report { Report }

@@ -1,5 +1,6 @@
 import vectors { vec2 }
 import ./idea_table
+import ./input/numbers { parse_score }
 import ./samples { Shape, SmallCount, sample_leads, sample_roster, sample_scores }
 import ./scores { Scores }
 import ./svg_reader { attribute, between, card_parts, content, elements, list_rows, mesh_part }
@@ -461,7 +462,7 @@ test "each of sixteen long names is nearest to its own dot" {
   )
   scores = Scores.of(16, pair => {
     hundredths = sixteen[pair.high].2.words().list()[pair.low]
-    input.parse_score("0.{hundredths}") else panic("it's a number")
+    parse_score("0.{hundredths}") else panic("it's a number")
   })
 
   report = Report.of(roster, scores, 0.7)

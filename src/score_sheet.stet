@@ -1,5 +1,7 @@
 // Gathers the scores that a file gives, whichever format it's in.
-import ./input { BadInput, Entry, Roster, bad_line, parse_score }
+import ./input { Entry, Roster }
+import ./input/csv_rows { BadInput, bad_line }
+import ./input/numbers { parse_score, valid_number }
 import ./scores { Pair, Score, Scores, Strategy, Total, plain }
 
 // A place where a file gives a score: two names, and the cell that holds it.
@@ -173,8 +175,7 @@ fn ScoreSheet.add(edit self, line: Int, mention: Mention) {
   Mention { first, second, cell } = mention
   (a, b) = (@find(line, first), @find(line, second))
   if a != b {
-    score = parse_score(cell)
-      else fail bad_line(line, "\"{cell}\" isn't a number from -1000000 to 1000000")
+    score = parse_score(cell) else fail bad_line(line, "\"{cell}\" isn't {valid_number}")
 
     // Any scores that fit the file are just above both this one and those that came before.
     prove is_about(mention, @strategies, Pair(a, b))
