@@ -1,6 +1,7 @@
 // Writes the ideas as CSV, with a row for each strategy.
 import ./ideas { Idea, is_odd, is_partition }
-import ./input { Ratings, Roster }
+import ./input { Ratings }
+import ./input/roster { Roster }
 import ./scores { Score, Scores, plain }
 
 const headings: List<Text> = [

@@ -1,5 +1,6 @@
 // Groups the strategies into ideas, each around a lead.
-import ./input { Ratings, Roster, Style }
+import ./input { Ratings }
+import ./input/roster { Roster, Style }
 import ./leads { are_apart, is_reached }
 import ./scores { Score, Scores, Strategy }
 

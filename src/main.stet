@@ -6,6 +6,7 @@ import ./idea_table
 import ./ideas
 import ./input { Heading }
 import ./input/csv_rows { BadInput }
+import ./input/roster { read_roster }
 import ./named_leads { BadLead }
 import ./picture
 import ./report { Report }
@@ -63,7 +64,7 @@ fn run(options: Options) {
 
   listing = io.read_text(options.strategies.path())
   (roster, ratings) = (
-    input.read_roster(listing),
+    read_roster(listing),
     options.best.map(heading => input.read_ratings(listing, heading)),
   ) catch BadInput(problem) {
     fail refuse(options.strategies, problem)

@@ -1,7 +1,6 @@
 // Finds the strategies that --lead names.
-import ./input { Roster }
+import ./input/roster { Roster, is_listed }
 import ./leads { are_apart }
-import ./score_sheet { is_listed }
 import ./scores { Score, Scores, Strategy, plain }
 
 // Why the names can't be the leads, in words for the person who gave them.

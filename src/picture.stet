@@ -9,7 +9,7 @@ import ./dots { Dot }
 import ./findings { Findings }
 import ./geometry { turn }
 import ./ideas { Idea, is_odd }
-import ./input { Roster, Style }
+import ./input/roster { Roster, Style }
 import ./labels { Rectangle, dot_radius, text_width }
 import ./layout { Pixels, spot_at }
 import ./report { Report }

@@ -1,5 +1,6 @@
 import vectors { vec2 }
 import ./idea_table
+import ./input
 import ./input/numbers { parse_score }
 import ./samples { Shape, SmallCount, sample_leads, sample_roster, sample_scores }
 import ./scores { Scores }

@@ -1,6 +1,6 @@
 // Rosters, scores and leads for the other modules' tests.
 import random
-import ./input { Roster, read_roster }
+import ./input/roster { Roster, read_roster }
 import ./scores { Score, Scores, Strategy }
 
 pub type SmallCount = Size where it <= 14

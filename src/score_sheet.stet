@@ -1,7 +1,7 @@
 // Gathers the scores that a file gives, whichever format it's in.
-import ./input { Entry, Roster }
 import ./input/csv_rows { BadInput, bad_line }
 import ./input/numbers { parse_score, valid_number }
+import ./input/roster { Entry, Roster, is_listed }
 import ./scores { Pair, Score, Scores, Strategy, Total, plain }
 
 // A place where a file gives a score: two names, and the cell that holds it.
@@ -50,10 +50,6 @@ spec fn is_about(mention: Mention, strategies: [Entry], pair: Pair) -> Bool {
 
 spec fn are_listed(mention: Mention, strategies: [Entry]) -> Bool {
   is_listed(mention.first, strategies) and is_listed(mention.second, strategies)
-}
-
-pub spec fn is_listed(name: Str, strategies: [Entry]) -> Bool {
-  any entry in strategies { entry.name == name }
 }
 
 // Whether every strategy is made more like another than like itself.
