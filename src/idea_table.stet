@@ -1,6 +1,6 @@
 // Writes the ideas as CSV, with a row for each strategy.
 import ./ideas { Idea, is_odd, is_partition }
-import ./input { Ratings }
+import ./input/ratings { Ratings }
 import ./input/roster { Roster }
 import ./scores { Score, Scores, plain }
 

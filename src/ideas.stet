@@ -1,5 +1,5 @@
 // Groups the strategies into ideas, each around a lead.
-import ./input { Ratings }
+import ./input/ratings { Ratings }
 import ./input/roster { Roster, Style }
 import ./leads { are_apart, is_reached }
 import ./scores { Score, Scores, Strategy }

@@ -4,9 +4,10 @@ import io
 import system
 import ./idea_table
 import ./ideas
-import ./input { Heading }
 import ./input/csv_rows { BadInput }
+import ./input/ratings { Heading, read_ratings }
 import ./input/roster { read_roster }
+import ./input/score_file { read_scores }
 import ./named_leads { BadLead }
 import ./picture
 import ./report { Report }
@@ -42,7 +43,7 @@ fn refuse(file: cli.File, problem: BadInput) -> Failure {
 fn run(options: Options) {
   // The picture is of the scores that were accepted, with the threshold and leads as asked for.
   claim before Report.of(roster, shown, strong, _, named) {
-    input.read_scores returned shown
+    read_scores returned shown
       and strong == options.strong
       and named_leads.find(options.lead_names(), roster, shown, strong) returns found
       and named == found
@@ -50,7 +51,7 @@ fn run(options: Options) {
 
   // So is the table, and its ideas are those that a Report would have.
   claim before idea_table.csv(roster, shown, strong, listed, _) {
-    input.read_scores returned shown
+    read_scores returned shown
       and strong == options.strong
       and named_leads.find(options.lead_names(), roster, shown, options.strong) returns named
       and listed == ideas.group(shown, options.strong, named)
@@ -65,12 +66,12 @@ fn run(options: Options) {
   listing = io.read_text(options.strategies.path())
   (roster, ratings) = (
     read_roster(listing),
-    options.best.map(heading => input.read_ratings(listing, heading)),
+    options.best.map(heading => read_ratings(listing, heading)),
   ) catch BadInput(problem) {
     fail refuse(options.strategies, problem)
   }
 
-  scores = input.read_scores(io.read_text(options.scores.path()), roster) catch BadInput(problem) {
+  scores = read_scores(io.read_text(options.scores.path()), roster) catch BadInput(problem) {
     fail refuse(options.scores, problem)
   }
 

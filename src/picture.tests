@@ -1,7 +1,8 @@
 import vectors { vec2 }
 import ./idea_table
-import ./input
 import ./input/numbers { parse_score }
+import ./input/ratings { Ratings }
+import ./input/score_file { read_scores }
 import ./samples { Shape, SmallCount, sample_leads, sample_roster, sample_scores }
 import ./scores { Scores }
 import ./svg_reader { attribute, between, card_parts, content, elements, list_rows, mesh_part }
@@ -66,8 +67,8 @@ fn sample_report(shape: Shape, count: Size, style_count: Size, seed: u64 = 1) ->
   )
   numbers: List<Score?> =
     List.filled_by(count, at => if at % 3 == 0 { none } else { Score(at * 7 % 5) })
-  ratings: input.Ratings? = if style_count % 2 == 1 {
-    input.Ratings { heading: "Sharpe", numbers }
+  ratings: Ratings? = if style_count % 2 == 1 {
+    Ratings { heading: "Sharpe", numbers }
   } else {
     none
   }
@@ -424,7 +425,7 @@ test "the page widens for a lone strategy, a style or a column with a long name"
   (name, style, heading) = each((300, 1, 1), (1, 300, 1), (1, 1, 300))
   roster = sample_roster(["n".repeat(name), "x", "y"], ["A", "s".repeat(style), "s".repeat(style)])
   scores = Scores.of(3, pair => if pair.low == 1 { 1 } else { 0 })
-  ratings = input.Ratings { heading: "h".repeat(heading), numbers: [1, 1, 2] }
+  ratings = Ratings { heading: "h".repeat(heading), numbers: [1, 1, 2] }
   expect_faithful(Report.of(roster, scores, 0.7, ratings))
 }
 
@@ -486,7 +487,7 @@ fn drawn_shading(report: Report) -> List<(Text, List<Int>)> {
 }
 
 fn report_on(roster: Roster, matrix: Str, strong: Score) -> Report {
-  scores = input.read_scores(matrix, roster) catch e { panic("{e.message}") }
+  scores = read_scores(matrix, roster) catch e { panic("{e.message}") }
   Report.of(roster, scores, strong, reach: each(geometry.max_coordinate, 100))
 }
 

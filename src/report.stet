@@ -4,7 +4,7 @@ import ./findings { Findings, are_found }
 import ./geometry { Coordinate, max_coordinate }
 import ./grid
 import ./ideas { Idea, are_sound }
-import ./input { Ratings }
+import ./input/ratings { Ratings }
 import ./input/roster { Roster }
 import ./labels
 import ./layout { Layout, has_weakest_border, shows }

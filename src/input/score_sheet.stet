@@ -1,8 +1,8 @@
 // Gathers the scores that a file gives, whichever format it's in.
-import ./input/csv_rows { BadInput, bad_line }
-import ./input/numbers { parse_score, valid_number }
-import ./input/roster { Entry, Roster, is_listed }
-import ./scores { Pair, Score, Scores, Strategy, Total, plain }
+import ../scores { Pair, Score, Scores, Strategy, Total, plain }
+import ./csv_rows { BadInput, bad_line }
+import ./numbers { parse_score, valid_number }
+import ./roster { Entry, Roster, is_listed }
 
 // A place where a file gives a score: two names, and the cell that holds it.
 pub data Mention { first: Str, second: Str, cell: Str }
