@@ -1,10 +1,18 @@
 // Reads the file of scores, in either of its two formats.
 import ../scores { Scores }
-import ./csv_rows { BadInput, Row, bad_line, cell_under, column_of, has_once, read_rows }
+import ./csv_rows { BadInput, Row, bad_line, cell_under, has_once, read_rows }
 import ./roster { Entry, Roster, is_listed }
 import ./score_sheet { Mention, ScoreSheet, all_agree, are_distances, are_given }
 
-// Reads a row for each pair, or a matrix with names along its top and down its side.
+// A matrix has names along its top and down its side. A file of pairs has a row for each pair.
+type Format = matrix | pairs
+
+fn Format.other(self) -> Format {
+  if self is :matrix { :pairs } else { :matrix }
+}
+
+const pair_columns = ["a", "b", "similarity"]
+
 pub fn read_scores(text: Str, roster: Roster) -> Scores {
   claim never panics
   claim terminates
@@ -27,9 +35,9 @@ pub fn read_scores(text: Str, roster: Roster) -> Scores {
 
   // Strategies can be named like the columns, so a header may suit both formats. The guess decides
   // which is tried first, and whose mistake is reported.
-  in_matrix = looks_like_matrix(header, roster)
-  reading = read_scores_as(rows, roster, in_matrix) catch problem {
-    read_scores_as(rows, roster, not in_matrix) catch _ {
+  format = guess_format(header, roster)
+  reading = read_scores_as(rows, roster, format) catch problem {
+    read_scores_as(rows, roster, format.other()) catch _ {
       fail unrecognized_header(header, roster) else problem
     }
   }
@@ -45,13 +53,12 @@ pub fn read_scores(text: Str, roster: Roster) -> Scores {
   reading.scores
 }
 
-const pair_columns = ["a", "b", "similarity"]
-
 // A matrix with a misspelled name still counts as one, so that the message is about that name.
-fn looks_like_matrix(header: Row, roster: Roster) -> Bool {
+fn guess_format(header: Row, roster: Roster) -> Format {
   proved require header.cells.size > 0
 
-  names_a_strategy(header, roster) and not pair_columns.all(name => header.has_column(name))
+  has_pair_columns = pair_columns.all(name => header.has_column(name))
+  if names_a_strategy(header, roster) and not has_pair_columns { :matrix } else { :pairs }
 }
 
 // A header that shows no sign of either format is told what each of them would need.
@@ -76,70 +83,136 @@ fn names_a_strategy(header: Row, roster: Roster) -> Bool {
 
 data Reading { scores: Scores, are_distances: Bool }
 
-fn read_scores_as(rows: [Row], roster: Roster, in_matrix: Bool) -> Reading {
+fn read_scores_as(rows: [Row], roster: Roster, format: Format) -> Reading {
   proved require rows.size > 0, every row in rows { row.cells.size == rows[0].cells.size > 0 }
   claim never panics
   claim if succeeds {
     result.scores.count() == roster.strategies.size
-      and has_scores_as(rows, roster, result.scores, in_matrix)
-      and result.are_distances == has_distances_as(rows, roster, in_matrix)
+      and has_scores_as(rows, roster, result.scores, format)
+      and result.are_distances == has_distances_as(rows, roster, format)
   }
 
   claim every scores: Scores {
-    if has_scores_as(rows, roster, scores, in_matrix) { succeeds }
+    if has_scores_as(rows, roster, scores, format) { succeeds }
   }
 
-  header = rows[0]
-  var sheet = ScoreSheet(roster)
-  format = read_format(header, sheet, in_matrix)
-  for done, row in rows[1..] {
-    invariant sheet.strategies == roster.strategies
-    invariant sheet.mentions == all_mentions(header, rows[1..][..done], in_matrix)
-
-    proof part_agrees(header, rows[1..], done, in_matrix, roster.strategies)
-    sheet.add_all(row.line, format.mentions(header, row))
+  sheet = match format {
+    :matrix => read_matrix(rows, roster)
+    :pairs => read_pairs(rows, roster)
   }
 
   Reading { scores: sheet.scores(), are_distances: sheet.has_distances() }
 }
 
+fn read_matrix(rows: [Row], roster: Roster) -> ScoreSheet {
+  proved require rows.size > 0, every row in rows { row.cells.size == rows[0].cells.size > 0 }
+  claim never panics
+  claim if succeeds { is_sheet_of(result, rows, roster, :matrix) }
+  claim every scores: Scores {
+    if has_scores_as(rows, roster, scores, :matrix) { succeeds }
+  }
+
+  header = rows[0]
+  var sheet = ScoreSheet(roster)
+  for name in header.cells[1..] { _ = sheet.find(header.line, name) }
+  for done, row in rows[1..] {
+    invariant sheet.strategies == roster.strategies
+    invariant sheet.mentions == all_mentions(header, rows[1..][..done], :matrix)
+
+    proof part_agrees(header, rows[1..], done, :matrix, roster.strategies)
+    sheet.add_all(row.line, matrix_mentions(header, row))
+  }
+
+  sheet
+}
+
+// A matrix's cell may be blank, since one half of it gives every score.
+fn matrix_mentions(header: Row, row: Row) -> List<Mention> {
+  proved require row.cells.size == header.cells.size
+  claim never panics
+  claim result == row_mentions(header, row, :matrix)
+
+  var mentions = List<Mention>()
+  for column in 1..row.cells.size {
+    if row.cells[column].is_empty() { continue }
+    mentions.push(Mention {
+      first: row.cells[0],
+      second: header.cells[column],
+      cell: row.cells[column],
+    })
+  }
+
+  mentions
+}
+
+fn read_pairs(rows: [Row], roster: Roster) -> ScoreSheet {
+  proved require rows.size > 0, every row in rows { row.cells.size == rows[0].cells.size > 0 }
+  claim never panics
+  claim if succeeds { is_sheet_of(result, rows, roster, :pairs) }
+  claim every scores: Scores {
+    if has_scores_as(rows, roster, scores, :pairs) { succeeds }
+  }
+
+  header = rows[0]
+  (a, b, similarity) = (header.column("a"), header.column("b"), header.column("similarity"))
+  var sheet = ScoreSheet(roster)
+  for done, row in rows[1..] {
+    invariant sheet.strategies == roster.strategies
+    invariant sheet.mentions == all_mentions(header, rows[1..][..done], :pairs)
+
+    proof part_agrees(header, rows[1..], done, :pairs, roster.strategies)
+    mention = Mention { first: row.cells[a], second: row.cells[b], cell: row.cells[similarity] }
+    sheet.add_all(row.line, [mention])
+  }
+
+  sheet
+}
+
+// Whether the header suits the format, and the sheet has just what the rows below it give.
+spec fn is_sheet_of(sheet: ScoreSheet, rows: [Row], roster: Roster, format: Format) -> Bool {
+  rows.first() is some(header)
+    and is_usable(header, format, roster.strategies)
+    and sheet.strategies == roster.strategies
+    and sheet.mentions == all_mentions(header, rows[1..], format)
+}
+
 // Whether the rows give these scores, in either format, and not as distances.
 spec fn has_similarities(rows: [Row], roster: Roster, scores: Scores) -> Bool {
-  any in_matrix: Bool {
-    has_scores_as(rows, roster, scores, in_matrix) and not has_distances_as(rows, roster, in_matrix)
+  any format: Format {
+    has_scores_as(rows, roster, scores, format) and not has_distances_as(rows, roster, format)
   }
 }
 
 spec fn has_distances_as_pairs(rows: [Row], roster: Roster) -> Bool {
-  has_distances_as(rows, roster, in_matrix: false)
-    and any scores: Scores { has_scores_as(rows, roster, scores, in_matrix: false) }
+  has_distances_as(rows, roster, :pairs)
+    and any scores: Scores { has_scores_as(rows, roster, scores, :pairs) }
 }
 
-spec fn has_distances_as(rows: [Row], roster: Roster, in_matrix: Bool) -> Bool {
+spec fn has_distances_as(rows: [Row], roster: Roster, format: Format) -> Bool {
   rows.first() is some(header)
-    and are_distances(all_mentions(header, rows[1..], in_matrix), roster.strategies)
+    and are_distances(all_mentions(header, rows[1..], format), roster.strategies)
 }
 
-spec fn has_scores_as(rows: [Row], roster: Roster, scores: Scores, in_matrix: Bool) -> Bool {
+spec fn has_scores_as(rows: [Row], roster: Roster, scores: Scores, format: Format) -> Bool {
   rows.first() is some(header)
-    and is_usable(header, in_matrix, roster.strategies)
-    and are_given(all_mentions(header, rows[1..], in_matrix), roster.strategies, scores)
+    and is_usable(header, format, roster.strategies)
+    and are_given(all_mentions(header, rows[1..], format), roster.strategies, scores)
 }
 
-spec fn is_usable(header: Row, in_matrix: Bool, strategies: [Entry]) -> Bool {
-  if in_matrix {
+spec fn is_usable(header: Row, format: Format, strategies: [Entry]) -> Bool {
+  if format is :matrix {
     every column in 1..header.cells.size { is_listed(header.cells[column], strategies) }
   } else {
     has_once(header, "a") and has_once(header, "b") and has_once(header, "similarity")
   }
 }
 
-spec fn all_mentions(header: Row, rows: [Row], in_matrix: Bool) -> [Mention] {
-  rows.flat_map(row => row_mentions(header, row, in_matrix))
+spec fn all_mentions(header: Row, rows: [Row], format: Format) -> [Mention] {
+  rows.flat_map(row => row_mentions(header, row, format))
 }
 
-spec fn row_mentions(header: Row, row: Row, in_matrix: Bool) -> [Mention] {
-  if in_matrix {
+spec fn row_mentions(header: Row, row: Row, format: Format) -> [Mention] {
+  if format is :matrix {
     return range_list(1, row.cells.size).flat_map(column => cell_mentions(header, row, column))
   }
 
@@ -160,59 +233,12 @@ spec fn cell_mentions(header: Row, row: Row, column: Int) -> [Mention] {
   [Mention { first: row.cells[0], second: header.cells[column], cell: row.cells[column] }]
 }
 
-proof fn part_agrees(header: Row, rows: [Row], at: Size, in_matrix: Bool, strategies: [Entry]) {
+proof fn part_agrees(header: Row, rows: [Row], at: Size, format: Format, strategies: [Entry]) {
   require at < rows.size
   claim every scores: Scores {
-    if all_agree(all_mentions(header, rows, in_matrix), strategies, scores) {
-      all_agree(all_mentions(header, rows[..at], in_matrix), strategies, scores)
-        and all_agree(row_mentions(header, rows[at], in_matrix), strategies, scores)
+    if all_agree(all_mentions(header, rows, format), strategies, scores) {
+      all_agree(all_mentions(header, rows[..at], format), strategies, scores)
+        and all_agree(row_mentions(header, rows[at], format), strategies, scores)
     }
   }
-}
-
-// Where a file of scores keeps them.
-type Format = matrix | pairs(a: Size, b: Size, similarity: Size)
-
-fn read_format(header: Row, sheet: ScoreSheet, in_matrix: Bool) -> Format {
-  proved require header.cells.size > 0
-  claim never panics
-  claim succeeds == is_usable(header, in_matrix, sheet.strategies)
-  claim if succeeds { (result is :matrix) == in_matrix and suits(result, header) }
-
-  if in_matrix {
-    for name in header.cells[1..] { _ = sheet.find(header.line, name) }
-    return :matrix
-  }
-
-  :pairs(header.column("a"), header.column("b"), header.column("similarity"))
-}
-
-spec fn suits(format: Format, header: Row) -> Bool {
-  :pairs(a, b, similarity) = format else return true
-  column_of(header, "a") == a
-    and column_of(header, "b") == b
-    and column_of(header, "similarity") == similarity
-}
-
-// A matrix's cell may be blank, since one half of it gives every score.
-fn Format.mentions(self, header: Row, row: Row) -> List<Mention> {
-  proved require suits(self, header), row.cells.size == header.cells.size
-  claim never panics
-  claim result == row_mentions(header, row, self is :matrix)
-
-  if self is :pairs(a, b, similarity) {
-    return [Mention { first: row.cells[a], second: row.cells[b], cell: row.cells[similarity] }]
-  }
-
-  var mentions = List<Mention>()
-  for column in 1..row.cells.size {
-    if row.cells[column].is_empty() { continue }
-    mentions.push(Mention {
-      first: row.cells[0],
-      second: header.cells[column],
-      cell: row.cells[column],
-    })
-  }
-
-  mentions
 }

@@ -8,6 +8,66 @@ fn scores_problem(text: Str) -> Text {
   "none"
 }
 
+// Scores on either side of the limit, and at it.
+fn near_half() -> Score {
+  each(0.5, 0.500000000001, 0.500001, 0.500001000001, 0.500002)
+}
+
+fn is_taken_for_distances(text: Str, names: [Text] = ["x", "y", "z"]) -> Bool {
+  _ = read_scores(text, sample_roster(names)) catch e {
+    expect e.message.starts_with("these look like distances")
+    return true
+  }
+
+  false
+}
+
+// The cells that give a strategy its score with itself, and the greatest valid one.
+fn own_cells() -> (List<Text>, Score?) {
+  each(
+    ([], none),
+    (["", "NaN", "-1000001"], none),
+    (["0", "-", "1000001"], 0),
+    (["0.499998999999"], 0.499998999999),
+    (["0", "0.499999", "-1"], 0.499999),
+    (["0.8", "0.1"], 0.8),
+  )
+}
+
+// Gives each pair's score a row of its own, which is otherwise blank.
+fn as_matrix(pairs: Str) -> Text {
+  rows = pairs.lines()[1..].map(line => {
+    [first, second, cell] = line.split(',').list() else panic("a row has three cells")
+    cells = ["z", "x", "y"].map(name => if name == second { cell } else { "" })
+    "{first},{cells.join(",")}\n"
+  })
+
+  ",z,x,y\n{rows.join("")}"
+}
+
+// A blank, a strategy, a wrong name, and each column of pairs.
+fn any_heading() -> Text { each("", "x", "x_ret", "A", "b", "Similarity") }
+
+// What's wrong with a file of pairs that has only this header, on its second line.
+fn problem_as_pairs(header: [Text]) -> Text {
+  for column in ["a", "b", "similarity"] {
+    copies = header.count(cell => cell.lower_ascii() == column)
+    if copies == 0 { return "line 2: no column is called \"{column}\"" }
+    if copies > 1 { return "line 2: two columns are called \"{column}\"" }
+  }
+
+  "there's no score for \"x\" and \"y\""
+}
+
+table BadPairs | rows: Str                     | problem: Str {
+  missing      | "x,y,1\ny,z,1"                | "there's no score for \"x\" and \"z\""
+  unknown      | "x,w,1"                       | "line 2: \"w\" isn't in the list of strategies"
+  conflict     | "x,y,0.5\ny,x,0.500001000001" | "line 3: \"y\" and \"x\" already have a different score: theirs run from 0.5 to 0.500001000001"
+  blank        | "x,y,"                        | "line 2: \"\" isn't a number from -1000000 to 1000000"
+  nan          | "x,y,NaN"                     | "line 2: \"NaN\" isn't a number from -1000000 to 1000000"
+  huge         | "x,y,1000000.1"               | "line 2: \"1000000.1\" isn't a number from -1000000 to 1000000"
+}
+
 test "pairs come in any order, and may be repeated" {
   text = "a,b,similarity\nz,x,-0.25\nx,x,1\nx,y,0.5\ny,z,1e-2\ny,x,.50\n"
   scores = read_scores(text, xyz())
@@ -25,11 +85,6 @@ test "a score can't creep, a millionth at a time" {
   rows = "x,y,0.5\nx,y,0.500001\nx,y,0.500002\nx,y,0.500003\nx,z,0\ny,z,0"
   expect scores_problem("a,b,similarity\n{rows}")
     == "line 4: \"x\" and \"y\" already have a different score: theirs run from 0.5 to 0.500002"
-}
-
-// Scores on either side of the limit, and at it.
-fn near_half() -> Score {
-  each(0.5, 0.500000000001, 0.500001, 0.500001000001, 0.500002)
 }
 
 test "repeats are judged together, whatever their order" {
@@ -51,15 +106,6 @@ test "a conflict shows the least and the greatest so far, without trailing zeros
   )
   expect scores_problem("a,b,similarity\n{rows}")
     == "line 4: \"x\" and \"y\" already have a different score: theirs run from {range}"
-}
-
-table BadPairs | rows: Str                     | problem: Str {
-  missing      | "x,y,1\ny,z,1"                | "there's no score for \"x\" and \"z\""
-  unknown      | "x,w,1"                       | "line 2: \"w\" isn't in the list of strategies"
-  conflict     | "x,y,0.5\ny,x,0.500001000001" | "line 3: \"y\" and \"x\" already have a different score: theirs run from 0.5 to 0.500001000001"
-  blank        | "x,y,"                        | "line 2: \"\" isn't a number from -1000000 to 1000000"
-  nan          | "x,y,NaN"                     | "line 2: \"NaN\" isn't a number from -1000000 to 1000000"
-  huge         | "x,y,1000000.1"               | "line 2: \"1000000.1\" isn't a number from -1000000 to 1000000"
 }
 
 test "no score is made up" {
@@ -122,29 +168,8 @@ test "a file that's good in both formats is read as pairs, even if they differ b
   roster = sample_roster(["b", "similarity", "1"])
   rows = "b,similarity,1\nb,1,1\nsimilarity,1,0.5\nsimilarity,1,0.5000001\n1,1,0.3\n"
   text = "a,b,similarity\n{rows}"
-  expect read_scores_as(read_rows(text), roster, in_matrix: true).scores.between(1, 2) == 0.3
+  expect read_scores_as(read_rows(text), roster, :matrix).scores.between(1, 2) == 0.3
   expect read_scores(text, roster).between(1, 2) == 0.5000001
-}
-
-fn is_taken_for_distances(text: Str, names: [Text] = ["x", "y", "z"]) -> Bool {
-  _ = read_scores(text, sample_roster(names)) catch e {
-    expect e.message.starts_with("these look like distances")
-    return true
-  }
-
-  false
-}
-
-// The cells that give a strategy its score with itself, and the greatest valid one.
-fn own_cells() -> (List<Text>, Score?) {
-  each(
-    ([], none),
-    (["", "NaN", "-1000001"], none),
-    (["0", "-", "1000001"], 0),
-    (["0.499998999999"], 0.499998999999),
-    (["0", "0.499999", "-1"], 0.499999),
-    (["0.8", "0.1"], 0.8),
-  )
 }
 
 test "scores are distances just if each strategy's own is over a millionth below another" {
@@ -164,17 +189,6 @@ test "scores are distances just if each strategy's own is over a millionth below
   expect is_taken_for_distances(as_matrix(as_pairs)) == are_all_below
 }
 
-// Gives each pair's score a row of its own, which is otherwise blank.
-fn as_matrix(pairs: Str) -> Text {
-  rows = pairs.lines()[1..].map(line => {
-    [first, second, cell] = line.split(',').list() else panic("a row has three cells")
-    cells = ["z", "x", "y"].map(name => if name == second { cell } else { "" })
-    "{first},{cells.join(",")}\n"
-  })
-
-  ",z,x,y\n{rows.join("")}"
-}
-
 test "a lone strategy has no other to be more like" {
   expect not is_taken_for_distances(",x\nx,-1\n", ["x"])
 }
@@ -188,9 +202,6 @@ test "other mistakes are reported before distances" {
 test "distances are named as such if the first guess at their format was wrong" {
   expect is_taken_for_distances("similarity,a,b\na,0,0.5\nb,0.5,0\n", ["a", "b"])
 }
-
-// A blank, a strategy, a wrong name, and each column of pairs.
-fn any_heading() -> Text { each("", "x", "x_ret", "A", "b", "Similarity") }
 
 test "a header is blamed for what it was most likely meant to be" {
   header = List.filled_by(each(1..=4), _ => any_heading())
@@ -211,15 +222,4 @@ test "a header is blamed for what it was most likely meant to be" {
   } else {
     expect problem == problem_as_pairs(header)
   }
-}
-
-// What's wrong with a file of pairs that has only this header, on its second line.
-fn problem_as_pairs(header: [Text]) -> Text {
-  for column in ["a", "b", "similarity"] {
-    copies = header.count(cell => cell.lower_ascii() == column)
-    if copies == 0 { return "line 2: no column is called \"{column}\"" }
-    if copies > 1 { return "line 2: two columns are called \"{column}\"" }
-  }
-
-  "there's no score for \"x\" and \"y\""
 }
