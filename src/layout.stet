@@ -1,5 +1,6 @@
 // Turns a mesh into a Drawing, whose points are exactly the ones that the picture shows.
 import vectors { vec2 }
+import ./border { choose_border, is_weakest }
 import ./drawing { Drawing, is_border }
 import ./geometry { Coordinate, Point, max_coordinate }
 import ./grid
@@ -38,7 +39,7 @@ pub spec fn shows(layout: Layout, mesh: Mesh) -> Bool {
 // Whether the triangle that's drawn around all the rest is one with the fewest strong links.
 pub spec fn has_weakest_border(layout: Layout, mesh: Mesh, scores: Scores, strong: Score) -> Bool {
   mesh.members.size < 3 or any border in mesh.triangles {
-    is_border(border, layout.drawing.points) and mesh.is_weakest(border, scores, strong)
+    is_border(border, layout.drawing.points) and is_weakest(border, mesh, scores, strong)
   }
 }
 
@@ -60,7 +61,7 @@ pub fn lay_out(
   claim terminates
   claim shows(result, mesh) and has_weakest_border(result, mesh, scores, strong)
 
-  border = placement.outer_triangle(mesh, scores, strong)
+  border = choose_border(mesh, scores, strong)
   spread_out(mesh, scores, border, radii, label_widths, reach)
     else on_grid(mesh, border, radii, label_widths)
 }

@@ -2,7 +2,7 @@
 //
 // It covers a closed surface, as the faces of a tetrahedron do, so no triangle is the outer one
 // until it's drawn, and a strategy can be inserted into any of them.
-import ./scores { Pair, Score, Scores, Strategy, Total }
+import ./scores { Pair, Scores, Strategy, Total }
 import ./seed
 
 // All of a mesh's triangles list their corners in the same direction around its surface.
@@ -57,20 +57,6 @@ pub spec fn Mesh.can_have_border(self, border: Triangle?) -> Bool {
   } else {
     @members.size < 3
   }
-}
-
-// Whether it's one of the mesh's triangles, and none of them has fewer strong links.
-pub spec fn Mesh.is_weakest(self, triangle: Triangle, scores: Scores, strong: Score) -> Bool {
-  @triangles.has(triangle) and every other in @triangles {
-    strong_links(triangle, scores, strong) <= strong_links(other, scores, strong)
-  }
-}
-
-spec fn strong_links(triangle: Triangle, scores: Scores, strong: Score) -> Int {
-  Triangle { a, b, c } = triangle
-  (if scores.is_strong(a, b, strong) { 1 } else { 0 })
-    + (if scores.is_strong(b, c, strong) { 1 } else { 0 })
-    + (if scores.is_strong(c, a, strong) { 1 } else { 0 })
 }
 
 // Whether the mesh has every strategy, and all the links that it should, and was grown greedily.

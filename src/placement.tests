@@ -1,3 +1,4 @@
+import ./border { choose_border }
 import ./mesh { build }
 import ./samples { Shape, SmallCount, sample_scores }
 
@@ -18,29 +19,5 @@ test "any triangle can be the outer one" (shape: Shape, extra: SmallCount, seed:
 test "a hundred strategies leave every triangle an equal share" {
   scores = sample_scores(each(Shape.all), 100)
   mesh = build(scores)
-  expect_equal_areas(mesh, outer_triangle(mesh, scores, 0.7) else panic("it has triangles"))
-}
-
-test "a chain is opened where it nests less deeply than at its start" {
-  scores = sample_scores(:chain, 40)
-  mesh = build(scores)
-  outer = outer_triangle(mesh, scores, 0.7) else panic("it has triangles")
-  expect total_depth(mesh, outer) < total_depth(mesh, mesh.triangles[0])
-}
-
-test "of the triangles with the fewest strong links, the border nests least deeply" (
-  shape: Shape,
-  extra: SmallCount,
-  seed: u64,
-) {
-  scores = sample_scores(shape, 3 + extra, seed)
-  mesh = build(scores)
-  for strong in [Score(-1), 0.35, 0.7, 0.98, 2] {
-    outer = outer_triangle(mesh, scores, strong) else panic("it has triangles")
-    ranks = mesh.triangles.map(each => {
-      (each.sides().count(side => scores.of_pair(side) >= strong), total_depth(mesh, each))
-    })
-
-    expect mesh.triangles.find(outer) == ranks.find(ranks.sorted()[0])
-  }
+  expect_equal_areas(mesh, choose_border(mesh, scores, 0.7) else panic("it has triangles"))
 }

@@ -1,5 +1,6 @@
+import ./border { choose_border }
 import ./mesh { build }
-import ./placement { outer_triangle, place }
+import ./placement { place }
 import ./samples { Shape, SmallCount, sample_scores }
 
 const frame = [vec2(400.0, 0.0), vec2(0.0, 600.0), vec2(800.0, 600.0)]
@@ -7,7 +8,7 @@ const frame = [vec2(400.0, 0.0), vec2(0.0, 600.0), vec2(800.0, 600.0)]
 test "the gradient is the energy's" (shape: Shape, extra: SmallCount, seed: u64) {
   scores = sample_scores(shape, 4 + extra, seed)
   mesh = build(scores)
-  outer = outer_triangle(mesh, scores, 0.7) else panic("it has triangles")
+  outer = choose_border(mesh, scores, 0.7) else panic("it has triangles")
   inner = mesh.triangles.filter(triangle => triangle != outer)
   springs = springs_for(mesh.links, scores)
   spots = place(mesh, outer, frame)
