@@ -26,11 +26,11 @@ pub fn draw(mesh: Mesh, border: Triangle?, cell_width: Size, cell_height: Size) 
   claim never panics
   claim terminates
   claim result.links == mesh.links and result.points.size == mesh.members.size
-  claim if border is some(outer) { is_border(outer, result.points) }
+  claim if border is some(triangle) { is_border(triangle, result.points) }
 
   count = mesh.members.size
-  cells = if border is some(outer) {
-    place(regrow(mesh, outer))
+  cells = if border is some(triangle) {
+    place(regrow(mesh, triangle))
   } else {
     List.filled_by(count, at => Point { x: at, y: 0 })
   }
@@ -44,14 +44,16 @@ pub fn draw(mesh: Mesh, border: Triangle?, cell_width: Size, cell_height: Size) 
   }
 
   proof stretching_crosses_nothing(mesh.links, cells, points, width, height)
-  prove if border is some(outer) { is_border(outer, points) } by {
-    if border is some(outer) { stretching_keeps_border(outer, cells, points, width, height) }
+  prove if border is some(triangle) { is_border(triangle, points) } by {
+    if border is some(triangle) {
+      stretching_keeps_border(triangle, cells, points, width, height)
+    }
   }
 
   Drawing.of(mesh.links, points) else panic("the grid has no crossings")
 }
 
-// The first triangle is the outer one, and two of its corners lie on the axes.
+// The first triangle is the border, and two of its corners lie on the axes.
 fn place(mesh: Mesh) -> List<Point> {
   proved require 3 <= mesh.members.size <= max_strategies
   proved require mesh.is_numbered(), is_grown_inside(mesh, mesh.triangles[0])
@@ -64,10 +66,10 @@ fn place(mesh: Mesh) -> List<Point> {
   var so_far = Mesh.of_base(mesh.base), rooms = rooms_needed(mesh.insertions)
   var points = List.filled(mesh.members.size, Point { x: 0, y: 0 })
   side = 2 * rooms[0] + rooms[1]
-  outer = so_far.triangles[0]
-  points[outer.a] = Point { x: 0, y: side }
-  points[outer.b] = Point { x: side, y: 0 }
-  points[outer.c] = Point { x: rooms[0], y: rooms[0] }
+  border = so_far.triangles[0]
+  points[border.a] = Point { x: 0, y: side }
+  points[border.b] = Point { x: side, y: 0 }
+  points[border.c] = Point { x: rooms[0], y: rooms[0] }
   proof starts_sound(mesh.base, points, rooms, side)
   for step, insertion in mesh.insertions {
     invariant so_far.base == mesh.base and so_far.insertions == mesh.insertions[..step]

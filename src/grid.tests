@@ -1,7 +1,7 @@
 import ./mesh { build }
 import ./samples { Shape, SmallCount, sample_scores }
 
-// The picture tells the outer triangle from the others by the way that it turns.
+// With no crossings, the border is the only triangle that appears turned over.
 fn expect_flat_within(mesh: Mesh, border: Triangle?) {
   points = draw(mesh, border, 7, 3).points
   expect Set.of(points).size == mesh.members.size

@@ -67,7 +67,7 @@ pub fn lay_out(
 }
 
 spec fn has_border(layout: Layout, border: Triangle?) -> Bool {
-  if border is some(outer) { is_border(outer, layout.drawing.points) } else { true }
+  if border is some(triangle) { is_border(triangle, layout.drawing.points) } else { true }
 }
 
 fn spread_out(
@@ -90,7 +90,7 @@ fn spread_out(
   for _ in 0..max_zooms {
     if labels.arrange(spots, radii, mesh.links, label_widths) is some(areas) {
       drawing = try Drawing.of(mesh.links, try points_at(spots, reach))
-      if border is some(outer) and not is_border(outer, drawing.points) { return none }
+      if border is some(triangle) and not is_border(triangle, drawing.points) { return none }
       return Layout { drawing, radii, labels: areas, is_spread: true }
     }
 
@@ -134,10 +134,10 @@ fn spread_in_frame(mesh: Mesh, scores: Scores, border: Triangle?) -> List<Spot>?
 
   count = mesh.members.size
   side = side_per_root_strategy * F64(count).sqrt()
-  outer = border else return List.filled_by(count, at => vec2(F64(at) * side, 0.0))
+  triangle = border else return List.filled_by(count, at => vec2(F64(at) * side, 0.0))
   height = side * frame_aspect
   frame = [vec2(side / 2.0, 0.0), vec2(0.0, height), vec2(side, height)]
-  spread.spread(mesh, scores, outer, placement.place(mesh, outer, frame))
+  spread.spread(mesh, scores, triangle, placement.place(mesh, triangle, frame))
 }
 
 // However well they're spread, deeply nested triangles need more room than the frame has.

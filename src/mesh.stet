@@ -1,7 +1,7 @@
 // The mesh of triangles, which is known as a triangulated maximally filtered graph.
 //
-// It covers a closed surface, as the faces of a tetrahedron do, so no triangle is the outer one
-// until it's drawn, and a strategy can be inserted into any of them.
+// It covers a closed surface, as the faces of a tetrahedron do, so no triangle is the border until
+// it's drawn, and a strategy can be inserted into any of them.
 import ./scores { Pair, Scores, Strategy, Total }
 import ./seed
 

@@ -9,12 +9,12 @@ pub spec fn is_among(nested: Nested, count: Int) -> Bool {
   nested.strategy < count and every corner in nested.around { corner < count }
 }
 
-// Takes the mesh apart, innermost strategies first, until only the outer triangle is left. This
-// isn't the order of insertion reversed, since the outer triangle may have been made at any time.
+// Takes the mesh apart, innermost strategies first, until only the border is left. This isn't the
+// order of insertion reversed, since the border may have been made at any time.
 //
 // It isn't proved to get that far. The tests see to that, and whatever is made of its result has to
 // pass the check for crossings.
-pub fn peel(mesh: Mesh, outer: Triangle) -> List<Nested> {
+pub fn peel(mesh: Mesh, border: Triangle) -> List<Nested> {
   proved require mesh.is_numbered(), mesh.members.size <= max_strategies
   claim never panics
   claim result.size <= mesh.members.size
@@ -29,7 +29,7 @@ pub fn peel(mesh: Mesh, outer: Triangle) -> List<Nested> {
 
   var nested = List<Nested>()
   var ready =
-    mesh.members.filter(member => neighbors[member].size == 3 and not outer.corners().has(member))
+    mesh.members.filter(member => neighbors[member].size == 3 and not border.corners().has(member))
   for _ in 0..count {
     invariant neighbors.size == count and every list in neighbors {
       every each in list { each < count }
@@ -48,7 +48,7 @@ pub fn peel(mesh: Mesh, outer: Triangle) -> List<Nested> {
       invariant every each in ready { each < count }
 
       neighbors[corner].retain(neighbor => neighbor != strategy)
-      if neighbors[corner].size == 3 and not outer.corners().has(corner) { ready.push(corner) }
+      if neighbors[corner].size == 3 and not border.corners().has(corner) { ready.push(corner) }
     }
   }
 
@@ -56,12 +56,12 @@ pub fn peel(mesh: Mesh, outer: Triangle) -> List<Nested> {
 }
 
 // Adds up how many levels of triangles each strategy lies inside.
-pub fn total_depth(mesh: Mesh, outer: Triangle) -> Int {
+pub fn total_depth(mesh: Mesh, border: Triangle) -> Int {
   proved require mesh.is_numbered(), mesh.members.size <= max_strategies
   claim never panics
 
   var depths = List.filled(mesh.members.size, 0), total = 0
-  nested = peel(mesh, outer)
+  nested = peel(mesh, border)
   for Nested { strategy, around } in reverse nested {
     depths[strategy] = 1 + max(depths[around[0]], max(depths[around[1]], depths[around[2]]))
     total += depths[strategy]

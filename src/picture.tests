@@ -491,7 +491,7 @@ fn report_on(roster: Roster, matrix: Str, strong: Score) -> Report {
   Report.of(roster, scores, strong, reach: each(geometry.max_coordinate, 100))
 }
 
-test "three that are alike are shaded, and the unlike one is an outer corner" {
+test "three that are alike are shaded, and the unlike one is a corner of the border" {
   matrix = """
     ,w,x,y,z
     w,1,0.9,0.9,0.1

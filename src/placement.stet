@@ -8,14 +8,14 @@ import ./scores { Strategy }
 // A position in pixels.
 pub type Spot = Vec2<F64>
 
-// Puts the outer triangle's corners at the frame's, and gives all the other triangles equal areas.
+// Puts the border's corners at the frame's, and gives all the other triangles equal areas.
 // Putting each strategy at its triangle's center would shrink them by a third at every level.
-pub fn place(mesh: Mesh, outer: Triangle, frame: [Spot; 3]) -> List<Spot> {
-  proved require mesh.is_numbered(), mesh.members.size <= max_strategies, mesh.triangles.has(outer)
+pub fn place(mesh: Mesh, border: Triangle, frame: [Spot; 3]) -> List<Spot> {
+  proved require mesh.is_numbered(), mesh.members.size <= max_strategies, mesh.triangles.has(border)
   claim never panics
   claim result.size == mesh.members.size
 
-  nested = peel(mesh, outer)
+  nested = peel(mesh, border)
 
   // How many of the mesh's triangles each larger one holds. Any that isn't here holds just itself.
   var held = Map<[Strategy; 3], F64>()
@@ -24,7 +24,7 @@ pub fn place(mesh: Mesh, outer: Triangle, frame: [Spot; 3]) -> List<Spot> {
   }
 
   var spots = List.filled(mesh.members.size, vec2(0.0, 0.0))
-  for at, corner in outer.corners() { spots[corner] = frame[at] }
+  for at, corner in border.corners() { spots[corner] = frame[at] }
   for Nested { strategy, around } in reverse nested {
     weights = shares(held, strategy, around)
     for at, corner in around {

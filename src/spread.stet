@@ -17,20 +17,20 @@ const sideways = 0.7
 
 data Spring { link: Pair, stiffness: F64 }
 
-// The outer triangle's corners stay where they are, and no triangle is turned over. Returns none
-// if one is to begin with.
-pub fn spread(mesh: Mesh, scores: Scores, outer: Triangle, start: [Spot]) -> List<Spot>? {
-  proved require mesh.is_numbered(), mesh.triangles.has(outer)
+// The border's corners stay where they are, and no triangle is turned over. Returns none if one is
+// to begin with.
+pub fn spread(mesh: Mesh, scores: Scores, border: Triangle, start: [Spot]) -> List<Spot>? {
+  proved require mesh.is_numbered(), mesh.triangles.has(border)
   proved require scores.count() == mesh.members.size, start.size == mesh.members.size
   claim never panics
   claim if result is some(spots) { spots.size == start.size }
 
-  inner = mesh.triangles.filter(triangle => triangle != outer)
+  inner = mesh.triangles.filter(triangle => triangle != border)
   springs = springs_for(mesh.links, scores)
   prove are_drawn(inner, springs, start.size)
   descent.descend(start, max_steps, spots => {
     var slope = try slope_at(spots, inner, springs)
-    for corner in outer.corners() { slope.gradient[corner] = vec2(0.0, 0.0) }
+    for corner in border.corners() { slope.gradient[corner] = vec2(0.0, 0.0) }
     slope
   })
 }

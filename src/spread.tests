@@ -8,10 +8,10 @@ const frame = [vec2(400.0, 0.0), vec2(0.0, 600.0), vec2(800.0, 600.0)]
 test "the gradient is the energy's" (shape: Shape, extra: SmallCount, seed: u64) {
   scores = sample_scores(shape, 4 + extra, seed)
   mesh = build(scores)
-  outer = choose_border(mesh, scores, 0.7) else panic("it has triangles")
-  inner = mesh.triangles.filter(triangle => triangle != outer)
+  border = choose_border(mesh, scores, 0.7) else panic("it has triangles")
+  inner = mesh.triangles.filter(triangle => triangle != border)
   springs = springs_for(mesh.links, scores)
-  spots = place(mesh, outer, frame)
+  spots = place(mesh, border, frame)
   slope = slope_at(spots, inner, springs) else panic("no triangle is turned over")
   for at in 0..spots.size {
     for nudge in [vec2(1e-6, 0.0), vec2(0.0, 1e-6)] {
@@ -27,9 +27,9 @@ test "the gradient is the energy's" (shape: Shape, extra: SmallCount, seed: u64)
 test "a strategy is drawn toward the corner that it's most like" {
   scores = Scores.of(4, pair => if pair == Pair(1, 3) { 0.9 } else { 0.1 })
   mesh = build(scores)
-  outer = mesh.triangles.first_where(t => not t.corners().has(3)) else panic("one face lacks it")
-  start = place(mesh, outer, frame)
-  spots = spread(mesh, scores, outer, start) else panic("no triangle is turned over")
+  border = mesh.triangles.first_where(t => not t.corners().has(3)) else panic("one face lacks it")
+  start = place(mesh, border, frame)
+  spots = spread(mesh, scores, border, start) else panic("no triangle is turned over")
   expect spots[..3] == start[..3]
   expect (spots[3] - spots[1]).length() < 0.7 * (start[3] - start[1]).length()
 }

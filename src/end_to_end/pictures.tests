@@ -101,7 +101,7 @@ test "strong links and triangles stand out, most of all between styles" with sce
     expect ["weak", "strong", "mixed"].map(class => strict.count("<line class='{class}'"))
       == [4, 1, 4]
 
-    // Every link is strong, so all six triangles are shaded but the outer one.
+    // Every link is strong, so all six triangles are shaded but the border.
     expect run_on(five, five_scores).stdout.count("<polygon class='mixed'") == 5
     expect run_on(five, five_scores, "--strong 0.9").stdout.count("<polygon") == 0
   })

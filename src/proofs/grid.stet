@@ -102,8 +102,7 @@ spec fn is_corner(member: Strategy, t: Triangle) -> Bool {
 
 // What holds after each insertion. The aim is `keeps_clear`, and the rest lets it last: a new
 // strategy lies above its triangle's floor, so it passes all that the floor reaches, and its links
-// stay under that triangle's top, so whatever passed the top passes them. Triangle 0 is the outer
-// one.
+// stay under that triangle's top, so whatever passed the top passes them. Triangle 0 is the border.
 spec fn is_sound(stage: Stage, points: [Point], rooms: [Int], side: Int) -> Bool {
   is_wired(stage, points.size)
     and keeps_clear(stage.members, stage.links, points)
@@ -158,15 +157,15 @@ spec fn have_rooms(stage: Stage, points: [Point], rooms: [Int]) -> Bool {
     and every at in 1..stage.triangles.size { has_room_in(stage.triangles[at], points, rooms[at]) }
 }
 
-// All else lies beyond the outer triangle's apex, and so inside that triangle.
+// All else lies beyond the border's apex, and so inside that triangle.
 spec fn is_framed(stage: Stage, points: [Point], side: Int) -> Bool {
-  outer = stage.triangles.first() else return false
-  apex = point_of(points, outer.c)
-  levels(point_of(points, outer.a)) == Levels { x: 0, y: side, z: -side }
-    and levels(point_of(points, outer.b)) == Levels { x: side, y: 0, z: -side }
+  border = stage.triangles.first() else return false
+  apex = point_of(points, border.c)
+  levels(point_of(points, border.a)) == Levels { x: 0, y: side, z: -side }
+    and levels(point_of(points, border.b)) == Levels { x: side, y: 0, z: -side }
     and apex.x + apex.y < side
     and (every member in stage.members {
-      is_corner(member, outer)
+      is_corner(member, border)
         or (point_of(points, member).x > apex.x
           and point_of(points, member).y > apex.y
           and point_of(points, member).x + point_of(points, member).y < side)

@@ -126,19 +126,19 @@ proof fn stretching_crosses_nothing(
 }
 
 proof fn stretching_keeps_border(
-  outer: Triangle,
+  border: Triangle,
   cells: [Point],
   points: [Point],
   width: Int,
   height: Int,
 ) {
-  require is_border(outer, cells), width > 0, height > 0, points.size == cells.size
+  require is_border(border, cells), width > 0, height > 0, points.size == cells.size
   require every at, cell in cells { is_stretched(cell, points[at], width, height) }
-  claim is_border(outer, points)
+  claim is_border(border, points)
 
-  Triangle { a, b, c } = outer
+  Triangle { a, b, c } = border
   prove every at in 0..points.size {
-    is_corner(at, outer) or surround(points[a], points[b], points[c], points[at])
+    is_corner(at, border) or surround(points[a], points[b], points[c], points[at])
   } by {
     stretching_keeps_shape(cells, points, a, b, at, width, height)
     stretching_keeps_shape(cells, points, b, c, at, width, height)
