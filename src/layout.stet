@@ -25,7 +25,13 @@ const dot_gap = 16.0
 const zoom_step = 1.1
 const max_zooms = 120
 
-pub data Layout { drawing: Drawing, radii: List<F64>, labels: List<Rectangle>, is_spread: Bool }
+pub data Layout {
+  drawing: Drawing,
+  border: Triangle?,  // none if there are too few strategies for a triangle
+  radii: List<F64>,
+  labels: List<Rectangle>,
+  is_spread: Bool,
+}
 
 // Whether the layout has just the mesh's links, and a point, a radius and a label for each
 // strategy.
@@ -36,11 +42,10 @@ pub spec fn shows(layout: Layout, mesh: Mesh) -> Bool {
     and layout.labels.size == mesh.members.size
 }
 
-// Whether the triangle that's drawn around all the rest is one with the fewest strong links.
+// Whether its border is drawn around all the rest, and is a triangle with the fewest strong links.
 pub spec fn has_weakest_border(layout: Layout, mesh: Mesh, scores: Scores, strong: Score) -> Bool {
-  mesh.members.size < 3 or any border in mesh.triangles {
-    is_border(border, layout.drawing.points) and is_weakest(border, mesh, scores, strong)
-  }
+  border = layout.border else return mesh.members.size < 3
+  is_border(border, layout.drawing.points) and is_weakest(border, mesh, scores, strong)
 }
 
 // Spreading uses floats, and is only kept if it passes the exact checks of crossings and the
@@ -67,7 +72,8 @@ pub fn lay_out(
 }
 
 spec fn has_border(layout: Layout, border: Triangle?) -> Bool {
-  if border is some(triangle) { is_border(triangle, layout.drawing.points) } else { true }
+  layout.border == border
+    and if border is some(triangle) { is_border(triangle, layout.drawing.points) } else { true }
 }
 
 fn spread_out(
@@ -91,7 +97,7 @@ fn spread_out(
     if labels.arrange(spots, radii, mesh.links, label_widths) is some(areas) {
       drawing = try Drawing.of(mesh.links, try points_at(spots, reach))
       if border is some(triangle) and not is_border(triangle, drawing.points) { return none }
-      return Layout { drawing, radii, labels: areas, is_spread: true }
+      return Layout { drawing, border, radii, labels: areas, is_spread: true }
     }
 
     for edit spot in spots { spot = spot.scale(zoom_step) }
@@ -119,7 +125,7 @@ fn on_grid(mesh: Mesh, border: Triangle?, radii: [F64], label_widths: [F64]) -> 
       label_widths[at],
     ),
   )
-  Layout { drawing, radii, labels: areas, is_spread: false }
+  Layout { drawing, border, radii, labels: areas, is_spread: false }
 }
 
 fn cell_size(pixels: F64) -> Size { (pixels * 100.0).to_int_clamped(1, max_coordinate) }

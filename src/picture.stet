@@ -7,7 +7,6 @@ import decimal
 import markup
 import ./dots { Dot }
 import ./findings { Findings }
-import ./geometry { turn }
 import ./ideas { Idea, is_odd }
 import ./input/roster { Roster, Style }
 import ./labels { Rectangle, dot_radius, text_width }
@@ -225,9 +224,8 @@ fn shading(report: Report) -> List<Html> {
   for triangle in report.mesh.triangles {
     sides = triangle.sides().map(side => emphasis_of(report, side))
 
-    // The outer triangle is the one that appears turned over. Shading it would shade everything.
-    is_outer = turn(points[triangle.a], points[triangle.b], points[triangle.c]) < 0
-    if is_outer or sides.has(:weak) { continue }
+    // Shading the border would shade everything.
+    if triangle == report.layout.border or sides.has(:weak) { continue }
     emphasis: Emphasis = if sides.has(:mixed) { :mixed } else { :strong }
     corners = triangle.corners().map(at => "{exact(points[at].x)},{exact(points[at].y)}").join(" ")
     shapes.push("<polygon class='{emphasis.name}' points='{corners}'/>\n")

@@ -1,4 +1,5 @@
 import vectors { vec2 }
+import ./geometry { max_coordinate, turn }
 import ./idea_table
 import ./input/numbers { parse_score }
 import ./input/ratings { Ratings }
@@ -192,7 +193,7 @@ fn expect_weakest_border(report: Report) {
   points = layout.drawing.points
   [border] = mesh.triangles.filter(each => turn(points[each.a], points[each.b], points[each.c]) < 0)
     else panic("just one is turned over")
-  expect border.corners().sorted() == drawn_border(report)
+  expect layout.border == border and border.corners().sorted() == drawn_border(report)
   counts = mesh.triangles.map(each => each.sides().count(side => scores.of_pair(side) >= 0.7))
   expect counts.min() == border.sides().count(side => scores.of_pair(side) >= 0.7)
 }
@@ -432,7 +433,7 @@ test "the page widens for a lone strategy, a style or a column with a long name"
 test "numbers of two digits fit their dots, whether the mesh is spread or on the grid" {
   roster = sample_report(:tied, 25, 25).roster
   scores = Scores.of(25, pair => if pair.low / 2 == pair.high / 2 { 0.9 } else { 0.1 })
-  report = Report.of(roster, scores, 0.7, reach: each(100, geometry.max_coordinate))
+  report = Report.of(roster, scores, 0.7, reach: each(100, max_coordinate))
   expect report.ideas.size == 13
   expect_faithful(report)
 }
@@ -473,7 +474,7 @@ test "each of sixteen long names is nearest to its own dot" {
 
 test "among sixty names, each is nearest to its own dot, whether the mesh is spread or not" {
   sample = sample_report(each(Shape.all), 60, 3)
-  report = Report.of(sample.roster, sample.scores, 0.7, reach: each(100, geometry.max_coordinate))
+  report = Report.of(sample.roster, sample.scores, 0.7, reach: each(100, max_coordinate))
   expect_names_nearest(report, svg(report))
 }
 
@@ -488,7 +489,7 @@ fn drawn_shading(report: Report) -> List<(Text, List<Int>)> {
 
 fn report_on(roster: Roster, matrix: Str, strong: Score) -> Report {
   scores = read_scores(matrix, roster) catch e { panic("{e.message}") }
-  Report.of(roster, scores, strong, reach: each(geometry.max_coordinate, 100))
+  Report.of(roster, scores, strong, reach: each(max_coordinate, 100))
 }
 
 test "three that are alike are shaded, and the unlike one is a corner of the border" {
