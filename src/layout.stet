@@ -51,6 +51,9 @@ pub spec fn has_weakest_border(layout: Layout, mesh: Mesh, scores: Scores, stron
 // Spreading uses floats, and is only kept if it passes the exact checks of crossings and the
 // border, and has no coordinate above `reach`. Otherwise the mesh goes on the grid, which is
 // ungainly but can't fail.
+//
+// The program always leaves `reach` at its default. Spreading succeeds on every sample, so the
+// tests pass a tiny one to force the grid.
 pub fn lay_out(
   mesh: Mesh,
   scores: Scores,

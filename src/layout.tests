@@ -1,5 +1,5 @@
 import ./mesh { build }
-import ./samples { Shape, SmallCount, sample_scores }
+import ./samples { Shape, SmallCount, grid_reach, sample_scores }
 
 // Either every dot is plain, or they range up to 20 pixels.
 fn sample_radii(count: Size) -> List<F64> {
@@ -58,7 +58,8 @@ test "with a hundred strategies, no dot or label covers another, and links clear
 test "a mesh that can't be spread is still legible" (shape: Shape, extra: SmallCount, seed: u64) {
   scores = sample_scores(shape, 2 + extra, seed)
   widths = List.filled_by(scores.count(), at => F64(at * 137 % 500))
-  layout = lay_out(build(scores), scores, 0.7, sample_radii(scores.count()), widths, reach: 100)
+  layout =
+    lay_out(build(scores), scores, 0.7, sample_radii(scores.count()), widths, reach: grid_reach)
   expect not layout.is_spread and layout.drawing.points.size == scores.count()
   expect layout.labels.map(area => 2.0 * area.half.x) == widths
   expect_legible(layout)

@@ -13,7 +13,7 @@ pub spec fn is_among(nested: Nested, count: Int) -> Bool {
 // order of insertion reversed, since the border may have been made at any time.
 //
 // It isn't proved to get that far. The tests see to that, and whatever is made of its result has to
-// pass the check for crossings.
+// pass the check for crossings. The fallback grid can't rely on a check, so it uses regrowth.stet.
 pub fn peel(mesh: Mesh, border: Triangle) -> List<Nested> {
   proved require mesh.is_numbered(), mesh.members.size <= max_strategies
   claim never panics

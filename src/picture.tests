@@ -4,7 +4,7 @@ import ./idea_table
 import ./input/numbers { parse_score }
 import ./input/ratings { Ratings }
 import ./input/score_file { read_scores }
-import ./samples { Shape, SmallCount, sample_leads, sample_roster, sample_scores }
+import ./samples { Shape, SmallCount, grid_reach, sample_leads, sample_roster, sample_scores }
 import ./scores { Scores }
 import ./svg_reader { attribute, between, card_parts, content, elements, list_rows, mesh_part }
 import ./svg_reader { of_class, page_size, position, texts_in }
@@ -417,7 +417,7 @@ test "long lists, and a legend of several lines, are all in view" {
 
 test "the picture shows its report when the mesh is on the grid" {
   spread = sample_report(:families, 12, 3)
-  report = Report.of(spread.roster, spread.scores, 0.7, reach: 100)
+  report = Report.of(spread.roster, spread.scores, 0.7, reach: grid_reach)
   expect not report.layout.is_spread
   expect_faithful(report)
 }
@@ -433,7 +433,7 @@ test "the page widens for a lone strategy, a style or a column with a long name"
 test "numbers of two digits fit their dots, whether the mesh is spread or on the grid" {
   roster = sample_report(:tied, 25, 25).roster
   scores = Scores.of(25, pair => if pair.low / 2 == pair.high / 2 { 0.9 } else { 0.1 })
-  report = Report.of(roster, scores, 0.7, reach: each(100, max_coordinate))
+  report = Report.of(roster, scores, 0.7, reach: each(grid_reach, max_coordinate))
   expect report.ideas.size == 13
   expect_faithful(report)
 }
@@ -474,7 +474,7 @@ test "each of sixteen long names is nearest to its own dot" {
 
 test "among sixty names, each is nearest to its own dot, whether the mesh is spread or not" {
   sample = sample_report(each(Shape.all), 60, 3)
-  report = Report.of(sample.roster, sample.scores, 0.7, reach: each(100, max_coordinate))
+  report = Report.of(sample.roster, sample.scores, 0.7, reach: each(grid_reach, max_coordinate))
   expect_names_nearest(report, svg(report))
 }
 
@@ -489,7 +489,7 @@ fn drawn_shading(report: Report) -> List<(Text, List<Int>)> {
 
 fn report_on(roster: Roster, matrix: Str, strong: Score) -> Report {
   scores = read_scores(matrix, roster) catch e { panic("{e.message}") }
-  Report.of(roster, scores, strong, reach: each(max_coordinate, 100))
+  Report.of(roster, scores, strong, reach: each(max_coordinate, grid_reach))
 }
 
 test "three that are alike are shaded, and the unlike one is a corner of the border" {

@@ -1,4 +1,13 @@
-// Grows the same mesh again, starting from any of its triangles.
+// Grows the same mesh again, starting from any of its triangles. Only the fallback grid needs this.
+//
+// The grid draws a mesh by replaying its insertions, each inside a triangle that's already drawn.
+// So the border has to be there from the start, and nothing may be inserted into it. But the border
+// is chosen for legibility, and may be a triangle that the very last insertion made.
+//
+// `nesting.peel` also finds an order that starts from the border, for the mesh that's spread. It's
+// simpler, and quick enough to try on every triangle, but it isn't proved to reach every strategy.
+// Spreading can afford that, since its result is checked. The grid has nothing to fall back on, so
+// it needs a whole Mesh that's proved to have every strategy and every link.
 part proofs/regrowth
 
 import ./mesh { Insertion, Mesh, Triangle, pair_of }

@@ -40,7 +40,7 @@ pub type Report {
   claim @dots.size == @scores.count() and show_ideas(@dots, @ideas)
   claim if @ratings is some(given) { given.numbers.size == @scores.count() }
 
-// `named` are made leads first. `reach` limits the coordinates of a mesh that's spread.
+// `named` are made leads first. Only the tests pass `reach`, to force the grid (see `lay_out`).
 pub fn Report.of(
   take roster: Roster,
   take scores: Scores,

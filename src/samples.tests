@@ -5,6 +5,9 @@ import ./scores { Score, Scores, Strategy }
 
 pub type SmallCount = Size where it <= 14
 
+// A reach of one pixel. No two strategies can be spread within it, so they go on the grid.
+pub const grid_reach = 100
+
 // Each shape of scores leads to a different shape of mesh.
 pub type Shape =
   | scattered  // any scores from -1 to 1
