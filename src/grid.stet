@@ -7,7 +7,9 @@ part proofs/grid, proofs/levels
 
 import ./drawing { Drawing, is_border, is_uncrossed }
 import ./geometry { Point, are_disjoint, diverge, max_coordinate, surround, turn }
-import ./mesh { Insertion, Mesh, Stage, Triangle, can_take, fully_linked, inserted, pair_of }
+import ./mesh {
+  Insertion, Mesh, Stage, Triangle, can_take, fully_linked, inserted, is_corner, pair_of,
+}
 import ./regrowth { is_grown_inside, regrow }
 import ./scores { Pair, Strategy }
 

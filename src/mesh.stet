@@ -12,6 +12,10 @@ pub fn Triangle.corners(self) -> [Strategy; 3] { [@a, @b, @c] }
 
 pub fn Triangle.sides(self) -> [Pair; 3] { [Pair(@a, @b), Pair(@b, @c), Pair(@c, @a)] }
 
+pub spec fn is_corner(strategy: Int, triangle: Triangle) -> Bool {
+  strategy == triangle.a or strategy == triangle.b or strategy == triangle.c
+}
+
 // A strategy, and the position of the triangle that it goes into.
 pub data Insertion { strategy: Strategy, at: Size }
 

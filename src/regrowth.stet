@@ -10,7 +10,7 @@
 // it needs a whole Mesh that's proved to have every strategy and every link.
 part proofs/regrowth
 
-import ./mesh { Insertion, Mesh, Triangle, pair_of }
+import ./mesh { Insertion, Mesh, Triangle, is_corner, pair_of }
 import ./scores { Strategy }
 
 // An insertion, with the triangle itself in place of its position.

@@ -96,10 +96,6 @@ spec fn keeps_clear(members: [Strategy], links: [Pair], points: [Point]) -> Bool
   }
 }
 
-spec fn is_corner(member: Strategy, t: Triangle) -> Bool {
-  member == t.a or member == t.b or member == t.c
-}
-
 // What holds after each insertion. The aim is `keeps_clear`, and the rest lets it last: a new
 // strategy lies above its triangle's floor, so it passes all that the floor reaches, and its links
 // stay under that triangle's top, so whatever passed the top passes them. Triangle 0 is the border.

@@ -9,10 +9,6 @@ spec fn are_different(triangles: [Triangle]) -> Bool {
   }
 }
 
-spec fn is_corner(strategy: Int, t: Triangle) -> Bool {
-  strategy == t.a or strategy == t.b or strategy == t.c
-}
-
 // Whether it's one of the three triangles that the step splits its host into.
 spec fn is_part(t: Triangle, step: Step) -> Bool {
   host = step.host
