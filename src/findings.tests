@@ -1,13 +1,10 @@
 import ./mesh { build }
 import ./samples { Shape, SmallCount, sample_scores }
 
-test "a score at the threshold is strong, and the strongest comes first" {
+test "a score of exactly --strong is strong, and the strongest comes first" {
   scores = Scores.of(4, pair => Score(10 * pair.high + pair.low))
-  expect find(scores, [Pair(0, 1), Pair(3, 1)], 21) == Findings {
-    threshold: 21,
-    linked: [Pair(1, 3)],
-    omitted: [Pair(2, 3), Pair(0, 3), Pair(1, 2)],
-  }
+  expect find(scores, [Pair(0, 1), Pair(3, 1)], 21)
+    == Findings { strong: 21, linked: [Pair(1, 3)], omitted: [Pair(2, 3), Pair(0, 3), Pair(1, 2)] }
 }
 
 test "each strong pair is found once" (shape: Shape, count: SmallCount, seed: u64) {

@@ -37,7 +37,7 @@ fn card_lines(report: Report, at: Size) -> List<Text> {
   })
 
   if idea.lowest(report.scores) is some(score) {
-    texts.push("Lowest score: {shown_score(score, report.findings.threshold)}")
+    texts.push("Lowest score: {shown_score(score, report.findings.strong)}")
   }
 
   texts

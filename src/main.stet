@@ -41,7 +41,7 @@ fn refuse(file: cli.File, problem: BadInput) -> Failure {
 }
 
 fn run(options: Options) {
-  // The picture is of the scores that were accepted, with the threshold and leads as asked for.
+  // The picture is of the scores that were accepted, with --strong and the leads as asked for.
   claim before Report.of(roster, shown, strong, _, named) {
     read_scores returned shown
       and strong == options.strong

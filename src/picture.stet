@@ -62,17 +62,17 @@ table Emphasis | caption: Str {
 }
 
 fn emphasis_of(report: Report, link: Pair) -> Emphasis {
-  if report.scores.of_pair(link) < report.findings.threshold { return :weak }
+  if not report.scores.are_alike(link.low, link.high, report.findings.strong) { return :weak }
   if mixes_styles(report, link) { :mixed } else { :strong }
 }
 
-// Three decimal places, or as many as the threshold has, or as it takes to keep a weak score from
-// rounding up to the threshold.
-fn shown_score(score: Score, threshold: Score) -> Text {
+// Three decimal places, or as many as `strong` has, or as it takes to keep a weak score from
+// rounding up to `strong`.
+fn shown_score(score: Score, strong: Score) -> Text {
   var places: decimal.Places = Total.places, unit = 1
-  while places > 3 and threshold.units % (10 * unit) == 0 {
+  while places > 3 and strong.units % (10 * unit) == 0 {
     coarser = Total(score).div(10 * unit, :half_even).units
-    if score < threshold and coarser >= threshold.units / (10 * unit) { break }
+    if score < strong and coarser >= strong.units / (10 * unit) { break }
     places -= 1
     unit *= 10
   }
@@ -81,7 +81,7 @@ fn shown_score(score: Score, threshold: Score) -> Text {
 }
 
 fn score_text(report: Report, pair: Pair) -> Text {
-  shown_score(report.scores.of_pair(pair), report.findings.threshold)
+  shown_score(report.scores.of_pair(pair), report.findings.strong)
 }
 
 pub fn svg(report: Report) -> Text {
@@ -139,8 +139,8 @@ pub fn svg(report: Report) -> Text {
 fn summary(report: Report) -> Text {
   strategies = report.roster.strategies.size.with_noun("strategy", "strategies")
   links = report.layout.drawing.links.size.with_noun("link", "links")
-  Findings { threshold, linked, omitted } = report.findings
-  "{strategies} and {links}. Strong similarities, of {plain(threshold)} or more: "
+  Findings { strong, linked, omitted } = report.findings
+  "{strategies} and {links}. Strong similarities, of {plain(strong)} or more: "
     + "{linked.size} linked, {omitted.size} omitted."
 }
 

@@ -45,17 +45,17 @@ type ShownPlaces = Size where it <= 12
 
 test "a shown score is the nearest, and is strong just if the real one is" (
   steps: i16,
-  threshold_places: ShownPlaces,
+  strong_places: ShownPlaces,
   offset: i16,
   offset_places: ShownPlaces,
 ) {
-  threshold = Score.units(Int(steps) * 10.pow(12 - threshold_places))
-  score = Score.units(threshold.units + Int(offset) * 10.pow(12 - offset_places))
-  text = shown_score(score, threshold)
+  strong = Score.units(Int(steps) * 10.pow(12 - strong_places))
+  score = Score.units(strong.units + Int(offset) * 10.pow(12 - offset_places))
+  text = shown_score(score, strong)
   shown = Total.read(text) else panic("it's a number")
   (_, some(fraction)) = text.cut('.') else panic("it has a point")
   expect fraction.size >= 3 and 2 * (shown - score).units.abs() <= 10.pow(12 - fraction.size)
-  expect (shown >= threshold) == (score >= threshold)
+  expect (shown >= strong) == (score >= strong)
 }
 
 type StyleCount = Size where 1 <= it <= 25
@@ -506,7 +506,7 @@ test "three that are alike are shaded, and the unlike one is a corner of the bor
   expect drawn_shading(report) == [("strong", [0, 1, 2])]
 }
 
-test "the border has the fewest strong links, going by the threshold" {
+test "the border has the fewest strong links, going by --strong" {
   matrix = """
     ,v,w,x,y,z
     v,100,90,85,30,20

@@ -26,7 +26,7 @@ pub type Report {
   claim @scores.count() == @roster.strategies.size <= grid.max_strategies
   claim is_built_from(@mesh, @scores)
   claim shows(@layout, @mesh)
-  claim has_weakest_border(@layout, @mesh, @scores, @findings.threshold)
+  claim has_weakest_border(@layout, @mesh, @scores, @findings.strong)
 
   // Each dot has its own strategy's name, and no other dot's reads the same.
   claim @captions.size == @roster.strategies.size and @captions.all_distinct(caption => caption)
@@ -35,8 +35,8 @@ pub type Report {
   // What's omitted goes by the very links that are drawn.
   claim are_found(@findings, @scores, @layout.drawing.links)
 
-  // The ideas go by every score, and by the same threshold.
-  claim are_sound(@ideas, @scores, @findings.threshold)
+  // The ideas go by every score, and by the same `strong` as the findings.
+  claim are_sound(@ideas, @scores, @findings.strong)
   claim @dots.size == @scores.count() and show_ideas(@dots, @ideas)
   claim if @ratings is some(given) { given.numbers.size == @scores.count() }
 
@@ -55,7 +55,7 @@ pub fn Report.of(
   proved require are_apart(named, scores, strong)
   claim never panics
   claim terminates
-  claim result.roster == roster and result.scores == scores and result.findings.threshold == strong
+  claim result.roster == roster and result.scores == scores and result.findings.strong == strong
   claim result.ideas == ideas.group(scores, strong, named) and result.ratings == ratings
 
   // The named leads have no say in the links, or in the strong similarities that are listed.

@@ -87,10 +87,13 @@ pub fn Scores.of_pair(self, pair: Pair) -> Score {
   @between(pair.low, pair.high)
 }
 
+// The claims' own account of a strong similarity, which checks `are_alike`.
 pub spec fn Scores.is_strong(self, a: Int, b: Int, strong: Score) -> Bool {
   a != b and @units(a, b) >= strong.units
 }
 
+// Whether two strategies are strongly alike. Here and everywhere, `strong` is the number that
+// --strong gives: the least score that counts as strong.
 pub fn Scores.are_alike(self, a: Strategy, b: Strategy, strong: Score) -> Bool {
   require a < @count(), b < @count()
   claim result == @is_strong(a, b, strong)
