@@ -26,6 +26,7 @@ pub spec fn is_uncrossed(links: [Pair], points: [Point]) -> Bool {
   }
 }
 
+// Whether two links have no point in common, but for a strategy that they share.
 pub fn are_apart(one: Pair, other: Pair, points: [Point]) -> Bool {
   require one.high < points.size, other.high < points.size
 

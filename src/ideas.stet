@@ -1,7 +1,7 @@
 // Groups the strategies into ideas, each around a lead.
 import ./input/ratings { Ratings }
 import ./input/roster { Roster, Style }
-import ./leads { are_apart, is_reached }
+import ./leads { are_unlike, is_reached }
 import ./scores { Score, Scores, Strategy }
 
 // The others run from the highest score with the lead, and then as they're listed.
@@ -26,7 +26,7 @@ pub spec fn Idea.is_within(self, count: Int) -> Bool {
 
 // Returns the ideas in the order that they're numbered.
 pub fn group(scores: Scores, strong: Score, named: [Strategy] = []) -> List<Idea> {
-  proved require are_apart(named, scores, strong)
+  proved require are_unlike(named, scores, strong)
   claim never panics
   claim terminates
   claim are_sound(result, scores, strong)
@@ -170,7 +170,7 @@ proof fn joining_the_nearest(
 // Some lead set each strategy aside, and it scores at least as high with its nearest.
 proof fn nearest_is_strong(ideas: [Idea], chosen: [Strategy], scores: Scores, strong: Score) {
   require is_partition(ideas, scores.count()), are_around(ideas, chosen, scores)
-  require are_apart(chosen, scores, strong)
+  require are_unlike(chosen, scores, strong)
   require every strategy in 0..scores.count() { is_reached(strategy, chosen, scores, strong) }
   claim are_sound(ideas, scores, strong)
 

@@ -3,12 +3,12 @@ import ./scores { Score, Scores, Strategy, max_units }
 
 // Returns the named leads, and then the rest in the order that they're chosen.
 pub fn choose(scores: Scores, strong: Score, named: [Strategy] = []) -> List<Strategy> {
-  proved require are_apart(named, scores, strong)
+  proved require are_unlike(named, scores, strong)
   claim never panics
   claim terminates
   claim result.size >= named.size and result[..named.size] == named
   claim are_greedy(result, named, scores, strong) and left_after(result, scores, strong).is_empty()
-  claim are_apart(result, scores, strong)
+  claim are_unlike(result, scores, strong)
     and every strategy in 0..scores.count() { is_reached(strategy, result, scores, strong) }
 
   var leads = List<Strategy>()
@@ -17,7 +17,7 @@ pub fn choose(scores: Scores, strong: Score, named: [Strategy] = []) -> List<Str
   while left.size > 0 {
     decreases left.size
     invariant left == left_after(leads, scores, strong) and tallies.size == scores.count()
-    invariant are_greedy(leads, named, scores, strong) and are_apart(leads, scores, strong)
+    invariant are_greedy(leads, named, scores, strong) and are_unlike(leads, scores, strong)
     invariant every each, found in tallies { is_tally(found, each, left, scores, strong) }
 
     // No named lead sets another aside, so each is still left when its turn comes.
@@ -125,7 +125,7 @@ spec fn strong_units(a: Int, b: Int, scores: Scores, strong: Score) -> Int {
 }
 
 // Whether these are different strategies, and no two of them are strongly alike.
-pub spec fn are_apart(leads: [Strategy], scores: Scores, strong: Score) -> Bool {
+pub spec fn are_unlike(leads: [Strategy], scores: Scores, strong: Score) -> Bool {
   leads.all_distinct(lead => lead) and every lead in leads {
     lead < scores.count() and every other in leads { not scores.is_strong(lead, other, strong) }
   }

@@ -1,6 +1,6 @@
 // Finds the strategies that --lead names.
 import ./input/roster { Roster, is_listed }
-import ./leads { are_apart }
+import ./leads { are_unlike }
 import ./scores { Score, Scores, Strategy, plain }
 
 // Why the names can't be the leads, in words for the person who gave them.
@@ -13,7 +13,7 @@ pub fn find(names: [Text], roster: Roster, scores: Scores, strong: Score) -> Lis
   claim terminates
   claim succeeds == can_lead(names, roster, scores, strong)
   claim if succeeds {
-    are_named(result, names, roster) and are_apart(result, scores, strong)
+    are_named(result, names, roster) and are_unlike(result, scores, strong)
   }
 
   for name in names {

@@ -8,7 +8,7 @@ import ./input/ratings { Ratings }
 import ./input/roster { Roster }
 import ./labels
 import ./layout { Layout, has_weakest_border, shows }
-import ./leads { are_apart }
+import ./leads { are_unlike }
 import ./mesh { Mesh, is_built_from }
 import ./scores { Score, Scores, Strategy }
 
@@ -52,7 +52,7 @@ pub fn Report.of(
   require scores.count() <= grid.max_strategies
   proved require scores.count() == roster.strategies.size
   proved require if ratings is some(given) { given.numbers.size == scores.count() }
-  proved require are_apart(named, scores, strong)
+  proved require are_unlike(named, scores, strong)
   claim never panics
   claim terminates
   claim result.roster == roster and result.scores == scores and result.findings.strong == strong

@@ -89,11 +89,15 @@ proof fn all_are_zero(
 spec fn are_aligned(x: Int, y: Int, other_x: Int, other_y: Int) -> Bool {
   (x == 0 and y == 0)
     or (other_x == 0 and other_y == 0)
-    or (are_alike(x, other_x) and are_alike(y, other_y) and are_alike(x + y, other_x + other_y))
-    or (are_alike(x, -other_x) and are_alike(y, -other_y) and are_alike(x + y, -other_x - other_y))
+    or (have_same_sign(x, other_x)
+      and have_same_sign(y, other_y)
+      and have_same_sign(x + y, other_x + other_y))
+    or (have_same_sign(x, -other_x)
+      and have_same_sign(y, -other_y)
+      and have_same_sign(x + y, -other_x - other_y))
 }
 
-spec fn are_alike(p: Int, q: Int) -> Bool { (p > 0) == (q > 0) and (p < 0) == (q < 0) }
+spec fn have_same_sign(p: Int, q: Int) -> Bool { (p > 0) == (q > 0) and (p < 0) == (q < 0) }
 
 proof fn in_line(a: Point, b: Point, c: Point) {
   claim if turn(a, b, c) == 0 {
@@ -162,7 +166,7 @@ proof fn stretching_keeps_shape(
 ) {
   require width > 0, height > 0, points.size == cells.size, max(a, max(b, c)) < cells.size
   require every at, cell in cells { is_stretched(cell, points[at], width, height) }
-  claim are_alike(turn(cells[a], cells[b], cells[c]), turn(points[a], points[b], points[c]))
+  claim have_same_sign(turn(cells[a], cells[b], cells[c]), turn(points[a], points[b], points[c]))
   claim keeps_order(cells, points, a, b)
     and keeps_order(cells, points, a, c)
     and keeps_order(cells, points, b, c)
@@ -172,8 +176,8 @@ proof fn stretching_keeps_shape(
 
 spec fn keeps_order(cells: [Point], points: [Point], a: Size, b: Size) -> Bool {
   max(a, b) < min(cells.size, points.size)
-    and are_alike(cells[a].x - cells[b].x, points[a].x - points[b].x)
-    and are_alike(cells[a].y - cells[b].y, points[a].y - points[b].y)
+    and have_same_sign(cells[a].x - cells[b].x, points[a].x - points[b].x)
+    and have_same_sign(cells[a].y - cells[b].y, points[a].y - points[b].y)
 }
 
 proof fn stretched_turn(
@@ -190,7 +194,7 @@ proof fn stretched_turn(
   require is_stretched(a, far_a, width, height),
     is_stretched(b, far_b, width, height),
     is_stretched(c, far_c, width, height)
-  claim are_alike(turn(a, b, c), turn(far_a, far_b, far_c))
+  claim have_same_sign(turn(a, b, c), turn(far_a, far_b, far_c))
 
   prove turn(far_a, far_b, far_c) == turn(a, b, c) * (width * height)
 }
