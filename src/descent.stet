@@ -1,6 +1,6 @@
 // Moves spots downhill on an energy, by limited-memory BFGS. Plain gradient descent barely moves a
 // nest of thin triangles, whose corners can only travel together.
-import ./placement { Spot }
+import ./shapes { Spot }
 
 // An energy, and how fast it rises as each spot moves.
 pub data Slope { energy: F64, gradient: List<Spot> }

@@ -1,12 +1,12 @@
 // What each strategy's dot says about its idea, and how much room that takes.
 import ./ideas { Idea, is_partition }
-import ./labels { dot_radius }
 
 // Only a dot in an idea of two or more has a number, or is marked as the lead.
 pub type Dot = plain | member(number: Int) | lead(number: Int)
 
-// In pixels. A bold digit in a font of 12 is 6.7 wide and 8.6 high.
-const digit_width = 7.0
+// These are all in pixels.
+pub const plain_radius = 7.0
+const digit_width = 7.0  // A bold digit in a font of 12 is 6.7 wide and 8.6 high.
 const number_padding = 3.0
 const min_numbered_radius = 9.0
 const ring_room = 3.0
@@ -20,7 +20,7 @@ pub fn Dot.number(self) -> Int? {
 
 // A dot is large enough to hold its number, so the number can't cover anything else.
 pub fn Dot.radius(self) -> F64 {
-  number = @number() else return dot_radius
+  number = @number() else return plain_radius
   max(min_numbered_radius, F64("{number}".size) * digit_width / 2.0 + number_padding)
 }
 

@@ -1,10 +1,9 @@
 // Finds a place for each strategy's name beside its dot.
 import unicode
 import vectors { vec2 }
-import ./placement { Spot }
 import ./scores { Pair, are_within }
+import ./shapes { Circle, Rectangle, Spot }
 
-pub const dot_radius = 7.0  // of a plain dot
 const label_height = 16.0
 const max_letters = 40
 
@@ -61,24 +60,6 @@ fn shortened(name: Str) -> Text {
   "{letters.first_items(max_letters / 2).join("")}…{letters.last_items(max_letters / 2 - 1).join("")}"
 }
 
-pub data Rectangle { center: Spot, half: Spot }
-
-pub fn Rectangle.overlaps(self, other: Rectangle) -> Bool {
-  gap = (@center - other.center).abs() - @half - other.half
-  gap.x < 0.0 and gap.y < 0.0
-}
-
-// To the edge of the dot that fills this square.
-fn Rectangle.distance_to(self, dot: Rectangle) -> F64 {
-  ((@center - dot.center).abs() - @half).max(vec2(0.0, 0.0)).length() - dot.half.x
-}
-
-fn Rectangle.is_crossed_by(self, from: Spot, to: Spot) -> Bool {
-  along = to - from
-  @overlaps(Rectangle { center: from.mix(to, 0.5), half: along.abs().scale(0.5) })
-    and along.cross(@center - from).abs() < along.perpendicular().abs().dot(@half)
-}
-
 // A place for a label, and how much it would get in the way of the links.
 data Choice { area: Rectangle, clutter: Int }
 
@@ -107,7 +88,7 @@ pub fn arrange(spots: [Spot], radii: [F64], links: [Pair], widths: [F64]) -> Lis
   claim never panics
   claim if result is some(areas) { areas.size == spots.size }
 
-  dots = List.filled_by(spots.size, at => square(spots[at], radii[at]))
+  dots = List.filled_by(spots.size, at => Circle { center: spots[at], radius: radii[at] })
   choices = List.filled_by(spots.size, at => choices_for(at, widths[at], dots, links))
   var labels = List<Rectangle>()
   for options in choices { labels.push((try options.first()).area) }
@@ -130,14 +111,14 @@ fn collisions(area: Rectangle, owner: Size, labels: [Rectangle]) -> Int {
 
 // The places around a dot that cover no dot and couldn't be taken for another's, least cluttered
 // first.
-fn choices_for(owner: Size, width: F64, dots: [Rectangle], links: [Pair]) -> List<Choice> {
+fn choices_for(owner: Size, width: F64, dots: [Circle], links: [Pair]) -> List<Choice> {
   proved require owner < dots.size, are_within(links, dots.size)
   claim never panics
 
   var choices = List<Choice>()
   for (x, y) in directions {
     area = beside(dots[owner], width, x, y)
-    if dots.any(dot => area.overlaps(dot)) { continue }
+    if dots.any(dot => area.overlaps(dot.square())) { continue }
 
     too_near = area.distance_to(dots[owner]) + own_dot_margin
     if any other in 0..dots.size { other != owner and area.distance_to(dots[other]) < too_near } {
@@ -151,14 +132,10 @@ fn choices_for(owner: Size, width: F64, dots: [Rectangle], links: [Pair]) -> Lis
   choices.sorted_by(choice => choice.clutter)
 }
 
-pub fn to_the_right(dot: Rectangle, width: F64) -> Rectangle { beside(dot, width, 1.0, 0.0) }
+pub fn to_the_right(dot: Circle, width: F64) -> Rectangle { beside(dot, width, 1.0, 0.0) }
 
-fn beside(dot: Rectangle, width: F64, x: F64, y: F64) -> Rectangle {
+fn beside(dot: Circle, width: F64, x: F64, y: F64) -> Rectangle {
   half = vec2(width, label_height).scale(0.5)
-  gap = dot.half.x + if x == 0.0 or y == 0.0 { 3.0 } else { 0.5 }
+  gap = dot.radius + if x == 0.0 or y == 0.0 { 3.0 } else { 0.5 }
   Rectangle { center: dot.center + vec2(x * (half.x + gap), y * (half.y + gap)), half }
-}
-
-pub fn square(center: Spot, radius: F64) -> Rectangle {
-  Rectangle { center, half: vec2(radius, radius) }
 }

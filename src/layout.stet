@@ -4,10 +4,11 @@ import ./border { choose_border, is_weakest }
 import ./drawing { Drawing, is_border }
 import ./geometry { Coordinate, Point, max_coordinate }
 import ./grid
-import ./labels { Rectangle }
+import ./labels
 import ./mesh { Mesh, Triangle }
-import ./placement { Spot }
+import ./placement
 import ./scores { Score, Scores }
+import ./shapes { Circle, Rectangle, Spot }
 import ./spread
 
 // A Point counts in hundredths of a pixel.
@@ -121,13 +122,8 @@ fn on_grid(mesh: Mesh, border: Triangle?, radii: [F64], label_widths: [F64]) -> 
   cell_height = 2.0 * (radii.max() else 0.0) + dot_gap
   cell_width = cell_height + (label_widths.max() else 0.0)
   drawing = grid.draw(mesh, border, cell_size(cell_width), cell_size(cell_height))
-  areas = List.filled_by(
-    drawing.points.size,
-    at => labels.to_the_right(
-      labels.square(spot_at(drawing.points[at]), radii[at]),
-      label_widths[at],
-    ),
-  )
+  dots = dots_at(drawing.points, radii)
+  areas = List.filled_by(dots.size, at => labels.to_the_right(dots[at], label_widths[at]))
   Layout { drawing, border, radii, labels: areas, is_spread: false }
 }
 
@@ -189,13 +185,19 @@ fn hundredths(pixels: F64, reach: Coordinate) -> Int? { (pixels * 100.0).round()
 
 pub fn spot_at(point: Point) -> Spot { vec2(F64(point.x) / 100.0, F64(point.y) / 100.0) }
 
+fn dots_at(points: [Point], radii: [F64]) -> List<Circle> {
+  proved require radii.size == points.size
+  claim result.size == points.size
+
+  List.filled_by(points.size, at => Circle { center: spot_at(points[at]), radius: radii[at] })
+}
+
 // The smallest rectangle that holds all the dots and labels.
 pub fn Layout.bounds(self) -> Rectangle {
   proved require @radii.size == @drawing.points.size
 
   var low = vec2(0.0, 0.0), high = vec2(0.0, 0.0)
-  dots = List.filled_by(@radii.size, at => labels.square(spot_at(@drawing.points[at]), @radii[at]))
-  for area in dots + @labels {
+  for area in dots_at(@drawing.points, @radii).map(dot => dot.square()) + @labels {
     low = low.min(area.center - area.half)
     high = high.max(area.center + area.half)
   }

@@ -5,14 +5,15 @@ part idea_cards
 import colors
 import decimal
 import markup
-import ./dots { Dot }
+import ./dots { Dot, plain_radius }
 import ./findings { Findings }
 import ./ideas { Idea, is_odd }
 import ./input/roster { Roster, Style }
-import ./labels { Rectangle, dot_radius, text_width }
+import ./labels { text_width }
 import ./layout { Pixels, spot_at }
 import ./report { Report }
 import ./scores { Pair, Score, Strategy, Total, are_within, plain }
+import ./shapes { Rectangle }
 
 const margin = 40.0
 const min_width = 900.0
@@ -20,7 +21,7 @@ const line_height = 22.0
 const baseline_drop = 5.0  // from the middle of a line of text
 const number_drop = 4.3
 const key_color = "#596173"
-const tag_indent = 2.0 * dot_radius + 4.0
+const tag_indent = 2.0 * plain_radius + 4.0
 
 const stylesheet: Html = """
   <style>
@@ -373,7 +374,7 @@ fn row(report: Report, pair: Pair, columns: Columns, x: F64, y: F64) -> Html {
 
 // A dot of the style's color, and then text whose baseline is at y.
 fn tag(style: Style, text: Str, x: F64, y: F64) -> Html {
-  dot: Html = "<circle cx='{px(x + dot_radius)}' cy='{px(y - baseline_drop)}' r='{dot_radius}' fill='{color(style)}'/>"
+  dot: Html = "<circle cx='{px(x + plain_radius)}' cy='{px(y - baseline_drop)}' r='{plain_radius}' fill='{color(style)}'/>"
   "{dot}<text x='{px(x + tag_indent)}' y='{px(y)}'>{text}</text>"
 }
 

@@ -6,6 +6,7 @@ import ./input/ratings { Ratings }
 import ./input/score_file { read_scores }
 import ./samples { Shape, SmallCount, grid_reach, sample_leads, sample_roster, sample_scores }
 import ./scores { Scores }
+import ./shapes { Circle }
 import ./svg_reader { attribute, between, card_parts, content, elements, list_rows, mesh_part }
 import ./svg_reader { of_class, page_size, position, texts_in }
 import ./table_reader { TableRow, read_table }
@@ -21,7 +22,7 @@ test "a number is black on a light dot, and white on a dark one" {
 }
 
 test "a name is held against its dot" {
-  area = labels.square(vec2(100.0, 0.0), 30.0)
+  area = Rectangle { center: vec2(100.0, 0.0), half: vec2(30.0, 30.0) }
   expect anchoring(area, 60.0) == ("start", 70.0)
   expect anchoring(area, 100.0) == ("middle", 100.0)
   expect anchoring(area, 140.0) == ("end", 130.0)
@@ -111,7 +112,7 @@ fn expect_dots_and_names(report: Report, picture: Str) {
 }
 
 // From the edge of a text to the edge of a circle, if the text is drawn this wide.
-fn distance_from(text: Str, width: F64, circle: Rectangle) -> F64 {
+fn distance_from(text: Str, width: F64, circle: Circle) -> F64 {
   reach = match attribute(text, "text-anchor") {
     "start" => width / 2.0
     "end" => -width / 2.0
@@ -121,7 +122,7 @@ fn distance_from(text: Str, width: F64, circle: Rectangle) -> F64 {
   // A browser's box for the text runs from 13 pixels above the baseline to 3 below.
   center = position(text, "x", "y") + vec2(reach, -5.0)
   outside = (circle.center - center).abs() - vec2(width / 2.0, 8.0)
-  outside.max(vec2(0.0, 0.0)).length() - circle.half.x
+  outside.max(vec2(0.0, 0.0)).length() - circle.radius
 }
 
 // This holds however much narrower than its estimate a name is drawn, and whether or not a ring is
@@ -255,11 +256,11 @@ fn expect_ideas_as_in_table(report: Report, picture: Str, named_leads: [Strategy
   expect_marks(report, picture, groups[..drawn.size])
 }
 
-// The square around a circle, with half of a ring's stroke.
-fn extent(circle: Str) -> Rectangle {
+// A drawn circle, with half of a ring's stroke.
+fn extent(circle: Str) -> Circle {
   radius = attribute(circle, "r").to_float() else panic("it's a number")
   stroke = if circle.starts_with(" class='ring'") { 1.0 } else { 0.0 }
-  labels.square(position(circle, "cx", "cy"), radius + stroke)
+  Circle { center: position(circle, "cx", "cy"), radius: radius + stroke }
 }
 
 // Each member's dot holds its idea's number, each lead's has a ring, and there are no others.
@@ -272,22 +273,22 @@ fn expect_marks(report: Report, picture: Str, groups: [List<TableRow>]) {
   for member in groups.flat_map(group => copy group) {
     dot = circles.first_where(item => item.contains("<title>{member.strategy} ("))
       else panic("it has a dot")
-    Rectangle { center, half } = extent(dot)
+    Circle { center, radius } = extent(dot)
     baseline = center + vec2(0.0, 4.3)
     number = texts.first_where(text => (position(text, "x", "y") - baseline).length() < 0.1)
       else panic("it has a number")
     expect content(number) == member.idea
-    expect vec2(F64(member.idea.size) * 6.7, 8.6).length() / 2.0 < half.x
+    expect vec2(F64(member.idea.size) * 6.7, 8.6).length() / 2.0 < radius
     expect attribute(number, "class") == "number {ink_on(attribute(dot, "fill"))}"
-    has_ring = rings.any(area => area.center == center and area.half.x > half.x + 2.0)
+    has_ring = rings.any(area => area.center == center and area.radius > radius + 2.0)
     expect has_ring == member.is_lead()
   }
 
   areas = circles.map(circle => extent(circle))
   for area in areas {
-    expect not report.layout.labels.any(label => label.overlaps(area))
+    expect not report.layout.labels.any(label => label.overlaps(area.square()))
     for other in areas.filter(each => each.center != area.center) {
-      expect (other.center - area.center).length() > other.half.x + area.half.x
+      expect (other.center - area.center).length() > other.radius + area.radius
     }
   }
 }
@@ -343,7 +344,7 @@ fn expect_all_in_view(report: Report, picture: Str) {
   drawn = mesh_part(picture)
   [left, top] = between(drawn, "translate(", ")").words().filter_map(word => word.to_float())
     else panic("it's moved")
-  dots = elements(drawn, "circle").map(dot => extent(dot))
+  dots = elements(drawn, "circle").map(dot => extent(dot).square())
   in_mesh = (dots + report.layout.labels).map(area => Rectangle {
     ..area,
     center: area.center + vec2(left, top),

@@ -1,12 +1,10 @@
 // Lays the mesh flat for the first time, with no crossings and no thought for legibility.
-import vectors { Vec2, vec2 }
+import vectors { vec2 }
 import ./grid { max_strategies }
 import ./mesh { Mesh, Triangle }
 import ./nesting { Nested, peel }
 import ./scores { Strategy }
-
-// A position in pixels.
-pub type Spot = Vec2<F64>
+import ./shapes { Spot }
 
 // Puts the border's corners at the frame's, and gives all the other triangles equal areas.
 // Putting each strategy at its triangle's center would shrink them by a third at every level.

@@ -2,8 +2,8 @@
 import vectors { vec2 }
 import ./descent { Slope }
 import ./mesh { Mesh, Triangle }
-import ./placement { Spot }
 import ./scores { Pair, Scores, are_within }
+import ./shapes { Spot }
 
 const max_steps = 1500
 
