@@ -6,13 +6,11 @@ import ./geometry { Coordinate, Point, max_coordinate }
 import ./grid
 import ./labels
 import ./mesh { Mesh, Triangle }
+import ./pixels { cell_size, points_at, spot_at }
 import ./placement
 import ./scores { Score, Scores }
 import ./shapes { Circle, Rectangle, Spot }
 import ./spread
-
-// A Point counts in hundredths of a pixel.
-pub type Pixels = Decimal(2)
 
 // The frame grows with the mesh, so that each strategy has about the same room for its name.
 const side_per_root_strategy = 170.0
@@ -127,8 +125,6 @@ fn on_grid(mesh: Mesh, border: Triangle?, radii: [F64], label_widths: [F64]) -> 
   Layout { drawing, border, radii, labels: areas, is_spread: false }
 }
 
-fn cell_size(pixels: F64) -> Size { (pixels * 100.0).to_int_clamped(1, max_coordinate) }
-
 fn spread_in_frame(mesh: Mesh, scores: Scores, border: Triangle?) -> List<Spot>? {
   proved require mesh.is_numbered(),
     mesh.members.size <= grid.max_strategies,
@@ -168,22 +164,6 @@ fn enlarged(mesh: Mesh, spots: [Spot], radii: [F64]) -> List<Spot> {
 
   spots.map(spot => spot.scale(zoom))
 }
-
-fn points_at(spots: [Spot], reach: Coordinate) -> List<Point>? {
-  claim never panics
-  claim if result is some(points) { points.size == spots.size }
-
-  var points = List<Point>()
-  for spot in spots {
-    points.push(Point { x: try hundredths(spot.x, reach), y: try hundredths(spot.y, reach) })
-  }
-
-  points
-}
-
-fn hundredths(pixels: F64, reach: Coordinate) -> Int? { (pixels * 100.0).round().to_int(0, reach) }
-
-pub fn spot_at(point: Point) -> Spot { vec2(F64(point.x) / 100.0, F64(point.y) / 100.0) }
 
 fn dots_at(points: [Point], radii: [F64]) -> List<Circle> {
   proved require radii.size == points.size

@@ -10,7 +10,7 @@ import ./findings { Findings }
 import ./ideas { Idea, is_odd }
 import ./input/roster { Roster, Style }
 import ./labels { text_width }
-import ./layout { Pixels, spot_at }
+import ./pixels { exact, spot_at }
 import ./report { Report }
 import ./scores { Pair, Score, Strategy, Total, are_within, plain }
 import ./shapes { Rectangle }
@@ -405,6 +405,3 @@ fn ink_on(fill: Str) -> Str {
 fn light(channel: u8) -> F64 { colors.srgb_to_linear(F64(channel) / 255.0) }
 
 fn px(pixels: F64) -> Text { pixels.to_fixed(1) }
-
-// The mesh's coordinates aren't rounded, since that could make links cross.
-fn exact(coordinate: Int) -> Text { Pixels.units(coordinate).text() }
