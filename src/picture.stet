@@ -2,17 +2,17 @@
 // similarities.
 part idea_cards
 
-import colors
-import decimal
 import markup
 import ./dots { Dot, plain_radius }
 import ./findings { Findings }
 import ./ideas { Idea, is_odd }
 import ./input/roster { Roster, Style }
 import ./labels { text_width }
+import ./picture/palette { color, ink_on }
+import ./picture/shown_scores { shown_score }
 import ./pixels { exact, spot_at }
 import ./report { Report }
-import ./scores { Pair, Score, Strategy, Total, are_within, plain }
+import ./scores { Pair, Strategy, are_within, plain }
 import ./shapes { Rectangle }
 
 const margin = 40.0
@@ -65,20 +65,6 @@ table Emphasis | caption: Str {
 fn emphasis_of(report: Report, link: Pair) -> Emphasis {
   if not report.scores.are_alike(link.low, link.high, report.findings.strong) { return :weak }
   if mixes_styles(report, link) { :mixed } else { :strong }
-}
-
-// Three decimal places, or as many as `strong` has, or as it takes to keep a weak score from
-// rounding up to `strong`.
-fn shown_score(score: Score, strong: Score) -> Text {
-  var places: decimal.Places = Total.places, unit = 1
-  while places > 3 and strong.units % (10 * unit) == 0 {
-    coarser = Total(score).div(10 * unit, :half_even).units
-    if score < strong and coarser >= strong.units / (10 * unit) { break }
-    places -= 1
-    unit *= 10
-  }
-
-  decimal.text(Total(score).div(unit, :half_even).units, places)
 }
 
 fn score_text(report: Report, pair: Pair) -> Text {
@@ -379,29 +365,5 @@ fn tag(style: Style, text: Str, x: F64, y: F64) -> Html {
 }
 
 fn tag_width(text: Str) -> F64 { tag_indent + text_width(text) }
-
-const palette: List<Text> = [
-  "#1f6fc4", "#e8820c", "#1e9e55", "#d62f3a", "#8a52c7",
-  "#14b3c4", "#8c5a3c", "#ec74bd", "#a9ad1c", "#30343f",
-  "#8fbcf0", "#f5c518", "#86d98f", "#f79a8c", "#c4a8ec",
-  "#0b5f66", "#cfa982", "#7d1140", "#4c6b12", "#8d94a1",
-]
-
-// After the palette, hues step round by the golden angle, which keeps neighbors far apart.
-fn color(style: Style) -> Text {
-  palette.get(style)
-    else "hsl({(F64(style) * 137.508 % 360.0).to_fixed(3)}, 70%, {32 + style % 3 * 18}%)"
-}
-
-// Black or white, whichever has more contrast. They have the same at a luminance of 0.179. A
-// browser would ignore a fill that can't be parsed, and draw the dot black.
-fn ink_on(fill: Str) -> Str {
-  shade = colors.parse(fill) else return "white"
-  luminance =
-    0.2126 * light(shade.red()) + 0.7152 * light(shade.green()) + 0.0722 * light(shade.blue())
-  if luminance < 0.179 { "white" } else { "black" }
-}
-
-fn light(channel: u8) -> F64 { colors.srgb_to_linear(F64(channel) / 255.0) }
 
 fn px(pixels: F64) -> Text { pixels.to_fixed(1) }

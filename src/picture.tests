@@ -5,58 +5,17 @@ import ./input/numbers { parse_score }
 import ./input/ratings { Ratings }
 import ./input/score_file { read_scores }
 import ./samples { Shape, SmallCount, grid_reach, sample_leads, sample_roster, sample_scores }
-import ./scores { Scores }
+import ./scores { Score, Scores, Total }
 import ./shapes { Circle }
 import ./svg_reader { attribute, between, card_parts, content, elements, list_rows, mesh_part }
 import ./svg_reader { of_class, page_size, position, texts_in }
 import ./table_reader { TableRow, read_table }
-
-test "no two styles share a color" {
-  expect Set.of(List.filled_by(1000, style => color(style))).size == 1000
-}
-
-test "a number is black on a light dot, and white on a dark one" {
-  expect ["#f5c518", "#e8820c", "hsl(60.000, 70%, 50%)"].all(fill => ink_on(fill) == "black")
-  expect ["#30343f", "#1f6fc4", "hsl(240.000, 70%, 50%)"].all(fill => ink_on(fill) == "white")
-  for style in 0..1000 { expect colors.parse(color(style)) is not none }
-}
 
 test "a name is held against its dot" {
   area = Rectangle { center: vec2(100.0, 0.0), half: vec2(30.0, 30.0) }
   expect anchoring(area, 60.0) == ("start", 70.0)
   expect anchoring(area, 100.0) == ("middle", 100.0)
   expect anchoring(area, 140.0) == ("end", 130.0)
-}
-
-test shown_score {
-  0.83, 0.7                           => "0.830"
-  0.12349, 0                          => "0.123"
-  -0.12351, -20                       => "-0.124"
-  0.8125, 0.7                         => "0.812"
-  0.69949, 0.7                        => "0.699"
-  0.6995, 0.7                         => "0.6995"
-  0.699996, 0.7                       => "0.699996"
-  0.7004, 0.7                         => "0.700"
-  -0.0001, -1                         => "0.000"
-  0.71234, 0.7123                     => "0.7123"
-  999999.000000000001, 0.000000000001 => "999999.000000000001"
-}
-
-type ShownPlaces = Size where it <= 12
-
-test "a shown score is the nearest, and is strong just if the real one is" (
-  steps: i16,
-  strong_places: ShownPlaces,
-  offset: i16,
-  offset_places: ShownPlaces,
-) {
-  strong = Score.units(Int(steps) * 10.pow(12 - strong_places))
-  score = Score.units(strong.units + Int(offset) * 10.pow(12 - offset_places))
-  text = shown_score(score, strong)
-  shown = Total.read(text) else panic("it's a number")
-  (_, some(fraction)) = text.cut('.') else panic("it has a point")
-  expect fraction.size >= 3 and 2 * (shown - score).units.abs() <= 10.pow(12 - fraction.size)
-  expect (shown >= strong) == (score >= strong)
 }
 
 type StyleCount = Size where 1 <= it <= 25
