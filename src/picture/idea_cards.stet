@@ -1,28 +1,10 @@
-// The picture's list of ideas: a card for each of two or more, and then the lone strategies.
+// A card for each idea of two or more.
 part of picture
 
 const card_padding = 12.0
 const card_gap = 14.0
 const mark_width = 38.0
 const bold_stretch = 1.1  // how much wider bold text is
-
-fn idea_summary(ideas: [Idea]) -> Text {
-  lone = ideas.count(idea => idea.is_lone())
-  "{ideas.size.with_noun("idea", "ideas")}, of which {lone.with_noun("is", "are")} one strategy alone."
-}
-
-// What the marks on the cards mean.
-fn card_key(report: Report) -> List<Text> {
-  var notes: List<Text> = [
-    "An idea is a lead and the strategies that are strongly like it, and no more like another lead.",
-    "An idea's style is claimed by more than half of its members. A member is odd unless it claims that style.",
-  ]
-  if report.ratings is some(ratings) {
-    notes.push("An idea's best is its member with the highest {ratings.heading}.")
-  }
-
-  notes
-}
 
 // What a card says above its members. The first line is its title.
 fn card_lines(report: Report, at: Size) -> List<Text> {
@@ -137,15 +119,4 @@ fn card(report: Report, at: Size, cards: Cards, left: F64, top: F64) -> (Html, F
 
 fn mark(word: Str, x: F64, y: F64) -> Html {
   "<text class='{word}' x='{px(x)}' y='{px(y)}'>{word}</text>"
-}
-
-fn Page.add_lone(edit self, report: Report, width: F64) {
-  claim never panics
-
-  lone =
-    report.ideas.filter(idea => idea.is_lone()).map(idea => report.roster.strategies[idea.lead])
-  @add_heading("Ideas of one strategy alone", lone.size)
-  @add_columns("lone", lone.size, width, (at, x, y) => {
-    "<g>{tag(lone[at].style, lone[at].name, x, y)}</g>\n"
-  })
 }
