@@ -1,11 +1,6 @@
 // A card for each idea of two or more.
 part of picture
 
-const card_padding = 12.0
-const card_gap = 14.0
-const mark_width = 38.0
-const bold_stretch = 1.1  // how much wider bold text is
-
 // What a card says above its members. The first line is its title.
 fn card_lines(report: Report, at: Size) -> List<Text> {
   proved require at < report.ideas.size
@@ -25,28 +20,24 @@ fn card_lines(report: Report, at: Size) -> List<Text> {
   texts
 }
 
-// The widths of a card and of its cells, and of a lone strategy. All the cards share them.
-data Cards { score: F64, name: F64, width: F64, lone: F64 }
+// The widths of a card and of its cells. All the cards share them.
+data Cards { score: F64, name: F64, width: F64 }
 
 fn Cards.new(report: Report) -> Cards {
   claim never panics
 
-  var score = 0.0, name = 0.0, top = 0.0, lone = 0.0
+  var score = 0.0, name = 0.0, top = 0.0
   for at, idea in report.ideas {
-    if idea.is_lone() {
-      lone = max(lone, tag_width(report.roster.strategies[idea.lead].name) + line_height)
-      continue
-    }
-
+    if idea.is_lone() { continue }
     for text in card_lines(report, at) { top = max(top, bold_stretch * text_width(text)) }
     for member in idea.members() {
-      score = max(score, text_width(standing(report, idea, member)) + 10.0)
-      name = max(name, tag_width(report.roster.strategies[member].name) + 6.0)
+      score = max(score, text_width(standing(report, idea, member)) + score_gap)
+      name = max(name, tag_width(report.roster.strategies[member].name) + name_gap)
     }
   }
 
   marks = if report.ratings is none { mark_width } else { 2.0 * mark_width }
-  Cards { score, name, width: max(top, score + name + marks) + 2.0 * card_padding, lone }
+  Cards { score, name, width: max(top, score + name + marks) + 2.0 * card_padding }
 }
 
 // A member's score with the lead, unless it's the lead.
@@ -86,14 +77,14 @@ fn card(report: Report, at: Size, cards: Cards, left: F64, top: F64) -> (Html, F
   claim never panics
 
   x = left + card_padding
-  var y = top + 2.0, rows = List<Html>()
+  var y = top + card_top_padding, rows = List<Html>()
   for line_at, text in card_lines(report, at) {
     y += line_height
     class = if line_at == 0 { "idea-title" } else { "note" }
     rows.push("<text class='{class}' x='{px(x)}' y='{px(y)}'>{text}</text>\n")
   }
 
-  y += 4.0
+  y += members_gap
   idea = report.ideas[at]
   style = idea.style(report.roster)
   best = if report.ratings is some(ratings) { idea.best(ratings) } else { none }
@@ -112,8 +103,7 @@ fn card(report: Report, at: Size, cards: Cards, left: F64, top: F64) -> (Html, F
   }
 
   height = y + card_padding - top
-  frame: Html =
-    "<rect x='{px(left)}' y='{px(top)}' width='{px(cards.width)}' height='{px(height)}' rx='6'/>"
+  frame: Html = "<rect x='{px(left)}' y='{px(top)}' width='{px(cards.width)}' height='{px(height)}' rx='{card_corner_radius}'/>"
   ("<g class='idea'>{frame}\n{rows}</g>\n", height)
 }
 

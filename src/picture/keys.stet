@@ -1,13 +1,15 @@
 // The legend of styles, and the keys to the links, the dots and the cards.
 part of picture
 
+const key_color = "#596173"
+
 fn legend_label(roster: Roster, style: Style) -> Text {
   "{roster.styles[style]} ({roster.strategies.count(entry => entry.style == style)})"
 }
 
 fn Page.add_legend(edit self, roster: Roster) {
   var x = margin
-  @y += 1.5 * line_height
+  @y += dot_row_height
   for style in 0..roster.styles.size {
     label = legend_label(roster, style)
     width = tag_width(label)
@@ -23,14 +25,14 @@ fn Page.add_legend(edit self, roster: Roster) {
 
 fn Page.add_key(edit self) {
   var x = margin
-  @y += line_height + 4.0
+  @y += link_row_height
   for emphasis in Emphasis.all {
     y = px(@y - baseline_drop)
     @parts.push(
-      "<line class='{emphasis.name}' x1='{px(x)}' y1='{y}' x2='{px(x + 28.0)}' y2='{y}'/>"
+      "<line class='{emphasis.name}' x1='{px(x)}' y1='{y}' x2='{px(x + sample_link_length)}' y2='{y}'/>"
     )
-    @parts.push("<text x='{px(x + 36.0)}' y='{px(@y)}'>{emphasis.caption}</text>\n")
-    x += 36.0 + text_width(emphasis.caption) + line_height
+    @parts.push("<text x='{px(x + link_caption_indent)}' y='{px(@y)}'>{emphasis.caption}</text>\n")
+    x += link_caption_indent + text_width(emphasis.caption) + line_height
   }
 
   @add_line(
@@ -41,7 +43,7 @@ fn Page.add_key(edit self) {
 
 fn Page.add_dot_key(edit self) {
   var x = margin
-  @y += 1.5 * line_height
+  @y += dot_row_height
   for (dot, caption) in [
     (Dot.member(1), "Member of the idea with that number"),
     (Dot.lead(1), "Lead of that idea"),
@@ -51,14 +53,14 @@ fn Page.add_dot_key(edit self) {
     (center, middle) = (px(x), px(@y - baseline_drop))
     sample: Html = "<circle cx='{center}' cy='{middle}' r='{dot.radius()}' fill='{key_color}'/>"
     number = number_on(dot, x, @y - baseline_drop, key_color)
-    x += dot.outer_radius() + 6.0
+    x += dot.outer_radius() + sample_dot_gap
     @parts.push(
       "<g class='key'>{ring(dot, center, middle)}{sample}{number}<text x='{px(x)}' y='{px(@y)}'>{caption}</text></g>\n"
     )
     x += text_width(caption) + line_height
   }
 
-  @y += 6.0
+  @y += sample_dot_gap
 }
 
 // What the marks on the cards mean.

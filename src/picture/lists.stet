@@ -1,13 +1,22 @@
 // The list of lone strategies, and the two lists of strong similarities.
 part of picture
 
-fn Page.add_lone(edit self, report: Report, width: F64) {
+fn lone_entries(report: Report) -> List<Entry> {
   claim never panics
 
-  lone =
-    report.ideas.filter(idea => idea.is_lone()).map(idea => report.roster.strategies[idea.lead])
+  report.ideas.filter(idea => idea.is_lone()).map(idea => report.roster.strategies[idea.lead])
+}
+
+fn lone_width(report: Report) -> F64 {
+  lone_entries(report).map(entry => tag_width(entry.name) + line_height).max() else 0.0
+}
+
+fn Page.add_lone(edit self, report: Report) {
+  claim never panics
+
+  lone = lone_entries(report)
   @add_heading("Ideas of one strategy alone", lone.size)
-  @add_columns("lone", lone.size, width, (at, x, y) => {
+  @add_columns("lone", lone.size, lone_width(report), (at, x, y) => {
     "<g>{tag(lone[at].style, lone[at].name, x, y)}</g>\n"
   })
 }
@@ -18,9 +27,10 @@ data Columns { score: F64, name: F64 }
 fn Columns.new(report: Report, pairs: [Pair]) -> Columns {
   var columns = Columns { score: 0.0, name: 0.0 }
   for pair in pairs {
-    columns.score = max(columns.score, text_width(score_text(report, pair)) + 10.0)
+    columns.score = max(columns.score, text_width(score_text(report, pair)) + score_gap)
     for strategy in [pair.low, pair.high] {
-      columns.name = max(columns.name, tag_width(report.roster.strategies[strategy].name) + 6.0)
+      columns.name =
+        max(columns.name, tag_width(report.roster.strategies[strategy].name) + name_gap)
     }
   }
 

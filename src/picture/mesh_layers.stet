@@ -70,7 +70,7 @@ fn circles(report: Report) -> List<Html> {
 // A lead's ring lies under its dot, and its stroke ends at the outer radius.
 fn ring(dot: Dot, x: Str, y: Str) -> Html {
   if dot is not :lead(_) { return "" }
-  "<circle class='ring' cx='{x}' cy='{y}' r='{dot.outer_radius() - 1.0}'/>\n"
+  "<circle class='ring' cx='{x}' cy='{y}' r='{dot.outer_radius() - ring_stroke / 2.0}'/>\n"
 }
 
 fn numbers(report: Report) -> List<Html> {

@@ -12,7 +12,7 @@ fn Page.add_line(edit self, class: Str, text: Str) {
 fn Page.add_heading(edit self, heading: Str, count: Size) {
   @y += margin
   @add_line("heading", "{heading} ({count})")
-  @y += 6.0
+  @y += heading_gap
   if count == 0 { @add_line("note", "None.") }
 }
 
@@ -33,6 +33,18 @@ inline fn Page.add_columns(
 
   @parts.push("<g class='{id}-list'>\n{rows}</g>\n")
   @y += F64(down) * line_height
+}
+
+fn Page.document(self) -> Text {
+  (width, height) = (@width.ceil(), (@y + margin).ceil())
+  document: Html = """
+    <svg xmlns="http://www.w3.org/2000/svg" width="{width}" height="{height}" viewBox="0 0 {width} {height}">
+    {stylesheet}
+    <rect width="100%" height="100%" fill="#fff"/>
+    {@parts}</svg>
+
+    """
+  document.xml()
 }
 
 // A dot of the style's color, and then text whose baseline is at y.
