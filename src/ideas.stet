@@ -135,8 +135,7 @@ fn gather(lead: Strategy, joined: [Strategy], scores: Scores) -> Idea {
   claim never panics
   claim result.lead == lead and is_gathered(result, joined, scores)
 
-  everyone: List<Strategy> = List.filled_by(joined.size, strategy => strategy)
-  others = everyone.filter(strategy => strategy != lead and joined[strategy] == lead)
+  others = scores.strategies().filter(strategy => strategy != lead and joined[strategy] == lead)
   Idea { lead, others: others.sorted_by(other => (-scores.between(other, lead).units, other)) }
 }
 
@@ -223,8 +222,7 @@ pub fn Idea.also_like(self, scores: Scores, strong: Score) -> List<Strategy?> {
   }
 
   members = @members()
-  everyone: List<Strategy> = List.filled_by(scores.count(), strategy => strategy)
-  outsiders = everyone.filter(strategy => not members.has(strategy))
+  outsiders = scores.strategies().filter(strategy => not members.has(strategy))
   members.map(member => {
     alike = outsiders.filter(other => scores.are_alike(member, other, strong))
     alike.max_by(other => (scores.between(member, other).units, -other))

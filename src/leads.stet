@@ -12,7 +12,7 @@ pub fn choose(scores: Scores, strong: Score, named: [Strategy] = []) -> List<Str
     and every strategy in 0..scores.count() { is_reached(strategy, result, scores, strong) }
 
   var leads = List<Strategy>()
-  var left: List<Strategy> = List.filled_by(scores.count(), strategy => strategy)
+  var left = scores.strategies()
   var tallies = left.map(strategy => tally(strategy, left, scores, strong))
   while left.size > 0 {
     decreases left.size

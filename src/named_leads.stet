@@ -22,8 +22,7 @@ pub fn find(names: [Text], roster: Roster, scores: Scores, strong: Score) -> Lis
     }
   }
 
-  everyone: List<Strategy> = List.filled_by(scores.count(), strategy => strategy)
-  named = everyone.filter(strategy => names.has(roster.strategies[strategy].name))
+  named = scores.strategies().filter(strategy => names.has(roster.strategies[strategy].name))
   for lead in named {
     if named.first_where(other => scores.are_alike(lead, other, strong)) is some(other) {
       fail BadLead {
