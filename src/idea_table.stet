@@ -1,5 +1,6 @@
 // Writes the ideas as CSV, with a row for each strategy.
-import ./ideas { Idea, is_odd, is_partition }
+import ./descriptions { also_like, best_of, is_odd, style_of }
+import ./ideas { Idea, is_partition }
 import ./input/ratings { Ratings }
 import ./input/roster { Roster }
 import ./scores { Score, Scores, plain }
@@ -23,9 +24,9 @@ pub fn csv(
 
   var text = line(if ratings is none { headings } else { headings + ["best"] })
   for at, idea in ideas {
-    style = idea.style(roster)
-    best = if ratings is some(given) { idea.best(given) } else { none }
-    repeats = idea.also_like(scores, strong)
+    style = style_of(idea, roster)
+    best = if ratings is some(given) { best_of(idea, given) } else { none }
+    repeats = also_like(idea, scores, strong)
     for rank, member in idea.members() {
       entry = roster.strategies[member]
       var cells: List<Text> = [

@@ -1,6 +1,4 @@
-// Groups the strategies into ideas, each around a lead.
-import ./input/ratings { Ratings }
-import ./input/roster { Roster, Style }
+// Groups the strategies into ideas, each around a lead. descriptions.stet says what each is like.
 import ./leads { are_unlike, is_reached }
 import ./scores { Score, Scores, Strategy }
 
@@ -178,95 +176,4 @@ proof fn nearest_is_strong(ideas: [Idea], chosen: [Strategy], scores: Scores, st
       is_reached(other, chosen, scores, strong) and scores.is_strong(other, idea.lead, strong)
     }
   }
-}
-
-// The lowest score between any two members, if it has two.
-pub fn Idea.lowest(self, scores: Scores) -> Score? {
-  proved require @is_within(scores.count())
-  claim never panics
-  claim (result is none) == @is_lone()
-  claim if result is some(score) {
-    (any a in @members() {
-      any b in @members() { a != b and scores.units(a, b) == score.units }
-    })
-      and every a in @members() {
-        every b in @members() { a == b or scores.units(a, b) >= score.units }
-      }
-  }
-
-  var lowest = scores.between(@lead, try @others.first())
-  members = @members()
-  for a in members {
-    for b in members {
-      if a != b { lowest = min(lowest, scores.between(a, b)) }
-    }
-  }
-
-  lowest
-}
-
-// For each member, the strategy outside the idea that it's most like, if it's strongly like any. A
-// tie goes to the one listed first.
-pub fn Idea.also_like(self, scores: Scores, strong: Score) -> List<Strategy?> {
-  proved require @is_within(scores.count())
-  claim never panics
-  claim result.size == @members().size
-  claim every at, member in @members() {
-    (result[at] is none) == every other in 0..scores.count() {
-      @has(other) or not scores.is_strong(member, other, strong)
-    }
-  }
-
-  claim every at, member in @members() {
-    if result[at] is some(repeat) { is_nearest_outsider(repeat, member, self, scores) }
-  }
-
-  members = @members()
-  outsiders = scores.strategies().filter(strategy => not members.has(strategy))
-  members.map(member => {
-    alike = outsiders.filter(other => scores.are_alike(member, other, strong))
-    alike.max_by(other => (scores.between(member, other).units, -other))
-  })
-}
-
-spec fn is_nearest_outsider(repeat: Int, member: Int, idea: Idea, scores: Scores) -> Bool {
-  repeat < scores.count() and not idea.has(repeat) and every other in 0..scores.count() {
-    idea.has(other)
-      or scores.units(member, repeat) > scores.units(member, other)
-      or (scores.units(member, repeat) == scores.units(member, other) and repeat <= other)
-  }
-}
-
-// The style that more than half of its members claim, if any.
-pub fn Idea.style(self, roster: Roster) -> Style? {
-  proved require @is_within(roster.strategies.size)
-  claim never panics
-  claim every style: Style { (result == style) == is_majority(style, @members(), roster) }
-
-  styles = @members().map(member => roster.strategies[member].style)
-  styles.first_where(style => styles.count(each => each == style) > styles.size / 2)
-}
-
-spec fn is_majority(style: Style, members: [Strategy], roster: Roster) -> Bool {
-  2 * members.count(member => roster.strategies.get(member)?.style == style) > members.size
-}
-
-// In an idea with no style, every member is odd.
-pub fn is_odd(claimed: Style, idea_style: Style?) -> Bool { idea_style != claimed }
-
-// The member with the highest number, unless all are blank. A tie goes to the one listed first.
-pub fn Idea.best(self, ratings: Ratings) -> Strategy? {
-  proved require @is_within(ratings.numbers.size)
-  claim never panics
-  claim (result is none) == every member in @members() { ratings.numbers[member] is none }
-  claim if result is some(best) {
-    @has(best) and ratings.numbers[best] is some(highest) and every member in @members() {
-      if ratings.numbers[member] is some(number) {
-        number < highest or (number == highest and best <= member)
-      }
-    }
-  }
-
-  rated = @members().filter_map(member => ratings.numbers[member].map(number => (number, member)))
-  rated.max_by(((number, member)) => (number.units, -member))?.1
 }

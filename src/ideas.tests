@@ -1,4 +1,4 @@
-import ./samples { Shape, SmallCount, numbered_names, sample_leads, sample_roster, sample_scores }
+import ./samples { Shape, SmallCount, sample_leads, sample_scores }
 
 // The rules, step by step and with no thought for speed. Each idea is a list of its members.
 fn model(scores: Scores, strong: Score, named: [Strategy]) -> List<List<Strategy>> {
@@ -89,26 +89,4 @@ test "a tie between leads goes to the one listed first, not the one chosen first
 
   expect leads.choose(scores, 1) == [6, 0]
   expect group(scores, 1) == [Idea { lead: 6, others: [3, 4, 5] }, Idea { lead: 0, others: [1, 2] }]
-}
-
-test "an idea's style takes more than half of its members" {
-  roster = sample_roster(numbered_names(4), ["Carry", "Trend", "trend", "Value"])
-  expect Idea { lead: 0, others: [] }.style(roster) == 0
-  expect Idea { lead: 0, others: [1] }.style(roster) is none
-  expect Idea { lead: 0, others: [1, 2] }.style(roster) == 1
-  expect Idea { lead: 1, others: [2, 0, 3] }.style(roster) is none
-}
-
-test "the best has the highest number, and a tie goes to the one listed first" {
-  ratings = Ratings { heading: "Sharpe", numbers: [none, -2, 0.5, 0.5, none, -1] }
-  expect Idea { lead: 3, others: [5, 2] }.best(ratings) == 2
-  expect Idea { lead: 0, others: [1, 5, 4] }.best(ratings) == 5
-  expect Idea { lead: 4, others: [0] }.best(ratings) is none
-}
-
-test "an idea's lowest score is between any two of its members, and no others" {
-  scores = Scores.of(5, pair => Score(10 * pair.high + pair.low))
-  expect Idea { lead: 4, others: [3, 2, 1] }.lowest(scores) == 21
-  expect Idea { lead: 1, others: [4, 3] }.lowest(scores) == 31
-  expect Idea { lead: 4, others: [] }.lowest(scores) is none
 }

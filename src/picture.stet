@@ -4,9 +4,10 @@ part picture/measurements, picture/page, picture/keys
 part picture/mesh_layers, picture/idea_cards, picture/lists
 
 import markup
+import ./descriptions { best_of, is_odd, lowest_score, style_of }
 import ./dots { Dot, plain_radius }
 import ./findings { Findings }
-import ./ideas { Idea, is_odd }
+import ./ideas { Idea }
 import ./input/roster { Entry, Roster, Style }
 import ./labels { text_width }
 import ./picture/palette { color, ink_on }

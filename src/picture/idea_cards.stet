@@ -8,12 +8,12 @@ fn card_lines(report: Report, at: Size) -> List<Text> {
 
   idea = report.ideas[at]
   var texts: List<Text> = ["Idea {at + 1}: {idea.members().size} strategies"]
-  texts.push(match idea.style(report.roster) {
+  texts.push(match style_of(idea, report.roster) {
     some(style) => "Style: {report.roster.styles[style]}"
     none => "No majority style"
   })
 
-  if idea.lowest(report.scores) is some(score) {
+  if lowest_score(idea, report.scores) is some(score) {
     texts.push("Lowest score: {shown_score(score, report.findings.strong)}")
   }
 
@@ -86,8 +86,8 @@ fn card(report: Report, at: Size, cards: Cards, left: F64, top: F64) -> (Html, F
 
   y += members_gap
   idea = report.ideas[at]
-  style = idea.style(report.roster)
-  best = if report.ratings is some(ratings) { idea.best(ratings) } else { none }
+  style = style_of(idea, report.roster)
+  best = if report.ratings is some(ratings) { best_of(idea, ratings) } else { none }
   for member in idea.members() {
     y += line_height
     entry = report.roster.strategies[member]

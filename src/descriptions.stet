@@ -1,0 +1,99 @@
+// What the table and the picture say about an idea.
+import ./ideas { Idea }
+import ./input/ratings { Ratings }
+import ./input/roster { Roster, Style }
+import ./scores { Score, Scores, Strategy }
+
+// The style that more than half of the idea's members claim, if any.
+pub fn style_of(idea: Idea, roster: Roster) -> Style? {
+  proved require idea.is_within(roster.strategies.size)
+  claim never panics
+  claim every style: Style {
+    (result == style) == is_majority(style, idea.members(), roster)
+  }
+
+  styles = idea.members().map(member => roster.strategies[member].style)
+  styles.first_where(style => styles.count(each => each == style) > styles.size / 2)
+}
+
+spec fn is_majority(style: Style, members: [Strategy], roster: Roster) -> Bool {
+  2 * members.count(member => roster.strategies.get(member)?.style == style) > members.size
+}
+
+// In an idea with no style, every member is odd.
+pub fn is_odd(claimed: Style, idea_style: Style?) -> Bool { idea_style != claimed }
+
+// The member with the highest number, unless all are blank. A tie goes to the one listed first.
+pub fn best_of(idea: Idea, ratings: Ratings) -> Strategy? {
+  proved require idea.is_within(ratings.numbers.size)
+  claim never panics
+  claim (result is none) == every member in idea.members() { ratings.numbers[member] is none }
+  claim if result is some(best) {
+    idea.has(best) and ratings.numbers[best] is some(highest) and every member in idea.members() {
+      if ratings.numbers[member] is some(number) {
+        number < highest or (number == highest and best <= member)
+      }
+    }
+  }
+
+  rated =
+    idea.members().filter_map(member => ratings.numbers[member].map(number => (number, member)))
+  rated.max_by(((number, member)) => (number.units, -member))?.1
+}
+
+// The lowest score between any two members, if it has two.
+pub fn lowest_score(idea: Idea, scores: Scores) -> Score? {
+  proved require idea.is_within(scores.count())
+  claim never panics
+  claim (result is none) == idea.is_lone()
+  claim if result is some(score) {
+    (any a in idea.members() {
+      any b in idea.members() { a != b and scores.units(a, b) == score.units }
+    })
+      and every a in idea.members() {
+        every b in idea.members() { a == b or scores.units(a, b) >= score.units }
+      }
+  }
+
+  var lowest = scores.between(idea.lead, try idea.others.first())
+  members = idea.members()
+  for a in members {
+    for b in members {
+      if a != b { lowest = min(lowest, scores.between(a, b)) }
+    }
+  }
+
+  lowest
+}
+
+// For each member, the strategy outside the idea that it's most like, if it's strongly like any. A
+// tie goes to the one listed first.
+pub fn also_like(idea: Idea, scores: Scores, strong: Score) -> List<Strategy?> {
+  proved require idea.is_within(scores.count())
+  claim never panics
+  claim result.size == idea.members().size
+  claim every at, member in idea.members() {
+    (result[at] is none) == every other in 0..scores.count() {
+      idea.has(other) or not scores.is_strong(member, other, strong)
+    }
+  }
+
+  claim every at, member in idea.members() {
+    if result[at] is some(repeat) { is_nearest_outsider(repeat, member, idea, scores) }
+  }
+
+  members = idea.members()
+  outsiders = scores.strategies().filter(strategy => not members.has(strategy))
+  members.map(member => {
+    alike = outsiders.filter(other => scores.are_alike(member, other, strong))
+    alike.max_by(other => (scores.between(member, other).units, -other))
+  })
+}
+
+spec fn is_nearest_outsider(repeat: Int, member: Int, idea: Idea, scores: Scores) -> Bool {
+  repeat < scores.count() and not idea.has(repeat) and every other in 0..scores.count() {
+    idea.has(other)
+      or scores.units(member, repeat) > scores.units(member, other)
+      or (scores.units(member, repeat) == scores.units(member, other) and repeat <= other)
+  }
+}
