@@ -1,11 +1,40 @@
-// What the table and the picture say about an idea.
+// What the table and the picture say about an idea. A Description has what they both show. Only the
+// picture shows `lowest_score`, and only the table `also_like`, so neither waits for the other's.
 import ./ideas { Idea }
 import ./input/ratings { Ratings }
 import ./input/roster { Roster, Style }
 import ./scores { Score, Scores, Strategy }
 
+// The members run from the lead, as the idea's do.
+pub data Description { style: Style?, best: Strategy?, members: List<Member> }
+
+pub data Member {
+  strategy: Strategy,
+  score: Score?,  // with the lead, or none for the lead itself
+  is_odd: Bool,
+}
+
+pub fn describe(idea: Idea, roster: Roster, scores: Scores, ratings: Ratings?) -> Description {
+  proved require scores.count() == roster.strategies.size, idea.is_within(scores.count())
+  proved require if ratings is some(given) { given.numbers.size == scores.count() }
+  claim never panics
+  claim result.style == style_of(idea, roster)
+  claim result.best == if ratings is some(given) { best_of(idea, given) } else { none }
+  claim result.members.map(member => member.strategy) == idea.members()
+
+  style = style_of(idea, roster)
+  best = if ratings is some(given) { best_of(idea, given) } else { none }
+  members = idea.members().map(strategy => Member {
+    strategy,
+    score: if strategy == idea.lead { none } else { scores.between(strategy, idea.lead) },
+    is_odd: style != roster.strategies[strategy].style,
+  })
+
+  Description { style, best, members }
+}
+
 // The style that more than half of the idea's members claim, if any.
-pub fn style_of(idea: Idea, roster: Roster) -> Style? {
+fn style_of(idea: Idea, roster: Roster) -> Style? {
   proved require idea.is_within(roster.strategies.size)
   claim never panics
   claim every style: Style {
@@ -20,11 +49,8 @@ spec fn is_majority(style: Style, members: [Strategy], roster: Roster) -> Bool {
   2 * members.count(member => roster.strategies.get(member)?.style == style) > members.size
 }
 
-// In an idea with no style, every member is odd.
-pub fn is_odd(claimed: Style, idea_style: Style?) -> Bool { idea_style != claimed }
-
 // The member with the highest number, unless all are blank. A tie goes to the one listed first.
-pub fn best_of(idea: Idea, ratings: Ratings) -> Strategy? {
+fn best_of(idea: Idea, ratings: Ratings) -> Strategy? {
   proved require idea.is_within(ratings.numbers.size)
   claim never panics
   claim (result is none) == every member in idea.members() { ratings.numbers[member] is none }

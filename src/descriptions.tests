@@ -1,5 +1,26 @@
 import ./samples { numbered_names, sample_roster }
 
+test "a member has its score with the lead, and is odd unless it claims the idea's style" {
+  roster = sample_roster(numbered_names(3), ["Carry", "Trend", "Trend"])
+  scores = Scores.of(3, pair => Score(10 * pair.high + pair.low))
+  ratings = Ratings { heading: "Sharpe", numbers: [2, 1, none] }
+  expect describe(Idea { lead: 1, others: [2, 0] }, roster, scores, ratings) == Description {
+    style: 1,
+    best: 0,
+    members: [
+      Member { strategy: 1, score: none, is_odd: false },
+      Member { strategy: 2, score: 21, is_odd: false },
+      Member { strategy: 0, score: 10, is_odd: true },
+    ],
+  }
+}
+
+test "in an idea with no style, every member is odd" {
+  roster = sample_roster(numbered_names(2), ["Carry", "Trend"])
+  description = describe(Idea { lead: 0, others: [1] }, roster, Scores.of(2, _ => 1), none)
+  expect description.style is none and description.members.all(member => member.is_odd)
+}
+
 test "an idea's style takes more than half of its members" {
   roster = sample_roster(numbered_names(4), ["Carry", "Trend", "trend", "Value"])
   expect style_of(Idea { lead: 0, others: [] }, roster) == 0

@@ -1,5 +1,5 @@
 // Writes the ideas as CSV, with a row for each strategy.
-import ./descriptions { also_like, best_of, is_odd, style_of }
+import ./descriptions { Description, also_like, describe }
 import ./ideas { Idea, is_partition }
 import ./input/ratings { Ratings }
 import ./input/roster { Roster }
@@ -24,21 +24,24 @@ pub fn csv(
 
   var text = line(if ratings is none { headings } else { headings + ["best"] })
   for at, idea in ideas {
-    style = style_of(idea, roster)
-    best = if ratings is some(given) { best_of(idea, given) } else { none }
+    Description { style, best, members } = describe(idea, roster, scores, ratings)
     repeats = also_like(idea, scores, strong)
-    for rank, member in idea.members() {
-      entry = roster.strategies[member]
+    for rank, member in members {
+      entry = roster.strategies[member.strategy]
       var cells: List<Text> = [
         "{at + 1}",
         entry.name,
         roster.styles[entry.style],
         roster.strategies[idea.lead].name,
-        if member == idea.lead { "" } else { plain(scores.between(member, idea.lead)) },
+        if member.score is some(score) { plain(score) } else { "" },
         if style is some(shared) { roster.styles[shared] } else { "" },
-        if is_odd(entry.style, style) { "yes" } else { "no" },
+        if member.is_odd { "yes" } else { "no" },
         if repeats[rank] is some(other) { roster.strategies[other].name } else { "" },
-        if repeats[rank] is some(other) { plain(scores.between(member, other)) } else { "" },
+        if repeats[rank] is some(other) {
+          plain(scores.between(member.strategy, other))
+        } else {
+          ""
+        },
       ]
       if ratings is not none {
         cells.push(if best is some(kept) { roster.strategies[kept].name } else { "" })

@@ -4,7 +4,7 @@ part picture/measurements, picture/page, picture/keys
 part picture/mesh_layers, picture/idea_cards, picture/lists
 
 import markup
-import ./descriptions { best_of, is_odd, lowest_score, style_of }
+import ./descriptions { Description, Member, describe, lowest_score }
 import ./dots { Dot, plain_radius }
 import ./findings { Findings }
 import ./ideas { Idea }
@@ -14,7 +14,7 @@ import ./picture/palette { color, ink_on }
 import ./picture/shown_scores { shown_score }
 import ./pixels { exact, spot_at }
 import ./report { Report }
-import ./scores { Pair, Strategy, are_within, plain }
+import ./scores { Pair, are_within, plain }
 import ./shapes { Rectangle }
 
 pub fn svg(report: Report) -> Text {

@@ -5,7 +5,7 @@ import ./input/numbers { parse_score }
 import ./input/ratings { Ratings }
 import ./input/score_file { read_scores }
 import ./samples { Shape, SmallCount, grid_reach, sample_leads, sample_roster, sample_scores }
-import ./scores { Score, Scores, Total }
+import ./scores { Score, Scores, Strategy, Total }
 import ./shapes { Circle }
 import ./svg_reader { attribute, between, card_parts, content, elements, list_rows, mesh_part }
 import ./svg_reader { of_class, page_size, position, texts_in }

@@ -2,14 +2,15 @@
 part of picture
 
 // What a card says above its members. The first line is its title.
-fn card_lines(report: Report, at: Size) -> List<Text> {
+fn card_lines(report: Report, at: Size, style: Style?) -> List<Text> {
   proved require at < report.ideas.size
+  proved require if style is some(shared) { shared < report.roster.styles.size }
   claim never panics
 
   idea = report.ideas[at]
   var texts: List<Text> = ["Idea {at + 1}: {idea.members().size} strategies"]
-  texts.push(match style_of(idea, report.roster) {
-    some(style) => "Style: {report.roster.styles[style]}"
+  texts.push(match style {
+    some(shared) => "Style: {report.roster.styles[shared]}"
     none => "No majority style"
   })
 
@@ -29,10 +30,12 @@ fn Cards.new(report: Report) -> Cards {
   var score = 0.0, name = 0.0, top = 0.0
   for at, idea in report.ideas {
     if idea.is_lone() { continue }
-    for text in card_lines(report, at) { top = max(top, bold_stretch * text_width(text)) }
-    for member in idea.members() {
-      score = max(score, text_width(standing(report, idea, member)) + score_gap)
-      name = max(name, tag_width(report.roster.strategies[member].name) + name_gap)
+    Description { style, members, .. } =
+      describe(idea, report.roster, report.scores, report.ratings)
+    for text in card_lines(report, at, style) { top = max(top, bold_stretch * text_width(text)) }
+    for member in members {
+      score = max(score, text_width(standing(report, member)) + score_gap)
+      name = max(name, tag_width(report.roster.strategies[member.strategy].name) + name_gap)
     }
   }
 
@@ -41,11 +44,8 @@ fn Cards.new(report: Report) -> Cards {
 }
 
 // A member's score with the lead, unless it's the lead.
-fn standing(report: Report, idea: Idea, member: Strategy) -> Text {
-  proved require member < report.scores.count(), idea.lead < report.scores.count()
-  claim never panics
-
-  if member == idea.lead { "lead" } else { score_text(report, Pair(member, idea.lead)) }
+fn standing(report: Report, member: Member) -> Text {
+  if member.score is some(score) { shown_score(score, report.findings.strong) } else { "lead" }
 }
 
 // The cards run across the page. They're largest first, so those in a row are of similar heights.
@@ -76,29 +76,28 @@ fn card(report: Report, at: Size, cards: Cards, left: F64, top: F64) -> (Html, F
   proved require at < report.ideas.size
   claim never panics
 
+  Description { style, best, members } =
+    describe(report.ideas[at], report.roster, report.scores, report.ratings)
   x = left + card_padding
   var y = top + card_top_padding, rows = List<Html>()
-  for line_at, text in card_lines(report, at) {
+  for line_at, text in card_lines(report, at, style) {
     y += line_height
     class = if line_at == 0 { "idea-title" } else { "note" }
     rows.push("<text class='{class}' x='{px(x)}' y='{px(y)}'>{text}</text>\n")
   }
 
   y += members_gap
-  idea = report.ideas[at]
-  style = style_of(idea, report.roster)
-  best = if report.ratings is some(ratings) { best_of(idea, ratings) } else { none }
-  for member in idea.members() {
+  for member in members {
     y += line_height
-    entry = report.roster.strategies[member]
-    class = if member == idea.lead { "lead" } else { "score" }
+    entry = report.roster.strategies[member.strategy]
+    class = if member.score is none { "lead" } else { "score" }
     var cells: List<Html> = [
-      "<text class='{class}' x='{px(x)}' y='{px(y)}'>{standing(report, idea, member)}</text>",
+      "<text class='{class}' x='{px(x)}' y='{px(y)}'>{standing(report, member)}</text>",
       tag(entry.style, entry.name, x + cards.score, y),
     ]
     marks_x = x + cards.score + cards.name
-    if is_odd(entry.style, style) { cells.push(mark("odd", marks_x, y)) }
-    if best == member { cells.push(mark("best", marks_x + mark_width, y)) }
+    if member.is_odd { cells.push(mark("odd", marks_x, y)) }
+    if best == member.strategy { cells.push(mark("best", marks_x + mark_width, y)) }
     rows.push("<g>{cells}</g>\n")
   }
 
