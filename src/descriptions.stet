@@ -92,28 +92,46 @@ pub fn lowest_score(idea: Idea, scores: Scores) -> Score? {
   lowest
 }
 
-// For each member, the strategy outside the idea that it's most like, if it's strongly like any. A
-// tie goes to the one listed first.
-pub fn also_like(idea: Idea, scores: Scores, strong: Score) -> List<Strategy?> {
+// Maps each member to the strategy outside the idea that it's most like, if it's strongly like any.
+// A tie goes to the one listed first. The members are done together, so that the outsiders are only
+// found once.
+pub fn also_like(idea: Idea, scores: Scores, strong: Score) -> Map<Strategy, Strategy> {
   proved require idea.is_within(scores.count())
   claim never panics
-  claim result.size == idea.members().size
-  claim every at, member in idea.members() {
-    (result[at] is none) == every other in 0..scores.count() {
-      idea.has(other) or not scores.is_strong(member, other, strong)
-    }
-  }
-
-  claim every at, member in idea.members() {
-    if result[at] is some(repeat) { is_nearest_outsider(repeat, member, idea, scores) }
+  claim every member in idea.members() {
+    is_also_like(result.get(member), member, idea, scores, strong)
   }
 
   members = idea.members()
   outsiders = scores.strategies().filter(strategy => not members.has(strategy))
-  members.map(member => {
+  var repeats = Map<Strategy, Strategy>()
+  for done, member in members {
+    invariant every key, _ in repeats { members[..done].has(key) }
+    invariant every earlier in members[..done] {
+      is_also_like(repeats.get(earlier), earlier, idea, scores, strong)
+    }
+
     alike = outsiders.filter(other => scores.are_alike(member, other, strong))
-    alike.max_by(other => (scores.between(member, other).units, -other))
-  })
+    nearest = alike.max_by(other => (scores.between(member, other).units, -other))
+    if nearest is some(repeat) { repeats[member] = repeat }
+  }
+
+  repeats
+}
+
+spec fn is_also_like(
+  repeat: Strategy?,
+  member: Int,
+  idea: Idea,
+  scores: Scores,
+  strong: Score,
+) -> Bool {
+  has_none = every other in 0..scores.count() {
+    idea.has(other) or not scores.is_strong(member, other, strong)
+  }
+
+  nearest = repeat else return has_none
+  not has_none and is_nearest_outsider(nearest, member, idea, scores)
 }
 
 spec fn is_nearest_outsider(repeat: Int, member: Int, idea: Idea, scores: Scores) -> Bool {

@@ -26,8 +26,9 @@ pub fn csv(
   for at, idea in ideas {
     Description { style, best, members } = describe(idea, roster, scores, ratings)
     repeats = also_like(idea, scores, strong)
-    for rank, member in members {
+    for member in members {
       entry = roster.strategies[member.strategy]
+      repeat = repeats.get(member.strategy)
       var cells: List<Text> = [
         "{at + 1}",
         entry.name,
@@ -36,12 +37,8 @@ pub fn csv(
         if member.score is some(score) { plain(score) } else { "" },
         if style is some(shared) { roster.styles[shared] } else { "" },
         if member.is_odd { "yes" } else { "no" },
-        if repeats[rank] is some(other) { roster.strategies[other].name } else { "" },
-        if repeats[rank] is some(other) {
-          plain(scores.between(member.strategy, other))
-        } else {
-          ""
-        },
+        if repeat is some(other) { roster.strategies[other].name } else { "" },
+        if repeat is some(other) { plain(scores.between(member.strategy, other)) } else { "" },
       ]
       if ratings is not none {
         cells.push(if best is some(kept) { roster.strategies[kept].name } else { "" })
