@@ -68,7 +68,11 @@ pub fn Scores.of<E>(count: Size, score_of: fn(Pair) -> Score fails E) -> Scores 
 pub fn Scores.count(self) -> Size { @rows.size }
 
 // Every strategy, as they're listed.
-pub fn Scores.strategies(self) -> List<Strategy> { List.filled_by(@count(), strategy => strategy) }
+pub fn Scores.strategies(self) -> List<Strategy> {
+  claim result == range_list(0, @count())
+
+  List.filled_by(@count(), strategy => strategy)
+}
 
 // A pair's score as an exact whole number, for claims. It's 0 for what isn't a pair.
 pub spec fn Scores.units(self, a: Int, b: Int) -> Int {
