@@ -1,5 +1,7 @@
-// Reads a picture back for the tests, from its text alone.
+// Reads a picture back for the tests, with none of the code that wrote it.
 import vectors { Vec2, vec2 }
+import ./input/roster { Roster }
+import ./shapes { Circle }
 
 pub fn between(text: Str, start: Str, end: Str) -> Text {
   (_, some(rest)) = text.cut_text(start) else panic("the start is there")
@@ -25,6 +27,13 @@ pub fn position(element: Str, x: Str, y: Str) -> Vec2<F64> {
   vec2(across, down)
 }
 
+// A drawn circle, with half of a ring's stroke.
+pub fn extent(circle: Str) -> Circle {
+  radius = attribute(circle, "r").to_float() else panic("it's a number")
+  stroke = if circle.starts_with(" class='ring'") { 1.0 } else { 0.0 }
+  Circle { center: position(circle, "cx", "cy"), radius: radius + stroke }
+}
+
 pub fn texts_in(part: Str) -> List<Text> { elements(part, "text").map(text => content(text)) }
 
 pub fn page_size(svg: Str) -> Vec2<F64> {
@@ -48,6 +57,15 @@ pub fn dot_numbers(svg: Str) -> List<Text> {
 
 // The legend comes before the first line of the key.
 pub fn legend_texts(svg: Str) -> List<Text> { texts_in(between(svg, "<circle", "<line")) }
+
+// The color that the legend gives to a strategy's style.
+pub fn legend_color(picture: Str, roster: Roster, strategy: Size) -> Text {
+  style = roster.strategies[strategy].style
+  caption = ">{roster.styles[style]} ({roster.strategies.count(entry => entry.style == style)})<"
+  dot = elements(picture, "circle").first_where(item => item.contains(caption))
+    else panic("it's in the legend")
+  attribute(dot, "fill")
+}
 
 // The markup of each row of the list "lone", "mixed" or "omitted".
 pub fn list_rows(svg: Str, id: Str) -> List<Text> {
