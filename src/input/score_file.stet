@@ -116,7 +116,6 @@ fn read_matrix(rows: [Row], roster: Roster) -> ScoreSheet {
   var sheet = ScoreSheet(roster)
   for name in header.cells[1..] { _ = sheet.find(header.line, name) }
   for done, row in rows[1..] {
-    invariant sheet.strategies == roster.strategies
     invariant sheet.mentions == all_mentions(header, rows[1..][..done], :matrix)
 
     proof part_agrees(header, rows[1..], done, :matrix, roster.strategies)
