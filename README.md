@@ -184,10 +184,11 @@ the CSV then show it correctly is only tested.
   most 250 million strategies, and that Stet's libraries do what they say.
 
 ## What's checked on every run
-Spreading the dots out for legibility uses floats, and isn't itself proved to avoid crossings or to stay inside the border. Its
-result goes through an exact check of both, at the very coordinates that the SVG holds. If it fails, or
-is too large, the mesh is drawn on a plain grid instead, which is proved to pass that check, and the
-picture says so. The tests expect spreading to succeed on all their samples, and have to force the grid.
+Spreading the dots out for legibility uses floats, and isn't itself proved to avoid crossings or to
+stay inside the border. Its result goes through an exact check of both, at the very coordinates that
+the SVG holds. If it fails, or is too large, the mesh is drawn on a plain grid instead, which is proved
+to pass that check, and the picture says so. The tests expect spreading to succeed on all their
+samples, and have to force the grid.
 
 ## What's only tested
 - **Reading.** Tests cover splitting a CSV file into cells, reading a cell as a number, and which
